@@ -1,0 +1,152 @@
+// A fixed number of equal, reference-counted cells, which are freed lazily.
+//
+// A cell that loses its last holder joins the queue, and goes on holding its children. They're
+// released only when it's taken off the queue, to be reused or tidied. Cells never form a cycle, so
+// all garbage hangs beneath the queue, and an empty queue means that there's none.
+
+import ./meter { Meter, Steps }
+
+// A cell's number. Cell 0 is never handed out, so that 0 can mean "no cell".
+internal type Link = u32
+
+internal const no_cell: Link = 0
+
+// Taking a cell, for reuse or to tidy it, visits that cell and at most two children.
+pub const max_steps_per_cell = 3
+
+// Links have 32 bits.
+pub type Capacity = Int where 0 <= it <= 0xffff_ffff
+
+internal data Cell<Item: Plain> {
+  // How many handles and cells point here. A queued cell still counts as holding its children.
+  holders: u32 = 0,
+  // The next cell of the free list or the queue. While a cell is held, a walk may use this field.
+  next: Link = no_cell,
+  children: [Link; 2] = [no_cell, no_cell],
+  key: Int = 0,
+  item: Item,
+}
+
+// A stack that's linked through the cells' `next` fields, so it needs no memory of its own.
+type Stack { top: Link = no_cell, size: Size = 0 }
+
+fn Stack.push<Item: Plain>(edit self, edit cells: [Cell<Item>], link: Link) {
+  cells[link].next = @top
+  @top = link
+  @size += 1
+}
+
+fn Stack.pop<Item: Plain>(edit self, cells: [Cell<Item>]) -> Link {
+  require @size > 0
+
+  link = @top
+  @top = cells[link].next
+  @size -= 1
+  link
+}
+
+// A heap whose cells each hold one Item. It takes all of its memory when it's made.
+pub unique type CellHeap<Item: Plain> {
+  cells: List<Cell<Item>>,
+  free: Stack,
+  // The newest cell leaves the queue first, since it's the likeliest to be in the cache.
+  queue: Stack = Stack {},
+  meter: Meter = Meter.new(),
+}
+
+// A call needed more cells than were available, where all garbage counts as available.
+pub data Full { needed: Size, available: Size }
+
+pub Full is Shown {
+  fn text(self) -> Text {
+    "the heap is full: {@needed.with_noun("cell", "cells")} needed, {@available} available"
+  }
+}
+
+// Makes a heap of `capacity` cells. Each is filled with `blank`, which no call ever returns, so
+// that the system has to provide the memory now and not in the middle of a run.
+pub fn CellHeap.new(capacity: Capacity, blank: Item) -> CellHeap<Item> {
+  var cells = List.filled(capacity + 1, Cell { item: blank }), free = Stack {}
+  for link in reverse 1..=capacity { free.push(edit cells, Link(link)) }
+  CellHeap { cells, free }
+}
+
+pub fn CellHeap.capacity(self) -> Int { @cells.size - 1 }
+
+// How many cells hold nothing. Garbage can be used too, but isn't counted here.
+pub fn CellHeap.free_cells(self) -> Size { @free.size }
+
+// How many dead top cells are waiting. It's 0 exactly when there's no garbage.
+pub fn CellHeap.queued_cells(self) -> Size { @queue.size }
+
+pub fn CellHeap.steps(self) -> Steps { @meter.steps() }
+
+pub fn CellHeap.reset_steps(edit self) { @meter = Meter.new() }
+
+// Offers spare time, in which garbage is taken apart. Returns how many cells were freed.
+pub fn CellHeap.tidy(edit self, max_steps: Int) -> Size {
+  @meter.start_call()
+  free_before = @free.size
+  while @queue.size > 0 and @meter.last + @steps_to_dequeue() <= max_steps { @free_one() }
+  @free.size - free_before
+}
+
+// Makes sure that the next `needed` calls of `allocate` will find cells. A change calls this before
+// it touches anything, so a refused one has nothing to undo.
+internal fn CellHeap.make_room(edit self, needed: Size) fails Full {
+  while @free.size + @queue.size < needed {
+    if @queue.size == 0 { fail Full { needed, available: @free.size } }
+    @free_one()
+  }
+}
+
+// Returns a cell with one holder, which takes over the caller's holds on `children`.
+internal fn CellHeap.allocate(edit self, item: Item, children: [Link; 2], key: Int = 0) -> Link {
+  require @free.size + @queue.size > 0
+
+  // Garbage goes first, so that it wears away even if no spare time is ever offered.
+  link = if @queue.size > 0 {
+    @dequeue()
+  } else {
+    @meter.count_step()
+    @free.pop(@cells)
+  }
+
+  @cells[link] = Cell { holders: 1, children, key, item }
+  link
+}
+
+// Adds a holder to a cell.
+internal fn CellHeap.hold(edit self, link: Link) {
+  if link == no_cell { return }
+  @meter.count_step()
+  @cells[link].holders += 1
+}
+
+// Takes a holder from a cell, and queues the cell if that was its last.
+internal fn CellHeap.release(edit self, link: Link) {
+  if link == no_cell { return }
+  @meter.count_step()
+  @cells[link].holders -= 1
+  if @cells[link].holders == 0 { @queue.push(edit @cells, link) }
+}
+
+// Takes a cell off the queue, and releases its children.
+fn CellHeap.dequeue(edit self) -> Link {
+  @meter.count_step()
+  link = @queue.pop(@cells)
+  [left, right] = @cells[link].children
+  @release(right)
+  @release(left)
+  link
+}
+
+fn CellHeap.steps_to_dequeue(self) -> Int {
+  [left, right] = @cells[@queue.top].children
+  1 + Int(left != no_cell) + Int(right != no_cell)
+}
+
+fn CellHeap.free_one(edit self) {
+  link = @dequeue()
+  @free.push(edit @cells, link)
+}

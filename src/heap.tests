@@ -1,0 +1,72 @@
+// Builds a full binary tree, which has 2^levels - 1 cells.
+fn grow(edit heap: CellHeap<Int>, levels: Int) -> Link {
+  if levels == 0 { return no_cell }
+  children = [grow(edit heap, levels - 1), grow(edit heap, levels - 1)]
+  heap.allocate(levels, children)
+}
+
+fn heap_of_garbage(levels: Int) -> CellHeap<Int> {
+  var heap = CellHeap<Int>.new((1 << levels) - 1, 0)
+  top = grow(edit heap, levels)
+  heap.reset_steps()
+  heap.release(top)
+  heap
+}
+
+test "a release queues only the top cell" {
+  heap = heap_of_garbage(each(1, 12))
+  expect heap.steps().total == 1
+  expect heap.queued_cells() == 1 and heap.free_cells() == 0
+}
+
+test "every cell of a dead tree can be reused, in at most three steps each" {
+  var heap = heap_of_garbage(8)
+  for n in 0..255 {
+    heap.reset_steps()
+    heap.make_room(1)
+    _ = heap.allocate(n, [no_cell, no_cell])
+    expect 1 <= heap.steps().total <= 3
+  }
+
+  expect heap.make_room(1) fails Full { needed: 1, available: 0 }
+}
+
+test "garbage is reused before a free cell is" {
+  var heap = CellHeap<Int>.new(5, 0)
+  first = grow(edit heap, 1)
+  heap.release(first)
+  expect grow(edit heap, 1) == first
+}
+
+test "a cell that has another holder outlives its parent" {
+  var heap = CellHeap<Int>.new(4, 0)
+  child = grow(edit heap, 2)
+  heap.hold(child)
+  heap.release(heap.allocate(0, [child, no_cell]))
+  expect heap.tidy(100) == 1
+  heap.release(child)
+  expect heap.tidy(100) == 3
+}
+
+test "tidying uses the steps that it's offered, and no more" {
+  offered = each(-1..40)
+  var heap = heap_of_garbage(6)
+  freed = heap.tidy(offered)
+  expect offered - 3 < heap.steps().last <= max(offered, 0)
+  expect heap.free_cells() == freed
+}
+
+test "tidying takes a step for each cell and each link" {
+  var heap = heap_of_garbage(6)
+  expect heap.tidy(Int.max_value()) == 63
+  expect heap.steps().last == 63 + 62
+  expect heap.free_cells() == heap.capacity() and heap.queued_cells() == 0
+}
+
+test "making room finds the garbage beneath the queue" {
+  var heap = heap_of_garbage(4)
+  expect heap.make_room(15) succeeds
+  expect heap.make_room(16) fails Full { needed: 16, available: 15 }
+}
+
+expect "{Full { needed: 1, available: 0 }}" == "the heap is full: 1 cell needed, 0 available"
