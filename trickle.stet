@@ -3,6 +3,7 @@
 
 pub module
 
+import ./src/cell_tree
 import ./src/heap
 import ./src/meter
 
@@ -10,3 +11,6 @@ pub type CellHeap<Item: Plain> = heap.CellHeap<Item>
 pub type Capacity = heap.Capacity
 pub type Full = heap.Full
 pub type Steps = meter.Steps
+
+pub type CellTree<Item: Plain> = cell_tree.CellTree<Item>
+pub type Side = cell_tree.Side

@@ -11,9 +11,6 @@ internal type Link = u32
 
 internal const no_cell: Link = 0
 
-// Taking a cell, for reuse or to tidy it, visits that cell and at most two children.
-pub const max_steps_per_cell = 3
-
 // Links have 32 bits.
 pub type Capacity = Int where 0 <= it <= 0xffff_ffff
 
@@ -26,6 +23,9 @@ internal data Cell<Item: Plain> {
   key: Int = 0,
   item: Item,
 }
+
+// What a structure's handle holds: its top cell, and which heap that's in.
+internal data Root { heap_id: u32, link: Link }
 
 // A stack that's linked through the cells' `next` fields, so it needs no memory of its own.
 type Stack { top: Link = no_cell, size: Size = 0 }
@@ -47,6 +47,7 @@ fn Stack.pop<Item: Plain>(edit self, cells: [Cell<Item>]) -> Link {
 
 // A heap whose cells each hold one Item. It takes all of its memory when it's made.
 pub unique type CellHeap<Item: Plain> {
+  id: u32,
   cells: List<Cell<Item>>,
   free: Stack,
   // The newest cell leaves the queue first, since it's the likeliest to be in the cache.
@@ -65,10 +66,12 @@ pub Full is Shown {
 
 // Makes a heap of `capacity` cells. Each is filled with `blank`, which no call ever returns, so
 // that the system has to provide the memory now and not in the middle of a run.
-pub fn CellHeap.new(capacity: Capacity, blank: Item) -> CellHeap<Item> {
+//
+// Give heaps of the same Item different ids. Passing a structure the wrong heap is then a panic.
+pub fn CellHeap.new(capacity: Capacity, blank: Item, id: u32 = 0) -> CellHeap<Item> {
   var cells = List.filled(capacity + 1, Cell { item: blank }), free = Stack {}
   for link in reverse 1..=capacity { free.push(edit cells, Link(link)) }
-  CellHeap { cells, free }
+  CellHeap { id, cells, free }
 }
 
 pub fn CellHeap.capacity(self) -> Int { @cells.size - 1 }
@@ -89,6 +92,65 @@ pub fn CellHeap.tidy(edit self, max_steps: Int) -> Size {
   free_before = @free.size
   while @queue.size > 0 and @meter.last + @steps_to_dequeue() <= max_steps { @free_one() }
   @free.size - free_before
+}
+
+// Starts a call that makes a new structure, and returns its empty root.
+internal fn CellHeap.start_structure(edit self) -> Root {
+  @meter.start_call()
+  Root { heap_id: @id, link: no_cell }
+}
+
+// Starts a call on a structure.
+internal fn CellHeap.start_call(edit self, root: Root) {
+  @check_owns(root)
+  @meter.start_call()
+}
+
+internal fn CellHeap.check_owns(self, root: Root) {
+  if root.heap_id != @id { panic("a structure was used with a heap that isn't its own") }
+}
+
+// This is the whole of each structure's `share`.
+internal fn CellHeap.share_root(edit self, root: Root) -> Root {
+  @start_call(root)
+  @hold(root.link)
+  root
+}
+
+// This is the whole of each structure's `release`.
+internal fn CellHeap.release_root(edit self, root: Root) {
+  @start_call(root)
+  @release(root.link)
+}
+
+// Moves a handle's hold to another cell, which may hang beneath the one that it leaves.
+internal fn CellHeap.move_root(edit self, edit root: Root, to: Link) {
+  @hold(to)
+  @release(replace(edit root.link, to))
+}
+
+// Reads a cell.
+internal fn CellHeap.visit(edit self, link: Link) -> Cell<Item> {
+  @meter.count_step()
+  @cells[link]
+}
+
+// Passes each key and item of a structure to `visit`, from left to right. The way back up is kept
+// in the cells, so any depth will do. Shared cells are safe too, since none is its own ancestor.
+internal fn CellHeap.walk<Item: Plain, E>(edit self, root: Root, visit: fn(Int, Item) fails E)
+    fails E {
+  @start_call(root)
+  var ancestors = Stack {}, link = root.link
+  while link != no_cell or ancestors.size > 0 {
+    if link != no_cell {
+      ancestors.push(edit @cells, link)
+      link = @visit(link).children[0]
+    } else {
+      cell = @visit(ancestors.pop(@cells))
+      visit(cell.key, cell.item)
+      link = cell.children[1]
+    }
+  }
 }
 
 // Makes sure that the next `needed` calls of `allocate` will find cells. A change calls this before
