@@ -3,6 +3,7 @@
 
 pub module
 
+import ./src/cell_array
 import ./src/cell_list
 import ./src/cell_tree
 import ./src/heap
@@ -13,6 +14,7 @@ pub type Capacity = heap.Capacity
 pub type Full = heap.Full
 pub type Steps = meter.Steps
 
+pub type CellArray<Item: Plain> = cell_array.CellArray<Item>
 pub type CellList<Item: Plain> = cell_list.CellList<Item>
 pub type CellTree<Item: Plain> = cell_tree.CellTree<Item>
-pub type Side = cell_tree.Side
+pub type Side = heap.Side

@@ -1,8 +1,6 @@
 // Immutable binary trees of any shape.
 
-import ./heap { CellHeap, Full, Root, no_cell }
-
-pub type Side = left | right
+import ./heap { CellHeap, Full, Root, Side, no_cell }
 
 // A handle on a tree, which has to be released or made part of a larger tree.
 pub unique type CellTree<Item: Plain> { root: Root } must finish

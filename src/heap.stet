@@ -11,6 +11,8 @@ internal type Link = u32
 
 internal const no_cell: Link = 0
 
+pub type Side = left | right
+
 // Links have 32 bits.
 pub type Capacity = Int where 0 <= it <= 0xffff_ffff
 
@@ -133,6 +135,22 @@ internal fn CellHeap.move_root(edit self, edit root: Root, to: Link) {
 internal fn CellHeap.visit(edit self, link: Link) -> Cell<Item> {
   @meter.count_step()
   @cells[link]
+}
+
+// Overwrites a link, and leaves the counts of holders to the caller.
+internal fn CellHeap.set_child(edit self, link: Link, side: Side, child: Link) {
+  require link < @cells.size and @cells[link].holders == 1
+
+  @meter.count_step()
+  @cells[link].children[Int(side)] = child
+}
+
+internal fn CellHeap.set_entry(edit self, link: Link, key: Int, item: Item) {
+  require link < @cells.size and @cells[link].holders == 1
+
+  @meter.count_step()
+  @cells[link].key = key
+  @cells[link].item = item
 }
 
 // Passes each key and item of a structure to `visit`, from left to right. The way back up is kept

@@ -1,0 +1,84 @@
+import ./helpers { expect_nothing_lost, no_room }
+
+fn items(array: CellArray<Int>, edit heap: CellHeap<Int>) -> List<Int> {
+  var found = List<Int>()
+  array.each(edit heap, item => found.push(item))
+  found
+}
+
+test "an array that was never shared can be changed in a full heap" {
+  size = each(0..35)
+  var heap = CellHeap<Int>.new(size, 0)
+  var array = CellArray<Int>.filled_by(edit heap, size / 2, index => index)
+  for index in size / 2..size {
+    array.push(edit heap, index) catch _ { no_room() }
+  }
+
+  expect items(array, edit heap) == List.filled_by(size, index => index)
+  expect array.push(edit heap, 0) fails Full { needed: 1, available: 0 }
+
+  for index in 0..size {
+    array.set(edit heap, index, -index) catch _ { no_room() }
+  }
+
+  for index in 0..size { expect array.get(edit heap, index) == -index }
+  for index in [Int.min_value(), -1, size] { expect array.get(edit heap, index) is none }
+  for index in reverse 0..size {
+    expect (array.pop(edit heap) catch _ { no_room() }) == -index
+  }
+
+  expect (array.pop(edit heap) catch _ { no_room() }) is none
+  array.release(edit heap)
+  expect_nothing_lost(edit heap)
+}
+
+test "a new version copies only the cells on the way to its change" {
+  var heap = CellHeap<Int>.new(7 + 3, 0)
+  before = CellArray<Int>.of(edit heap, [0, 1, 2, 3, 4, 5, 6])
+  var after = before.share(edit heap)
+  after.set(edit heap, 4, 40) catch _ { no_room() }
+  after.set(edit heap, 5, 50) catch _ { no_room() }
+  expect items(before, edit heap) == [0, 1, 2, 3, 4, 5, 6]
+  before.release(edit heap)
+  expect heap.tidy(100) == 3
+  expect items(after, edit heap) == [0, 1, 2, 3, 40, 50, 6]
+  after.release(edit heap)
+  expect_nothing_lost(edit heap)
+}
+
+test "a change that's a cell short takes none" {
+  var heap = CellHeap<Int>.new(7 + 2, 0)
+  before = CellArray<Int>.filled_by(edit heap, 7, index => index)
+  var after = before.share(edit heap)
+  expect after.set(edit heap, 4, 40) fails Full { needed: 3, available: 2 }
+  expect heap.free_cells() == 2 and after.get(edit heap, 4) == 4
+  before.release(edit heap)
+  after.release(edit heap)
+  expect_nothing_lost(edit heap)
+}
+
+test "cells that are shared only with garbage don't make a change fail" {
+  var heap = CellHeap<Int>.new(31 + 1, 0)
+  before = CellArray<Int>.filled_by(edit heap, 31, index => index)
+  var after = before.share(edit heap)
+  after.set(edit heap, 15, -15) catch _ { no_room() }
+
+  // The old top cell is the only spare one, and it still holds both halves of the array.
+  before.release(edit heap)
+  expect after.set(edit heap, 0, -1) succeeds
+  expect after.get(edit heap, 0) == -1
+  after.release(edit heap)
+  expect_nothing_lost(edit heap)
+}
+
+test "an array that doesn't fit takes nothing, and asks for no items" {
+  var heap = CellHeap<Int>.new(4, 0)
+  size = each(5, 1 << 56)
+  array = CellArray<Int>.filled_by(edit heap, size, _ => panic("asked")) catch full {
+    expect full == Full { needed: size, available: 4 } and heap.free_cells() == 4
+    return
+  }
+
+  array.release(edit heap)
+  panic("the array shouldn't fit")
+}
