@@ -5,6 +5,7 @@ pub module
 
 import ./src/cell_array
 import ./src/cell_list
+import ./src/cell_map
 import ./src/cell_tree
 import ./src/heap
 import ./src/meter
@@ -16,5 +17,6 @@ pub type Steps = meter.Steps
 
 pub type CellArray<Item: Plain> = cell_array.CellArray<Item>
 pub type CellList<Item: Plain> = cell_list.CellList<Item>
+pub type CellMap<Item: Plain> = cell_map.CellMap<Item>
 pub type CellTree<Item: Plain> = cell_tree.CellTree<Item>
 pub type Side = heap.Side

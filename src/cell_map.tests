@@ -1,0 +1,93 @@
+import ./helpers { expect_nothing_lost, no_room }
+
+fn entries(map: CellMap<Int>, edit heap: CellHeap<Int>) -> Map<Int, Int> {
+  var found = Map<Int, Int>()
+  map.each(edit heap, (key, item) => { found[key] = item })
+  expect found.size == map.size
+  found
+}
+
+fn map_of(edit heap: CellHeap<Int>, keys: [Int]) -> CellMap<Int> {
+  var map = CellMap<Int>.new(edit heap)
+  for item, key in keys {
+    map.put(edit heap, key, item) catch _ { no_room() }
+  }
+
+  map
+}
+
+test "a map agrees with a Map, and needs one cell for each key" (
+  added: List<Int>,
+  removed: List<Int>,
+) {
+  var heap = CellHeap<Int>.new(Set.of(added).size, 0), model = Map<Int, Int>()
+  for item, key in added { model[key] = item }
+  var map = map_of(edit heap, added)
+  for key in removed + added {
+    expect entries(map, edit heap) == model
+    expect map.get(edit heap, key) == model.get(key)
+    item = map.remove(edit heap, key) catch _ { no_room() }
+    expect item == model.swap_remove(key)
+  }
+
+  map.release(edit heap)
+  expect_nothing_lost(edit heap)
+}
+
+test "dropping a huge map costs the same as dropping one number" {
+  size = each(1, 50_000)
+  var heap = CellHeap<Int>.new(size, 0)
+  map = map_of(edit heap, List.filled_by(size, key => key))
+  map.release(edit heap)
+  expect heap.steps().last == 1
+}
+
+test "a shared map in a full heap refuses each change, and stays as it was" {
+  var heap = CellHeap<Int>.new(3, 0)
+  before = map_of(edit heap, [10, 20, 30])
+  var after = before.share(edit heap)
+  expect after.put(edit heap, 40, 9) fails Full { .. }
+  expect after.put(edit heap, 10, 9) fails Full { needed: 1, available: 0 }
+  expect after.remove(edit heap, 10) fails Full { .. }
+  expect entries(after, edit heap) == Map.of_pairs([(10, 0), (20, 1), (30, 2)])
+
+  before.release(edit heap)
+  expect after.remove(edit heap, 10) succeeds
+  after.release(edit heap)
+  expect_nothing_lost(edit heap)
+}
+
+const inverse_factor: u64 = 0xf1de_83e1_9937_733d
+
+expect hash_factor *% inverse_factor == 1
+
+// Makes 65 keys that form one chain, as each one's hash has one more bit of `last_hash`.
+fn worst_keys(last_hash: u64) -> List<Int> {
+  hashes = List.filled_by(64, level => last_hash ^ (u64(1) << (63 - level))) + [last_hash]
+  hashes.map(hash => Int.wrap(hash *% inverse_factor))
+}
+
+test "the deepest map that there can be is searched, copied and changed" (last_hash: u64) {
+  keys = worst_keys(last_hash)
+  var heap = CellHeap<Int>.new(2 * 65, 0)
+  before = map_of(edit heap, keys)
+  expect before.get(edit heap, keys[64]) == 64
+  expect heap.steps().last == 65
+
+  var model = entries(before, edit heap), after = before.share(edit heap)
+  if each(true, false) {
+    expect after.put(edit heap, keys[64], -1) succeeds
+    model[keys[64]] = -1
+  }
+
+  expect after.remove(edit heap, keys[0]) succeeds
+  _ = model.swap_remove(keys[0])
+  for item, key in keys {
+    expect before.get(edit heap, key) == item
+    expect after.get(edit heap, key) == model.get(key)
+  }
+
+  before.release(edit heap)
+  after.release(edit heap)
+  expect_nothing_lost(edit heap)
+}
