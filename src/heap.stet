@@ -84,6 +84,26 @@ pub fn CellHeap.free_cells(self) -> Size { @free.size }
 // How many dead top cells are waiting. It's 0 exactly when there's no garbage.
 pub fn CellHeap.queued_cells(self) -> Size { @queue.size }
 
+// Counts all of the garbage, including what hangs beneath the queue, and frees none. It takes up to
+// six steps for each cell that it counts, so it's for a status screen and not for a control loop.
+pub fn CellHeap.count_garbage(edit self) -> Size {
+  @meter.start_call()
+
+  // Release what the garbage holds, to see which cells would die.
+  queued = replace(edit @queue, Stack {})
+  var rest = copy queued, beneath = Stack {}
+  while rest.size > 0 { @release_children(rest.pop(@cells)) }
+  while @queue.size > 0 {
+    link = @dequeue()
+    beneath.push(edit @cells, link)
+  }
+
+  @restore_holds(queued)
+  @restore_holds(beneath)
+  @queue = queued
+  queued.size + beneath.size
+}
+
 pub fn CellHeap.steps(self) -> Steps { @meter.steps() }
 
 pub fn CellHeap.reset_steps(edit self) { @meter = Meter.new() }
@@ -213,12 +233,23 @@ internal fn CellHeap.release(edit self, link: Link) {
 
 // Takes a cell off the queue, and releases its children.
 fn CellHeap.dequeue(edit self) -> Link {
-  @meter.count_step()
   link = @queue.pop(@cells)
-  [left, right] = @cells[link].children
+  @release_children(link)
+  link
+}
+
+fn CellHeap.release_children(edit self, link: Link) {
+  [left, right] = @visit(link).children
   @release(right)
   @release(left)
-  link
+}
+
+// Undoes `release_children` for each of these cells.
+fn CellHeap.restore_holds(edit self, parents: Stack) {
+  var rest = parents
+  while rest.size > 0 {
+    for child in @visit(rest.pop(@cells)).children { @hold(child) }
+  }
 }
 
 fn CellHeap.steps_to_dequeue(self) -> Int {

@@ -69,4 +69,26 @@ test "making room finds the garbage beneath the queue" {
   expect heap.make_room(16) fails Full { needed: 16, available: 15 }
 }
 
+test "all of the garbage is counted, and counting frees none" {
+  var heap = heap_of_garbage(5)
+  for waiting in reverse 0..=31 {
+    queued = heap.queued_cells()
+    expect heap.count_garbage() == waiting
+    expect heap.steps().last <= 6 * waiting
+    expect heap.queued_cells() == queued and heap.free_cells() == 0
+    if waiting > 0 { _ = grow(edit heap, 1) }
+  }
+}
+
+test "a cell that garbage holds twice is counted once, and only if nothing else holds it" {
+  var heap = CellHeap<Int>.new(4, 0)
+  child = grow(edit heap, 2)
+  heap.hold(child)
+  heap.hold(child)
+  heap.release(heap.allocate(0, [child, child]))
+  expect heap.count_garbage() == 1
+  heap.release(child)
+  expect heap.count_garbage() == 4
+}
+
 expect "{Full { needed: 1, available: 0 }}" == "the heap is full: 1 cell needed, 0 available"
