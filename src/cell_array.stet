@@ -18,7 +18,7 @@ import ./route { Route }
 
 // A handle on an array, which has to be released. A change moves this handle to a new version, and
 // other handles keep theirs.
-pub unique type CellArray<Item: Plain> { root: Root, pub readonly size: Size } must finish
+pub unique type CellArray<Item: Plain> { internal root: Root, pub readonly size: Size } must finish
 
 // Makes an empty array, which takes no cell.
 pub fn CellArray.new(edit heap: CellHeap<Item>) -> CellArray<Item> {

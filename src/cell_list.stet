@@ -4,7 +4,7 @@ import ./heap { CellHeap, Full, Root, no_cell }
 
 // A handle on a list, which has to be released. A change moves this handle to a new version, and
 // other handles keep theirs.
-pub unique type CellList<Item: Plain> { root: Root, pub readonly size: Size } must finish
+pub unique type CellList<Item: Plain> { internal root: Root, pub readonly size: Size } must finish
 
 // Makes an empty list, which takes no cell.
 pub fn CellList.new(edit heap: CellHeap<Item>) -> CellList<Item> {

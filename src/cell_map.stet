@@ -13,7 +13,7 @@ const hash_factor: u64 = 0x9e37_79b9_7f4a_7c15
 
 // A handle on a map, which has to be released. A change moves this handle to a new version, and
 // other handles keep theirs.
-pub unique type CellMap<Item: Plain> { root: Root, pub readonly size: Size } must finish
+pub unique type CellMap<Item: Plain> { internal root: Root, pub readonly size: Size } must finish
 
 // Makes an empty map, which takes no cell.
 pub fn CellMap.new(edit heap: CellHeap<Item>) -> CellMap<Item> {

@@ -3,7 +3,7 @@
 import ./heap { CellHeap, Full, Root, Side, no_cell }
 
 // A handle on a tree, which has to be released or made part of a larger tree.
-pub unique type CellTree<Item: Plain> { root: Root } must finish
+pub unique type CellTree<Item: Plain> { internal root: Root } must finish
 
 // Makes an empty tree, which takes no cell.
 pub fn CellTree.new(edit heap: CellHeap<Item>) -> CellTree<Item> {

@@ -1,0 +1,152 @@
+// Keeps structures of every kind in one small heap, and checks the rules after each action. What's
+// reachable is found by following links from the handles, without looking at any count.
+
+import random
+import ./heap { Cell, CellHeap, Full, Link, no_cell }
+import ./helpers { expect_nothing_lost, no_room }
+import ./twins { Kind, Twin }
+
+const slot_count = 4
+
+type Slot = Int where 0 <= it < slot_count
+type Small = Int where 0 <= it < 24
+
+type Action =
+  | build(Slot, Kind, Small)
+  | share(Slot, Slot)
+  | write(Slot, Small, Int)
+  | remove(Slot, Small)
+  | tidy(Small)
+
+type World { heap: CellHeap<Int>, slots: List<Twin> }
+
+fn World.new(capacity: Int) -> World {
+  var heap = CellHeap<Int>.new(capacity, 0), slots = List<Twin>()
+  for kind in Kind.all {
+    slots.push(Twin.new(edit heap, kind, []) catch _ { no_room() })
+  }
+
+  World { heap, slots }
+}
+
+fn World.finish(take self) {
+  var heap = take @heap
+  for twin in take @slots { twin.release(edit heap) }
+  expect_nothing_lost(edit heap)
+}
+
+fn World.act(edit self, action: Action) fails Full {
+  match action {
+    :build(slot, kind, size) =>
+      @store(slot, Twin.new(edit @heap, kind, List.filled_by(size, i => i)))
+    :share(source, slot) => @store(slot, @slots[source].share(edit @heap))
+    :write(slot, place, item) => @slots[slot].write(edit @heap, place, item)
+    :remove(slot, place) => @slots[slot].remove(edit @heap, place)
+    :tidy(offered) => {
+      _ = @heap.tidy(offered)
+      expect @heap.steps().last <= offered
+    }
+  }
+}
+
+fn World.store(edit self, slot: Slot, take twin: Twin) {
+  replace(edit @slots[slot], take twin).release(edit @heap)
+}
+
+fn World.count_reachable(edit self) -> Int {
+  var seen = Set<Link>(), waiting = List<Link>()
+  for slot in 0..slot_count { waiting.push(@slots[slot].top()) }
+  while waiting.pop() is some(link) {
+    if link == no_cell or seen.has(link) { continue }
+    seen.add(link)
+    waiting.extend(@heap.visit(link).children)
+  }
+
+  seen.size
+}
+
+fn World.snapshot(edit self) -> List<Cell<Int>> {
+  List.filled_by(@heap.capacity() + 1, link => @heap.visit(Link(link)))
+}
+
+// How many more cells would be reachable after an action, in a heap that has plenty.
+fn growth_with_room(history: [Action], action: Action) -> Int {
+  // What a new structure replaces is still held while it's built.
+  if action is :build(_, _, size) { return size }
+
+  var world = World.new(200)
+  for earlier in history {
+    world.act(earlier) catch _ { no_room() }
+  }
+
+  before = world.count_reachable()
+  world.act(action) catch _ { no_room() }
+  after = world.count_reachable()
+  world.finish()
+  after - before
+}
+
+// Takes an action, and checks that no cell changed without a step. Returns the refusal, if any.
+fn World.attempt(edit self, action: Action) -> Full? {
+  before = @snapshot()
+  @heap.reset_steps()
+  var refusal: Full? = none
+  @act(action) catch full { refusal = full }
+  steps = @heap.steps().total
+
+  var changed = 0
+  for link, cell in @snapshot() { changed += Int(cell != before[link]) }
+  expect changed <= steps
+  refusal
+}
+
+// Returns how many of the actions were refused.
+fn check_rules(capacity: Int, actions: [Action]) -> Int {
+  var world = World.new(capacity), accepted = List<Action>()
+  for action in actions {
+    reachable = world.count_reachable()
+    if world.attempt(action) is some(full) {
+      expect full.available == capacity - reachable
+      expect full.needed == growth_with_room(accepted, action) and full.needed > full.available
+      expect world.count_reachable() == reachable
+    } else {
+      accepted.push(action)
+    }
+
+    garbage = capacity - world.heap.free_cells() - world.count_reachable()
+    expect world.heap.count_garbage() == garbage
+    expect min(garbage, 1) <= world.heap.queued_cells() <= garbage
+    for slot in 0..slot_count { world.slots[slot].expect_alike(edit world.heap) }
+  }
+
+  world.finish()
+  actions.size - accepted.size
+}
+
+test "the rules hold after every action" (capacity: Small, actions: List<Action>) {
+  _ = check_rules(capacity, actions)
+}
+
+fn random_action(edit rng: random.Rng) -> Action {
+  slot = rng.below(slot_count)
+  number = rng.below(24)
+  match rng.below(16) {
+    0 | 1 => :build(slot, Kind.all[rng.below(Kind.all.size)], number)
+    2 | 3 => :share(rng.below(slot_count), slot)
+    4 => :tidy(number)
+    5..=7 => :remove(slot, number)
+    else => :write(slot, number, rng.below(1000))
+  }
+}
+
+test "the rules hold through long runs in a crowded heap" {
+  set_time_limit(120s)
+  var refused = 0
+  for capacity in 10..60 {
+    var rng = random.new(u64(capacity))
+    refused += check_rules(capacity, List.filled_by(400, _ => random_action(edit rng)))
+  }
+
+  // Of 20,000 actions, plenty have to be refused and plenty accepted, or this shows little.
+  expect 1000 < refused < 10_000
+}

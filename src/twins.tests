@@ -1,0 +1,145 @@
+// Structures that are each paired with a plain value, which is changed in the same ways.
+
+import ./cell_array { CellArray }
+import ./cell_list { CellList }
+import ./cell_map { CellMap }
+import ./cell_tree { CellTree }
+import ./heap { CellHeap, Full, Link }
+
+pub type Kind = list | array | map | tree
+pub type PlainTree = empty | node(PlainTree, Int, PlainTree)
+
+pub type Twin =
+  | list(CellList<Int>, List<Int>)
+  | array(CellArray<Int>, List<Int>)
+  | map(CellMap<Int>, Map<Int, Int>)
+  | tree(CellTree<Int>, PlainTree)
+
+// Only lists and arrays can be built in one call, so the others start empty.
+pub fn Twin.new(edit heap: CellHeap<Int>, kind: Kind, items: [Int]) -> Twin fails Full {
+  match kind {
+    :list => :list(CellList<Int>.of(edit heap, items), copy items)
+    :array => :array(CellArray<Int>.of(edit heap, items), copy items)
+    :map => :map(CellMap<Int>.new(edit heap), Map())
+    :tree => :tree(CellTree<Int>.new(edit heap), :empty)
+  }
+}
+
+pub fn Twin.share(self, edit heap: CellHeap<Int>) -> Twin {
+  match self {
+    :list(list, plain) => :list(list.share(edit heap), plain)
+    :array(array, plain) => :array(array.share(edit heap), plain)
+    :map(map, plain) => :map(map.share(edit heap), plain)
+    :tree(tree, plain) => :tree(tree.share(edit heap), plain)
+  }
+}
+
+pub fn Twin.release(take self, edit heap: CellHeap<Int>) {
+  match take self {
+    :list(list, _) => list.release(edit heap)
+    :array(array, _) => array.release(edit heap)
+    :map(map, _) => map.release(edit heap)
+    :tree(tree, _) => tree.release(edit heap)
+  }
+
+  expect heap.steps().last <= 1
+}
+
+pub fn Twin.top(self) -> Link {
+  match self {
+    :list(list, _) => list.root.link
+    :array(array, _) => array.root.link
+    :map(map, _) => map.root.link
+    :tree(tree, _) => tree.root.link
+  }
+}
+
+// Adds or replaces an item. `place` chooses where, if there's a choice.
+pub fn Twin.write(edit self, edit heap: CellHeap<Int>, place: Int, item: Int) fails Full {
+  match edit self {
+    :list(list, plain) => {
+      list.push_front(edit heap, item)
+      expect heap.steps().last <= 3
+      plain.insert(0, item)
+    }
+    :array(array, plain) => if place < plain.size {
+      array.set(edit heap, place, item)
+      plain[place] = item
+    } else {
+      array.push(edit heap, item)
+      plain.push(item)
+    }
+    :map(map, plain) => {
+      map.put(edit heap, place, item)
+      plain[place] = item
+    }
+    :tree(tree, plain) => {
+      // The new top has the old tree on its left, and shares that tree's right side.
+      left = tree.share(edit heap)
+      var right = tree.share(edit heap)
+      if not right.is_empty() { right.descend(edit heap, :right) }
+      joined = CellTree<Int>.node(edit heap, take left, item, take right)
+      expect heap.steps().last <= 3
+      replace(edit tree, take joined).release(edit heap)
+      plain = :node(plain, item, plain.subtree(is_left: false))
+    }
+  }
+}
+
+pub fn Twin.remove(edit self, edit heap: CellHeap<Int>, place: Int) fails Full {
+  match edit self {
+    :list(list, plain) => {
+      expect list.pop_front(edit heap) == plain.first()
+      expect heap.steps().last <= 3
+      if not plain.is_empty() { plain.remove(0) }
+    }
+    :array(array, plain) => {
+      item = array.pop(edit heap)
+      expect item == plain.pop()
+    }
+    :map(map, plain) => {
+      item = map.remove(edit heap, place)
+      expect item == plain.swap_remove(place)
+    }
+    :tree(tree, plain) => if not tree.is_empty() {
+      is_left = place % 4 != 0
+      tree.descend(edit heap, if is_left { :left } else { :right })
+      expect heap.steps().last <= 3
+      plain = plain.subtree(is_left)
+    }
+  }
+}
+
+pub fn Twin.expect_alike(self, edit heap: CellHeap<Int>) {
+  var items = List<Int>()
+  match self {
+    :list(list, plain) => {
+      list.each(edit heap, item => items.push(item))
+      expect items == plain and list.size == plain.size
+    }
+    :array(array, plain) => {
+      array.each(edit heap, item => items.push(item))
+      expect items == plain and array.size == plain.size
+      for index, item in plain { expect array.get(edit heap, index) == item }
+    }
+    :map(map, plain) => {
+      map.each(edit heap, (_, item) => items.push(item))
+      expect items.sorted() == plain.values().sorted() and map.size == plain.size
+      for key, item in plain { expect map.get(edit heap, key) == item }
+    }
+    :tree(tree, plain) => {
+      tree.each(edit heap, item => items.push(item))
+      expect items == plain.items() and heap.steps().last == 2 * items.size
+    }
+  }
+}
+
+fn PlainTree.subtree(self, is_left: Bool) -> PlainTree {
+  :node(left, _, right) = self else return :empty
+  if is_left { left } else { right }
+}
+
+fn PlainTree.items(self) -> List<Int> {
+  :node(left, item, right) = self else return []
+  left.items() + [item] + right.items()
+}
