@@ -43,11 +43,15 @@ pub fn CellArray.filled_by(
 
 // Returns a second handle on the same cells, in one step.
 pub fn CellArray.share(self, edit heap: CellHeap<Item>) -> CellArray<Item> {
+  claim heap.steps().last <= 1
+
   CellArray { root: heap.share_root(@root), size: @size }
 }
 
 // Gives the array up, in one step.
 pub fn CellArray.release(take self, edit heap: CellHeap<Item>) {
+  claim heap.steps().last <= 1
+
   CellArray { root, .. } = take self
   heap.release_root(root)
 }
@@ -115,14 +119,17 @@ fn route_to_last<Item: Plain>(edit heap: CellHeap<Item>, root: Root, size: Size)
   route
 }
 
-// Builds the tree for the indexes from `start` up to `end`. It recurses once for each bit of the
-// size.
+// Builds the tree for the indexes from `start` up to `end`.
+// allow(deep-input): Each level has a size with fewer bits, and a heap's has at most 32.
 fn build<Item: Plain>(
   edit heap: CellHeap<Item>,
   start: Int,
   end: Int,
   item_at: fn(Int) -> Item,
 ) -> Link {
+  require start <= end
+  decreases end - start
+
   if start == end { return no_cell }
   top = start + (1 << (u64(end - start).bit_width() - 1)) - 1
   left = build(edit heap, start, top, item_at)

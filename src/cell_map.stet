@@ -22,11 +22,15 @@ pub fn CellMap.new(edit heap: CellHeap<Item>) -> CellMap<Item> {
 
 // Returns a second handle on the same cells, in one step.
 pub fn CellMap.share(self, edit heap: CellHeap<Item>) -> CellMap<Item> {
+  claim heap.steps().last <= 1
+
   CellMap { root: heap.share_root(@root), size: @size }
 }
 
 // Gives the map up, in one step.
 pub fn CellMap.release(take self, edit heap: CellHeap<Item>) {
+  claim heap.steps().last <= 1
+
   CellMap { root, .. } = take self
   heap.release_root(root)
 }

@@ -110,6 +110,11 @@ pub fn CellHeap.reset_steps(edit self) { @meter = Meter.new() }
 
 // Offers spare time, in which garbage is taken apart. Returns how many cells were freed.
 pub fn CellHeap.tidy(edit self, max_steps: Int) -> Size {
+  claim @steps().last <= max(max_steps, 0)
+
+  // It stops only when there's no garbage, or too little time for another cell.
+  claim @queued_cells() == 0 or @steps().last + 3 > max_steps
+
   @meter.start_call()
   free_before = @free.size
   while @queue.size > 0 and @meter.last + @steps_to_dequeue() <= max_steps { @free_one() }
@@ -194,6 +199,10 @@ internal fn CellHeap.walk<Item: Plain, E>(edit self, root: Root, visit: fn(Int, 
 // Makes sure that the next `needed` calls of `allocate` will find cells. A change calls this before
 // it touches anything, so a refused one has nothing to undo.
 internal fn CellHeap.make_room(edit self, needed: Size) fails Full {
+  claim fails == (@free.size + @queue.size < needed)
+  claim if fails { @queue.size == 0 }
+  claim if needed <= 1 { identical(self, old self) }
+
   while @free.size + @queue.size < needed {
     if @queue.size == 0 { fail Full { needed, available: @free.size } }
     @free_one()

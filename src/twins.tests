@@ -64,9 +64,11 @@ pub fn Twin.write(edit self, edit heap: CellHeap<Int>, place: Int, item: Int) fa
     }
     :array(array, plain) => if place < plain.size {
       array.set(edit heap, place, item)
+      expect heap.steps().last <= array_step_limit(plain.size)
       plain[place] = item
     } else {
       array.push(edit heap, item)
+      expect heap.steps().last <= array_step_limit(plain.size)
       plain.push(item)
     }
     :map(map, plain) => {
@@ -95,6 +97,7 @@ pub fn Twin.remove(edit self, edit heap: CellHeap<Int>, place: Int) fails Full {
     }
     :array(array, plain) => {
       item = array.pop(edit heap)
+      expect heap.steps().last <= array_step_limit(plain.size)
       expect item == plain.pop()
     }
     :map(map, plain) => {
@@ -133,6 +136,8 @@ pub fn Twin.expect_alike(self, edit heap: CellHeap<Int>) {
     }
   }
 }
+
+fn array_step_limit(size: Size) -> Int { 14 * (u64(size).bit_width() + 1) }
 
 fn PlainTree.subtree(self, is_left: Bool) -> PlainTree {
   :node(left, _, right) = self else return :empty

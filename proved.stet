@@ -1,0 +1,62 @@
+// This file is only here for its proofs. They use the compiler's own measure of work, which counts
+// loop iterations and bytes copied, so they would catch work that the heap's meter left out.
+
+import cost
+import ./trickle { CellArray, CellHeap, CellList, CellMap, CellTree, Full }
+
+pub fn release_one_of_each(
+  edit heap: CellHeap<Int>,
+  take list: CellList<Int>,
+  take array: CellArray<Int>,
+  take map: CellMap<Int>,
+  take tree: CellTree<Int>,
+) {
+  claim cost.steps() <= 20
+  claim never allocates
+  claim never frees
+
+  list.release(edit heap)
+  array.release(edit heap)
+  map.release(edit heap)
+  tree.release(edit heap)
+}
+
+pub fn request_list_cell(edit heap: CellHeap<Int>, edit list: CellList<Int>, item: Int) fails Full {
+  claim cost.steps() <= 20
+  claim never allocates
+  claim never frees
+
+  list.push_front(edit heap, item)
+}
+
+pub fn request_tree_cell(
+  edit heap: CellHeap<Int>,
+  take left: CellTree<Int>,
+  item: Int,
+  take right: CellTree<Int>,
+) -> CellTree<Int> fails Full {
+  claim cost.steps() <= 20
+  claim never allocates
+  claim never frees
+
+  CellTree<Int>.node(edit heap, take left, item, take right)
+}
+
+// The system's allocator could pause the program, so the other changes keep away from it too.
+pub fn change_and_tidy(
+  edit heap: CellHeap<Int>,
+  edit array: CellArray<Int>,
+  edit map: CellMap<Int>,
+  number: Int,
+) fails Full {
+  claim never allocates
+  claim never frees
+
+  array.push(edit heap, number)
+  array.set(edit heap, 0, number)
+  _ = array.pop(edit heap)
+  map.put(edit heap, number, number)
+  _ = map.remove(edit heap, number)
+  _ = heap.count_garbage()
+  _ = heap.tidy(number)
+}
