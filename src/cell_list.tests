@@ -11,7 +11,7 @@ test "a list gives its items back in order, even in a full heap" (numbers: List<
   var list = CellList<Int>.of(edit heap, numbers)
   expect list.size == numbers.size and items(list, edit heap) == numbers
   for number in numbers {
-    expect list.first(edit heap) == number
+    expect list.first(edit heap) == number and heap.steps().last == 1
     expect list.pop_front(edit heap) == number
   }
 

@@ -46,7 +46,7 @@ test "descending keeps only the subtree" {
   expect heap.tidy(100) == 4
   expect items(tree, edit heap) == [4, 5, 6]
   tree.descend(edit heap, :left)
-  expect tree.item(edit heap) == 4
+  expect tree.item(edit heap) == 4 and heap.steps().last == 1
   tree.descend(edit heap, :left)
   expect tree.is_empty() and tree.item(edit heap) is none
   tree.release(edit heap)

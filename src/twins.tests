@@ -17,12 +17,15 @@ pub type Twin =
 
 // Only lists and arrays can be built in one call, so the others start empty.
 pub fn Twin.new(edit heap: CellHeap<Int>, kind: Kind, items: [Int]) -> Twin fails Full {
-  match kind {
+  twin: Twin = match kind {
     :list => :list(CellList<Int>.of(edit heap, items), copy items)
     :array => :array(CellArray<Int>.of(edit heap, items), copy items)
     :map => :map(CellMap<Int>.new(edit heap), Map())
     :tree => :tree(CellTree<Int>.new(edit heap), :empty)
   }
+
+  expect heap.steps().last <= 6 * items.size
+  twin
 }
 
 pub fn Twin.share(self, edit heap: CellHeap<Int>) -> Twin {
@@ -123,7 +126,10 @@ pub fn Twin.expect_alike(self, edit heap: CellHeap<Int>) {
     :array(array, plain) => {
       array.each(edit heap, item => items.push(item))
       expect items == plain and array.size == plain.size
-      for index, item in plain { expect array.get(edit heap, index) == item }
+      for index, item in plain {
+        expect array.get(edit heap, index) == item
+        expect heap.steps().last <= u64(plain.size).bit_width()
+      }
     }
     :map(map, plain) => {
       map.each(edit heap, (_, item) => items.push(item))
