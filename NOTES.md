@@ -12,3 +12,10 @@
 5. No cell is ever lost: once I've released everything, I can use every cell again.
 6. Tidying never takes more steps than I offered.
 7. The numbers that I'm shown, of steps and of garbage, are true.
+
+## Other rules
+- A new cell is taken from the garbage before the free cells, and the newest garbage goes first.
+- A call that needs several cells first takes apart enough garbage to be sure of them. So a refused call leaves no earlier garbage waiting, and `Full` says exactly how many cells were needed and available.
+- Reading a size, a count of cells or the steps isn't a call to the meter, and leaves `last` as it was. `count_garbage` is one.
+- `get` returns none for an index that's out of range.
+- A heap has at most 2^32 - 1 cells, and a cell at most that many holders.
