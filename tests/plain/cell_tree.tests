@@ -1,0 +1,74 @@
+// Immutable binary trees of any shape.
+
+import ./heap { CellHeap, Full, Root, Side, no_cell }
+
+// A handle on a tree, which has to be released or made part of a larger tree.
+pub unique type CellTree<Item: Plain> { internal root: Root } must finish
+
+// Makes an empty tree, which takes no cell.
+pub fn CellTree.new(edit heap: CellHeap<Item>) -> CellTree<Item> {
+  CellTree { root: heap.start_structure() }
+}
+
+pub fn CellTree.leaf(edit heap: CellHeap<Item>, item: Item) -> CellTree<Item> fails Full {
+  left = CellTree<Item>.new(edit heap)
+  right = CellTree<Item>.new(edit heap)
+  CellTree<Item>.node(edit heap, take left, item, take right)
+}
+
+// Joins two trees under one new cell. If there's no cell for it, both trees are released.
+pub fn CellTree.node(
+  edit heap: CellHeap<Item>,
+  take left: CellTree<Item>,
+  item: Item,
+  take right: CellTree<Item>,
+) -> CellTree<Item> fails Full {
+  CellTree { root: left_root } = take left
+  CellTree { root: right_root } = take right
+  heap.check_owns(left_root)
+  heap.check_owns(right_root)
+
+  var root = heap.start_structure()
+  heap.make_room(1) catch full {
+    heap.release(left_root.link)
+    heap.release(right_root.link)
+    fail full
+  }
+
+  root.link = heap.allocate(item, [left_root.link, right_root.link])
+  CellTree { root }
+}
+
+// Returns a second handle on the same cells, in one step.
+pub fn CellTree.share(self, edit heap: CellHeap<Item>) -> CellTree<Item> {
+  CellTree { root: heap.share_root(@root) }
+}
+
+// Gives the tree up, in one step.
+pub fn CellTree.release(take self, edit heap: CellHeap<Item>) {
+  CellTree { root } = take self
+  heap.release_root(root)
+}
+
+pub fn CellTree.is_empty(self) -> Bool { @root.link == no_cell }
+
+// The item in the top cell, or none if the tree is empty.
+pub fn CellTree.item(self, edit heap: CellHeap<Item>) -> Item? {
+  heap.start_call(@root)
+  if @is_empty() { none } else { heap.visit(@root.link).item }
+}
+
+// Moves this handle down to a subtree, and gives up the rest. To keep the rest, share it first.
+pub fn CellTree.descend(edit self, edit heap: CellHeap<Item>, side: Side) {
+  require not @is_empty()
+
+  heap.start_call(@root)
+  child = heap.visit(@root.link).children[Int(side)]
+  heap.move_root(edit @root, child)
+}
+
+// Passes each item to `visit`, from left to right, and stops if that fails.
+pub fn CellTree.each<Item: Plain, E>(self, edit heap: CellHeap<Item>, visit: fn(Item) fails E)
+    fails E {
+  heap.walk(@root, (_, item) => visit(item))
+}
