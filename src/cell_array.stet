@@ -16,6 +16,8 @@
 import ./heap { CellHeap, Full, Link, Root, no_cell }
 import ./route { Route }
 
+const all_right = ~u64(0)
+
 // A handle on an array, which has to be released. A change moves this handle to a new version, and
 // other handles keep theirs.
 pub unique type CellArray<Item: Plain> { internal root: Root, pub readonly size: Size } must finish
@@ -43,14 +45,14 @@ pub fn CellArray.filled_by(
 
 // Returns a second handle on the same cells, in one step.
 pub fn CellArray.share(self, edit heap: CellHeap<Item>) -> CellArray<Item> {
-  claim heap.steps().last <= 1
+  tested claim heap.steps().last <= 1
 
   CellArray { root: heap.share_root(@root), size: @size }
 }
 
 // Gives the array up, in one step.
 pub fn CellArray.release(take self, edit heap: CellHeap<Item>) {
-  claim heap.steps().last <= 1
+  tested claim heap.steps().last <= 1
 
   CellArray { root, .. } = take self
   heap.release_root(root)
@@ -60,33 +62,32 @@ pub fn CellArray.release(take self, edit heap: CellHeap<Item>) {
 pub fn CellArray.get(self, edit heap: CellHeap<Item>, index: Int) -> Item? {
   heap.start_call(@root)
   if not 0 <= index < @size { return none }
-  var cell = heap.visit(@root.link)
-  while cell.key != index { cell = heap.visit(cell.children[Int(index > cell.key)]) }
-  cell.item
+  var (sides, cells) = way_to(index, @size), link = @root.link
+  for _ in 1..cells {
+    link = heap.visit(link).children[sides >> 63]
+    sides = sides <<% 1
+  }
+
+  heap.visit(link).item
 }
 
 pub fn CellArray.set(edit self, edit heap: CellHeap<Item>, index: Int, item: Item) fails Full {
   require 0 <= index < @size
 
   heap.start_call(@root)
-  var route = Route.new(@root)
-  loop {
-    cell = heap.visit(route.end)
-    route.pass(cell, if index > cell.key { :right } else { :left })
-    if cell.key == index { break }
-  }
-
+  (sides, cells) = way_to(index, @size)
+  var route = Route.past(@root, sides, cells)
   route.prepare_change(edit heap, edit @root)
-  heap.set_entry(route.parent, index, item)
+  heap.set_entry(route.parent, 0, item)
 }
 
 pub fn CellArray.push(edit self, edit heap: CellHeap<Item>, item: Item) fails Full {
   heap.start_call(@root)
-  var route = route_to_last(edit heap, @root, @size + 1)
-  route.prepare_change(edit heap, edit @root, new_cells: 1)
+  var route = route_to_last(@root, @size + 1)
+  route.prepare_change(edit heap, edit @root, adds_cell: true)
 
   // Like a carry in binary, the new cell gathers up the rest of the right edge.
-  last = heap.allocate(item, [route.end, no_cell], key: @size)
+  last = heap.allocate(item, [route.end, no_cell])
   route.attach(edit heap, edit @root, last)
   @size += 1
 }
@@ -95,7 +96,7 @@ pub fn CellArray.push(edit self, edit heap: CellHeap<Item>, item: Item) fails Fu
 pub fn CellArray.pop(edit self, edit heap: CellHeap<Item>) -> Item? fails Full {
   heap.start_call(@root)
   if @size == 0 { return none }
-  var route = route_to_last(edit heap, @root, @size)
+  var route = route_to_last(@root, @size)
   route.prepare_change(edit heap, edit @root)
 
   last = heap.visit(route.end)
@@ -112,11 +113,24 @@ pub fn CellArray.each<Item: Plain, E>(self, edit heap: CellHeap<Item>, visit: fn
   heap.walk(@root, (_, item) => visit(item))
 }
 
+// The sides that lead to an index, from the highest bit down, and how many cells are on that way,
+// with its own. Since these come from the size alone, a search never has to compare keys.
+fn way_to(index: Int, size: Size) -> (u64, Int) {
+  require 0 <= index < size
+
+  // The highest bit in which they differ says which cell of the right edge the index is under.
+  height = u64(index ^ size).bit_width()
+  right_turns = (u64(size) >> height).count_ones()
+
+  // Counted from 1, a place in a full tree is its way in binary, and then a 1 and some 0s.
+  place = u64(index + 1)
+  sides = ~(all_right >> right_turns) | ((place <<% (64 - height)) >> right_turns)
+  (sides, right_turns + height - place.trailing_zeros())
+}
+
 // The route to the place of the last item in an array of `size` items.
-fn route_to_last<Item: Plain>(edit heap: CellHeap<Item>, root: Root, size: Size) -> Route {
-  var route = Route.new(root)
-  for _ in 1..u64(size).count_ones() { route.pass(heap.visit(route.end), :right) }
-  route
+fn route_to_last(root: Root, size: Size) -> Route {
+  Route.past(root, all_right, u64(size).count_ones() - 1)
 }
 
 // Builds the tree for the indexes from `start` up to `end`.
@@ -135,5 +149,5 @@ fn build<Item: Plain>(
   left = build(edit heap, start, top, item_at)
   item = item_at(top)
   right = build(edit heap, top + 1, end, item_at)
-  heap.allocate(item, [left, right], key: top)
+  heap.allocate(item, [left, right])
 }

@@ -4,8 +4,8 @@
 // side to take at each level. That needs no rebalancing, and since no two keys have the same hash,
 // no choice of keys can make a search visit more than 65 cells.
 
-import ./heap { CellHeap, Full, Root, Side, no_cell }
-import ./route { Route, side_of_bit }
+import ./heap { Cell, CellHeap, Full, Link, Root, no_cell }
+import ./route { Route }
 
 // This is 2^64 over the golden ratio, which spreads runs of keys evenly. It has to be odd, or two
 // keys could have the same hash.
@@ -22,14 +22,14 @@ pub fn CellMap.new(edit heap: CellHeap<Item>) -> CellMap<Item> {
 
 // Returns a second handle on the same cells, in one step.
 pub fn CellMap.share(self, edit heap: CellHeap<Item>) -> CellMap<Item> {
-  claim heap.steps().last <= 1
+  tested claim heap.steps().last <= 1
 
   CellMap { root: heap.share_root(@root), size: @size }
 }
 
 // Gives the map up, in one step.
 pub fn CellMap.release(take self, edit heap: CellHeap<Item>) {
-  claim heap.steps().last <= 1
+  tested claim heap.steps().last <= 1
 
   CellMap { root, .. } = take self
   heap.release_root(root)
@@ -37,38 +37,34 @@ pub fn CellMap.release(take self, edit heap: CellHeap<Item>) {
 
 pub fn CellMap.get(self, edit heap: CellHeap<Item>, key: Int) -> Item? {
   heap.start_call(@root)
-  var route = Route.new(@root)
-  search(edit heap, edit route, key)
+  (try search(edit heap, @root, key, (_, _) => {})).item
 }
 
 // Adds an entry, or replaces the item of a key that's already there.
 pub fn CellMap.put(edit self, edit heap: CellHeap<Item>, key: Int, item: Item) fails Full {
   heap.start_call(@root)
-  var route = Route.new(@root)
-  if search(edit heap, edit route, key) is none {
-    route.prepare_change(edit heap, edit @root, new_cells: 1)
-    entry = heap.allocate(item, [no_cell, no_cell], key)
-    route.attach(edit heap, edit @root, entry)
-    @size += 1
-  } else {
-    // The key's own cell will change, so the route has to pass it, on either side.
-    route.pass(heap.visit(route.end), :left)
-    route.prepare_change(edit heap, edit @root)
+  var route = Route.past_key(@root, hash_of(key), key)
+  route.prepare_change(edit heap, edit @root)
+  if route.has_arrived() {
     heap.set_entry(route.parent, key, item)
+  } else {
+    route.attach(edit heap, edit @root, heap.allocate(item, [no_cell, no_cell], key))
+    @size += 1
   }
 }
 
 // Removes an entry and returns its item. It needs cells only if the map shares some.
 pub fn CellMap.remove(edit self, edit heap: CellHeap<Item>, key: Int) -> Item? fails Full {
   heap.start_call(@root)
-  var route = Route.new(@root)
-  item = try search(edit heap, edit route, key)
+  var route = Route.past(@root, sides: 0, cells: 0)
+  entry = try search(edit heap, @root, key, (cell, side) => route.extend(cell, side))
 
   // Any leaf beneath the entry can take its place, since their hashes start alike.
-  var leaf = heap.visit(route.end)
+  var leaf = heap.visit(entry.link)
   while leaf.children != [no_cell, no_cell] {
-    route.pass(leaf, if leaf.children[0] != no_cell { :left } else { :right })
-    leaf = heap.visit(route.end)
+    side = Int(leaf.children[0] == no_cell)
+    route.extend(leaf, side)
+    leaf = heap.visit(leaf.children[side])
   }
 
   route.prepare_change(edit heap, edit @root)
@@ -76,13 +72,12 @@ pub fn CellMap.remove(edit self, edit heap: CellHeap<Item>, key: Int) -> Item? f
   route.attach(edit heap, edit @root, no_cell)
   if leaf.key != key {
     // The entry's cell may have been copied, so find it again.
-    route = Route.new(@root)
-    _ = search(edit heap, edit route, key)
-    heap.set_entry(route.end, leaf.key, leaf.item)
+    moved = search(edit heap, @root, key, (_, _) => {}) else panic("the entry is still there")
+    heap.set_entry(moved.link, leaf.key, leaf.item)
   }
 
   @size -= 1
-  item
+  entry.item
 }
 
 // Passes each key and item to `visit`, in no particular order, and stops if that fails.
@@ -91,14 +86,25 @@ pub fn CellMap.each<Item: Plain, E>(self, edit heap: CellHeap<Item>, visit: fn(I
   heap.walk(@root, visit)
 }
 
-// Takes a new route to the key's cell and returns its item, or else to the vacant place for it.
-fn search<Item: Plain>(edit heap: CellHeap<Item>, edit route: Route, key: Int) -> Item? {
-  var hash = u64.wrap(key) *% hash_factor
-  while route.end != no_cell {
-    cell = heap.visit(route.end)
-    if cell.key == key { return cell.item }
-    route.pass(cell, side_of_bit(hash, 63))
-    hash = hash <<% 1
+fn hash_of(key: Int) -> u64 { u64.wrap(key) *% hash_factor }
+
+type Entry<Item: Plain> { link: Link, item: Item }
+
+// Finds a key's cell, and tells `pass` of each link that it follows, as a cell and a side.
+inline fn search<Item: Plain>(
+  edit heap: CellHeap<Item>,
+  root: Root,
+  key: Int,
+  pass: fn(Cell<Item>, Int),
+) -> Entry<Item>? {
+  var sides = hash_of(key), link = root.link
+  while link != no_cell {
+    cell = heap.visit(link)
+    if cell.key == key { return Entry { link, item: cell.item } }
+    side = Int(sides >> 63)
+    link = cell.children[side]
+    if link != no_cell { pass(cell, side) }
+    sides = sides <<% 1
   }
 
   none

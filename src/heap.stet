@@ -110,10 +110,10 @@ pub fn CellHeap.reset_steps(edit self) { @meter = Meter.new() }
 
 // Offers spare time, in which garbage is taken apart. Returns how many cells were freed.
 pub fn CellHeap.tidy(edit self, max_steps: Int) -> Size {
-  claim @steps().last <= max(max_steps, 0)
+  tested claim @steps().last <= max(max_steps, 0)
 
   // It stops only when there's no garbage, or too little time for another cell.
-  claim @queued_cells() == 0 or @steps().last + 3 > max_steps
+  tested claim @queued_cells() == 0 or @steps().last + 3 > max_steps
 
   @meter.start_call()
   free_before = @free.size
@@ -156,6 +156,12 @@ internal fn CellHeap.move_root(edit self, edit root: Root, to: Link) {
   @release(replace(edit root.link, to))
 }
 
+// How many cells can be allocated without taking more garbage apart first.
+internal fn CellHeap.spare_cells(self) -> Int { @free.size + @queue.size }
+
+// This is part of the step that then visits the cell.
+internal fn CellHeap.is_shared(self, link: Link) -> Bool { @cells[link].holders > 1 }
+
 // Reads a cell.
 internal fn CellHeap.visit(edit self, link: Link) -> Cell<Item> {
   @meter.count_step()
@@ -163,11 +169,11 @@ internal fn CellHeap.visit(edit self, link: Link) -> Cell<Item> {
 }
 
 // Overwrites a link, and leaves the counts of holders to the caller.
-internal fn CellHeap.set_child(edit self, link: Link, side: Side, child: Link) {
+internal fn CellHeap.set_child(edit self, link: Link, side: Int, child: Link) {
   require link < @cells.size and @cells[link].holders == 1
 
   @meter.count_step()
-  @cells[link].children[Int(side)] = child
+  @cells[link].children[side] = child
 }
 
 internal fn CellHeap.set_entry(edit self, link: Link, key: Int, item: Item) {
@@ -199,9 +205,9 @@ internal fn CellHeap.walk<Item: Plain, E>(edit self, root: Root, visit: fn(Int, 
 // Makes sure that the next `needed` calls of `allocate` will find cells. A change calls this before
 // it touches anything, so a refused one has nothing to undo.
 internal fn CellHeap.make_room(edit self, needed: Size) fails Full {
-  claim fails == (@free.size + @queue.size < needed)
-  claim if fails { @queue.size == 0 }
-  claim if needed <= 1 { identical(self, old self) }
+  tested claim fails == (@free.size + @queue.size < needed)
+  tested claim if fails { @queue.size == 0 }
+  tested claim if needed <= 1 { identical(self, old self) }
 
   while @free.size + @queue.size < needed {
     if @queue.size == 0 { fail Full { needed, available: @free.size } }

@@ -3,56 +3,73 @@
 // A change writes only to cells that no other handle can reach. It uses those that are already its
 // own in place, and copies the others, so a structure that was never shared needs no spare cells.
 
-import ./heap { Cell, CellHeap, Full, Link, Root, Side, no_cell }
+import ./heap { Cell, CellHeap, Full, Link, Root, no_cell }
 
-// It can pass up to 65 cells.
+// No map has more levels than this, and an array has fewer.
+internal const max_levels = 65
+
 internal type Route {
   // The cell that it has come to, or no_cell if that place is vacant.
   pub readonly end: Link,
   // The last cell that it passed, and the side that it took there.
   pub readonly parent: Link = no_cell,
-  side: Side = :left,
-  // One bit for each side that it took before that, with the latest in the lowest.
-  earlier_sides: u64 = 0,
-  pub readonly passed: Size = 0,
-  // How many of the passed cells have a second holder, or are beneath one that has.
-  shared: Size = 0,
+  side: Int = 0,
+  // One bit for each side that it has yet to take, with the next in the highest.
+  sides: u64,
+  cells_left: Int,
+  // It stops early, once it has passed the cell that has this key.
+  key: Int? = none,
 }
 
-internal fn Route.new(root: Root) -> Route { Route { end: root.link } }
-
-// Goes on past `cell`, which is what's at the route's end.
-internal fn Route.pass<Item: Plain>(edit self, cell: Cell<Item>, side: Side) {
-  self = Route {
-    end: cell.children[Int(side)],
-    parent: @end,
-    side,
-    earlier_sides: (@earlier_sides << 1) | u64(Int(@side)),
-    passed: @passed + 1,
-    shared: @shared + Int((@shared > 0) | (cell.holders > 1)),
-  }
+// A route that passes a known number of cells.
+internal fn Route.past(root: Root, sides: u64, cells: Int) -> Route {
+  Route { end: root.link, sides, cells_left: cells }
 }
 
-// Makes the passed cells safe to change, and makes room for `new_cells` more. If the heap hasn't
-// enough for both, it takes none.
-internal fn Route.prepare_change<Item: Plain>(
+// A route that passes the key's cell, or else ends at the vacant place for it.
+internal fn Route.past_key(root: Root, sides: u64, key: Int) -> Route {
+  Route { end: root.link, sides, cells_left: max_levels + 1, key }
+}
+
+// Lengthens a route by a cell that the caller has just visited. If nothing so far is shared, the
+// route passes it at once, and won't visit it again.
+internal inline fn Route.extend<Item: Plain>(edit self, cell: Cell<Item>, side: Int) {
+  @sides |= u64(side) << (63 - @cells_left)
+  @cells_left += 1
+  if @cells_left == 1 and cell.holders == 1 { @pass(cell) }
+}
+
+// Whether it has passed the cell that it was meant to, and hasn't just come to a vacant place.
+internal fn Route.has_arrived(self) -> Bool { @cells_left == 0 }
+
+// Follows the route, and makes the cells that it passes safe to change. It makes room for one more
+// if `adds_cell` is set or the key isn't found. If the heap hasn't enough for both, it takes none.
+internal inline fn Route.prepare_change<Item: Plain>(
   edit self,
   edit heap: CellHeap<Item>,
   edit root: Root,
-  new_cells: Size = 0,
+  adds_cell: Bool = false,
 ) fails Full {
-  heap.make_room(@shared + new_cells) catch _ {
-    // Some cells may have been shared only with garbage. That's all gone now, so count again.
-    self = @retrace(edit heap, root)
-    heap.make_room(@shared + new_cells)
+  @pass_own_cells(edit heap)
+
+  // With plenty of room, there's no need to go down the route twice.
+  if not @is_over() and heap.spare_cells() <= max_levels {
+    self = @after_making_room(edit heap, adds_cell)
   }
 
-  if @shared > 0 { self = @copy_shared(edit heap, edit root) }
+  if @is_over() { return heap.make_room(@new_cells(adds_cell)) }
+
+  // The first shared cell loses a holder. Those beneath it are still held by their own parents.
+  first_shared = @end
+  @pass_copy(edit heap, edit root)
+  heap.release(first_shared)
+  while not @is_over() { @pass_copy(edit heap, edit root) }
+  heap.hold(@end)
 }
 
 // Puts `link` at the end of a prepared route. The caller gives up a hold on it, and gets the hold
 // on the cell that was there.
-internal fn Route.attach<Item: Plain>(
+internal inline fn Route.attach<Item: Plain>(
   edit self,
   edit heap: CellHeap<Item>,
   edit root: Root,
@@ -62,37 +79,54 @@ internal fn Route.attach<Item: Plain>(
   @end = link
 }
 
-fn Route.side_at(self, level: Int) -> Side {
-  if level == @passed - 1 { return @side }
-  side_of_bit(@earlier_sides, @passed - 2 - level)
+fn Route.is_over(self) -> Bool { @has_arrived() or @end == no_cell }
+
+fn Route.new_cells(self, adds_cell: Bool) -> Size { Int(adds_cell or not @has_arrived()) }
+
+// Goes on past `cell`, which is what's at the route's end.
+inline fn Route.pass<Item: Plain>(edit self, cell: Cell<Item>) {
+  @parent = @end
+  @side = Int(@sides >> 63)
+  @end = cell.children[@side]
+  @sides = @sides <<% 1
+  @cells_left = if @key == cell.key { 0 } else { @cells_left - 1 }
 }
 
-internal fn side_of_bit(bits: u64, at: Int) -> Side {
-  if (bits >> at) & 1 == 0 { :left } else { :right }
+// Stops at the first cell that has a second holder.
+inline fn Route.pass_own_cells<Item: Plain>(edit self, edit heap: CellHeap<Item>) {
+  while not @is_over() and not heap.is_shared(@end) { @pass(heap.visit(@end)) }
 }
 
-fn Route.retrace<Item: Plain>(self, edit heap: CellHeap<Item>, root: Root) -> Route {
-  var route = Route.new(root)
-  for level in 0..@passed { route.pass(heap.visit(route.end), @side_at(level)) }
-  route
+// Puts a copy in place of the cell at the route's end, and goes on past it. The copy doesn't yet
+// hold the next cell, which will usually be replaced too.
+inline fn Route.pass_copy<Item: Plain>(edit self, edit heap: CellHeap<Item>, edit root: Root) {
+  cell = heap.visit(@end)
+  heap.hold(cell.children[1 - Int(@sides >> 63)])
+  @attach(edit heap, edit root, heap.allocate(cell.item, cell.children, cell.key))
+  @pass(cell)
 }
 
-// Returns the same route, through copies of its shared cells. Each copy gives the next cell a
-// second holder, so that one is copied in turn.
-fn Route.copy_shared<Item: Plain>(self, edit heap: CellHeap<Item>, edit root: Root) -> Route {
-  var route = Route.new(root)
-  for level in 0..@passed {
-    original = route.end
-    cell = heap.visit(original)
-    if cell.holders > 1 {
-      for child in cell.children { heap.hold(child) }
-      duplicate = heap.allocate(cell.item, cell.children, cell.key)
-      route.attach(edit heap, edit root, duplicate)
-      heap.release(original)
-    }
-
-    route.pass(Cell { ..cell, holders: 1 }, @side_at(level))
+// Makes room to copy the rest of the route. That frees garbage, which may be all that some cells
+// were shared with, so the route that it returns may have come further.
+fn Route.after_making_room<Item: Plain>(self, edit heap: CellHeap<Item>, adds_cell: Bool) -> Route
+    fails Full {
+  var route = self
+  heap.make_room(route.cells_needed(edit heap, adds_cell)) catch _ {
+    route.pass_own_cells(edit heap)
+    heap.make_room(route.cells_needed(edit heap, adds_cell))
   }
 
+  route.pass_own_cells(edit heap)
   route
+}
+
+fn Route.cells_needed<Item: Plain>(self, edit heap: CellHeap<Item>, adds_cell: Bool) -> Size {
+  if @key is none { return @cells_left + Int(adds_cell) }
+  var rest = self, copies = 0
+  while not rest.is_over() {
+    rest.pass(heap.visit(rest.end))
+    copies += 1
+  }
+
+  copies + rest.new_cells(adds_cell)
 }
