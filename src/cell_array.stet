@@ -68,7 +68,7 @@ pub fn CellArray.get(self, edit heap: CellHeap<Item>, index: Int) -> Item? {
     sides = sides <<% 1
   }
 
-  heap.visit(link).item
+  heap.visit_item(link)
 }
 
 pub fn CellArray.set(edit self, edit heap: CellHeap<Item>, index: Int, item: Item) fails Full {
@@ -78,7 +78,7 @@ pub fn CellArray.set(edit self, edit heap: CellHeap<Item>, index: Int, item: Ite
   (sides, cells) = way_to(index, @size)
   var route = Route.past(@root, sides, cells)
   route.prepare_change(edit heap, edit @root)
-  heap.set_entry(route.parent, 0, item)
+  heap.set_item(route.parent, item)
 }
 
 pub fn CellArray.push(edit self, edit heap: CellHeap<Item>, item: Item) fails Full {
@@ -100,17 +100,18 @@ pub fn CellArray.pop(edit self, edit heap: CellHeap<Item>) -> Item? fails Full {
   route.prepare_change(edit heap, edit @root)
 
   last = heap.visit(route.end)
+  item = heap.contents_of(route.end).item
   heap.hold(last.children[0])
   heap.release(route.end)
   route.attach(edit heap, edit @root, last.children[0])
   @size -= 1
-  last.item
+  item
 }
 
 // Passes each item to `visit`, from first to last, and stops if that fails.
 pub fn CellArray.each<Item: Plain, E>(self, edit heap: CellHeap<Item>, visit: fn(Item) fails E)
     fails E {
-  heap.walk(@root, (_, item) => visit(item))
+  heap.walk(@root, visit)
 }
 
 // The sides that lead to an index, from the highest bit down, and how many cells are on that way,

@@ -35,7 +35,7 @@ pub fn CellList.release(take self, edit heap: CellHeap<Item>) {
 
 pub fn CellList.first(self, edit heap: CellHeap<Item>) -> Item? {
   heap.start_call(@root)
-  if @size == 0 { none } else { heap.visit(@root.link).item }
+  if @size == 0 { none } else { heap.visit_item(@root.link) }
 }
 
 pub fn CellList.push_front(edit self, edit heap: CellHeap<Item>, item: Item) fails Full {
@@ -54,14 +54,21 @@ pub fn CellList.pop_front(edit self, edit heap: CellHeap<Item>) -> Item? {
 
   heap.start_call(@root)
   if @size == 0 { return none }
-  first = heap.visit(@root.link)
-  heap.move_root(edit @root, first.children[1])
+  rest = heap.visit(@root.link).children[1]
+  item = heap.contents_of(@root.link).item
+  heap.move_root(edit @root, rest)
   @size -= 1
-  first.item
+  item
 }
 
 // Passes each item to `visit`, from first to last, and stops if that fails.
 pub fn CellList.each<Item: Plain, E>(self, edit heap: CellHeap<Item>, visit: fn(Item) fails E)
     fails E {
-  heap.walk(@root, (_, item) => visit(item))
+  heap.start_call(@root)
+  var link = @root.link
+  while link != no_cell {
+    rest = heap.visit(link).children[1]
+    visit(heap.contents_of(link).item)
+    link = rest
+  }
 }

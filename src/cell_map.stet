@@ -4,12 +4,17 @@
 // side to take at each level. That needs no rebalancing, and since no two keys have the same hash,
 // no choice of keys can make a search visit more than 65 cells.
 
-import ./heap { Cell, CellHeap, Full, Link, Root, no_cell }
-import ./route { Route }
+import ./heap { Cell, CellHeap, Contents, Full, Link, Root, no_cell }
+import ./route { Route, max_levels }
 
 // This is 2^64 over the golden ratio, which spreads runs of keys evenly. It has to be odd, or two
 // keys could have the same hash.
 const hash_factor: u64 = 0x9e37_79b9_7f4a_7c15
+
+// A cell keeps only its key's hash, which this turns back into the key.
+const inverse_factor: u64 = 0xf1de_83e1_9937_733d
+
+expect hash_factor *% inverse_factor == 1
 
 // A handle on a map, which has to be released. A change moves this handle to a new version, and
 // other handles keep theirs.
@@ -37,18 +42,21 @@ pub fn CellMap.release(take self, edit heap: CellHeap<Item>) {
 
 pub fn CellMap.get(self, edit heap: CellHeap<Item>, key: Int) -> Item? {
   heap.start_call(@root)
-  (try search(edit heap, @root, key, (_, _) => {})).item
+  heap.contents_of(try search(edit heap, @root, hash_of(key), (_, _) => {})).item
 }
 
 // Adds an entry, or replaces the item of a key that's already there.
 pub fn CellMap.put(edit self, edit heap: CellHeap<Item>, key: Int, item: Item) fails Full {
   heap.start_call(@root)
-  var route = Route.past_key(@root, hash_of(key), key)
+  hash = hash_of(key)
+  var route = Route.past_key(@root, hash)
   route.prepare_change(edit heap, edit @root)
   if route.has_arrived() {
-    heap.set_entry(route.parent, key, item)
+    heap.set_item(route.parent, item)
   } else {
-    route.attach(edit heap, edit @root, heap.allocate(item, [no_cell, no_cell], key))
+    contents = Contents { item, word: u32.wrap(hash) }
+    entry = heap.allocate_entry(u32(hash >> 32), contents, [no_cell, no_cell])
+    route.attach(edit heap, edit @root, entry)
     @size += 1
   }
 }
@@ -56,51 +64,69 @@ pub fn CellMap.put(edit self, edit heap: CellHeap<Item>, key: Int, item: Item) f
 // Removes an entry and returns its item. It needs cells only if the map shares some.
 pub fn CellMap.remove(edit self, edit heap: CellHeap<Item>, key: Int) -> Item? fails Full {
   heap.start_call(@root)
+  hash = hash_of(key)
   var route = Route.past(@root, sides: 0, cells: 0)
-  entry = try search(edit heap, @root, key, (cell, side) => route.extend(cell, side))
+  entry = try search(edit heap, @root, hash, (cell, side) => route.extend(cell, side))
+  item = heap.contents_of(entry).item
 
   // Any leaf beneath the entry can take its place, since their hashes start alike.
-  var leaf = heap.visit(entry.link)
+  var leaf_link = entry, leaf = heap.visit(entry)
   while leaf.children != [no_cell, no_cell] {
     side = Int(leaf.children[0] == no_cell)
     route.extend(leaf, side)
-    leaf = heap.visit(leaf.children[side])
+    leaf_link = leaf.children[side]
+    leaf = heap.visit(leaf_link)
   }
 
+  leaf_contents = heap.contents_of(leaf_link)
   route.prepare_change(edit heap, edit @root)
   heap.release(route.end)
   route.attach(edit heap, edit @root, no_cell)
-  if leaf.key != key {
+  if leaf_link != entry {
     // The entry's cell may have been copied, so find it again.
-    moved = search(edit heap, @root, key, (_, _) => {}) else panic("the entry is still there")
-    heap.set_entry(moved.link, leaf.key, leaf.item)
+    moved = search(edit heap, @root, hash, (_, _) => {}) else panic("the entry is still there")
+    heap.set_entry(moved, leaf.word, leaf_contents)
   }
 
   @size -= 1
-  entry.item
+  item
 }
 
 // Passes each key and item to `visit`, in no particular order, and stops if that fails.
 pub fn CellMap.each<Item: Plain, E>(self, edit heap: CellHeap<Item>, visit: fn(Int, Item) fails E)
     fails E {
-  heap.walk(@root, visit)
+  // The heap's own walk would overwrite the hashes.
+  heap.start_call(@root)
+  var ancestors = [no_cell; max_levels], depth = 0, link = @root.link
+  while link != no_cell or depth > 0 {
+    if link != no_cell {
+      ancestors[depth] = link
+      depth += 1
+      link = heap.visit(link).children[0]
+    } else {
+      depth -= 1
+      entry = ancestors[depth]
+      link = heap.visit(entry).children[1]
+      visit(key_of(heap.hash_of(entry)), heap.contents_of(entry).item)
+    }
+  }
 }
 
 fn hash_of(key: Int) -> u64 { u64.wrap(key) *% hash_factor }
 
-type Entry<Item: Plain> { link: Link, item: Item }
+fn key_of(hash: u64) -> Int { Int.wrap(hash *% inverse_factor) }
 
 // Finds a key's cell, and tells `pass` of each link that it follows, as a cell and a side.
 inline fn search<Item: Plain>(
   edit heap: CellHeap<Item>,
   root: Root,
-  key: Int,
-  pass: fn(Cell<Item>, Int),
-) -> Entry<Item>? {
-  var sides = hash_of(key), link = root.link
+  hash: u64,
+  pass: fn(Cell, Int),
+) -> Link? {
+  var sides = hash, link = root.link
   while link != no_cell {
     cell = heap.visit(link)
-    if cell.key == key { return Entry { link, item: cell.item } }
+    if heap.has_hash(link, hash) { return link }
     side = Int(sides >> 63)
     link = cell.children[side]
     if link != no_cell { pass(cell, side) }

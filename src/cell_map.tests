@@ -57,10 +57,6 @@ test "a shared map in a full heap refuses each change, and stays as it was" {
   expect_nothing_lost(edit heap)
 }
 
-const inverse_factor: u64 = 0xf1de_83e1_9937_733d
-
-expect hash_factor *% inverse_factor == 1
-
 // Makes 65 keys that form one chain, as each one's hash has one more bit of `last_hash`.
 fn worst_keys(last_hash: u64) -> List<Int> {
   hashes = List.filled_by(64, level => last_hash ^ (u64(1) << (63 - level))) + [last_hash]

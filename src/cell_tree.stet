@@ -65,7 +65,7 @@ pub fn CellTree.is_empty(self) -> Bool { @root.link == no_cell }
 // The item in the top cell, or none if the tree is empty.
 pub fn CellTree.item(self, edit heap: CellHeap<Item>) -> Item? {
   heap.start_call(@root)
-  if @is_empty() { none } else { heap.visit(@root.link).item }
+  if @is_empty() { none } else { heap.visit_item(@root.link) }
 }
 
 // Moves this handle down to a subtree, and gives up the rest. To keep the rest, share it first.
@@ -81,5 +81,5 @@ pub fn CellTree.descend(edit self, edit heap: CellHeap<Item>, side: Side) {
 // Passes each item to `visit`, from left to right, and stops if that fails.
 pub fn CellTree.each<Item: Plain, E>(self, edit heap: CellHeap<Item>, visit: fn(Item) fails E)
     fails E {
-  heap.walk(@root, (_, item) => visit(item))
+  heap.walk(@root, visit)
 }

@@ -16,33 +16,37 @@ pub type Side = left | right
 // Links have 32 bits.
 pub type Capacity = Int where 0 <= it <= 0xffff_ffff
 
-internal data Cell<Item: Plain> {
+// The part of a cell that a search or a release reads. Items are kept apart, so that four of these
+// fit in a line of the processor's cache, whatever the item is.
+internal data Cell {
   // How many handles and cells point here. A queued cell still counts as holding its children.
   holders: u32 = 0,
-  // The next cell of the free list or the queue. While a cell is held, a walk may use this field.
-  next: Link = no_cell,
+  // In a map, this is the high half of the key's hash. In a cell that's free or queued, or that a
+  // walk of an array or a tree has passed, it's the next link of that stack.
+  word: u32 = 0,
   children: [Link; 2] = [no_cell, no_cell],
-  key: Int = 0,
-  item: Item,
 }
+
+// The rest of a cell. In a map, `word` is the low half of the key's hash.
+internal data Contents<Item: Plain> { item: Item, word: u32 = 0 }
 
 // What a structure's handle holds: its top cell, and which heap that's in.
 internal data Root { heap_id: u32, link: Link }
 
-// A stack that's linked through the cells' `next` fields, so it needs no memory of its own.
+// A stack that's linked through the cells' words, so it needs no memory of its own.
 type Stack { top: Link = no_cell, size: Size = 0 }
 
-fn Stack.push<Item: Plain>(edit self, edit cells: [Cell<Item>], link: Link) {
-  cells[link].next = @top
+fn Stack.push(edit self, edit cells: [Cell], link: Link) {
+  cells[link].word = @top
   @top = link
   @size += 1
 }
 
-fn Stack.pop<Item: Plain>(edit self, cells: [Cell<Item>]) -> Link {
+fn Stack.pop(edit self, cells: [Cell]) -> Link {
   require @size > 0
 
   link = @top
-  @top = cells[link].next
+  @top = cells[link].word
   @size -= 1
   link
 }
@@ -50,7 +54,8 @@ fn Stack.pop<Item: Plain>(edit self, cells: [Cell<Item>]) -> Link {
 // A heap whose cells each hold one Item. It takes all of its memory when it's made.
 pub unique type CellHeap<Item: Plain> {
   id: u32,
-  cells: List<Cell<Item>>,
+  cells: List<Cell>,
+  contents: List<Contents<Item>>,
   free: Stack,
   // The newest cell leaves the queue first, since it's the likeliest to be in the cache.
   queue: Stack = Stack {},
@@ -71,9 +76,9 @@ pub Full is Shown {
 //
 // Give heaps of the same Item different ids. Passing a structure the wrong heap is then a panic.
 pub fn CellHeap.new(capacity: Capacity, blank: Item, id: u32 = 0) -> CellHeap<Item> {
-  var cells = List.filled(capacity + 1, Cell { item: blank }), free = Stack {}
+  var cells = List.filled(capacity + 1, Cell {}), free = Stack {}
   for link in reverse 1..=capacity { free.push(edit cells, Link(link)) }
-  CellHeap { id, cells, free }
+  CellHeap { id, cells, contents: List.filled(capacity + 1, Contents { item: blank }), free }
 }
 
 pub fn CellHeap.capacity(self) -> Int { @cells.size - 1 }
@@ -163,9 +168,28 @@ internal fn CellHeap.spare_cells(self) -> Int { @free.size + @queue.size }
 internal fn CellHeap.is_shared(self, link: Link) -> Bool { @cells[link].holders > 1 }
 
 // Reads a cell.
-internal fn CellHeap.visit(edit self, link: Link) -> Cell<Item> {
+internal fn CellHeap.visit(edit self, link: Link) -> Cell {
   @meter.count_step()
   @cells[link]
+}
+
+// Reads the rest of a cell that's being visited.
+internal fn CellHeap.contents_of(self, link: Link) -> Contents<Item> { @contents[link] }
+
+// The hash of the key in a map's cell that's being visited.
+internal fn CellHeap.hash_of(self, link: Link) -> u64 {
+  (u64(@cells[link].word) << 32) | @contents[link].word
+}
+
+// This reads the cell's contents only if the high half matches.
+internal fn CellHeap.has_hash(self, link: Link, hash: u64) -> Bool {
+  @cells[link].word == hash >> 32 and @contents[link].word == u32.wrap(hash)
+}
+
+// Visits a cell only for its item.
+internal fn CellHeap.visit_item(edit self, link: Link) -> Item {
+  @meter.count_step()
+  @contents[link].item
 }
 
 // Overwrites a link, and leaves the counts of holders to the caller.
@@ -176,18 +200,24 @@ internal fn CellHeap.set_child(edit self, link: Link, side: Int, child: Link) {
   @cells[link].children[side] = child
 }
 
-internal fn CellHeap.set_entry(edit self, link: Link, key: Int, item: Item) {
+internal fn CellHeap.set_item(edit self, link: Link, item: Item) {
   require link < @cells.size and @cells[link].holders == 1
 
   @meter.count_step()
-  @cells[link].key = key
-  @cells[link].item = item
+  @contents[link].item = item
 }
 
-// Passes each key and item of a structure to `visit`, from left to right. The way back up is kept
-// in the cells, so any depth will do. Shared cells are safe too, since none is its own ancestor.
-internal fn CellHeap.walk<Item: Plain, E>(edit self, root: Root, visit: fn(Int, Item) fails E)
-    fails E {
+internal fn CellHeap.set_entry(edit self, link: Link, word: u32, contents: Contents<Item>) {
+  require link < @cells.size and @cells[link].holders == 1
+
+  @meter.count_step()
+  @cells[link].word = word
+  @contents[link] = contents
+}
+
+// Passes each item of an array or a tree to `visit`, from left to right. The way back up is kept in
+// the cells, so any depth will do. Shared cells are safe too, since none is its own ancestor.
+internal fn CellHeap.walk<Item: Plain, E>(edit self, root: Root, visit: fn(Item) fails E) fails E {
   @start_call(root)
   var ancestors = Stack {}, link = root.link
   while link != no_cell or ancestors.size > 0 {
@@ -195,9 +225,9 @@ internal fn CellHeap.walk<Item: Plain, E>(edit self, root: Root, visit: fn(Int, 
       ancestors.push(edit @cells, link)
       link = @visit(link).children[0]
     } else {
-      cell = @visit(ancestors.pop(@cells))
-      visit(cell.key, cell.item)
-      link = cell.children[1]
+      ancestor = ancestors.pop(@cells)
+      link = @visit(ancestor).children[1]
+      visit(@contents[ancestor].item)
     }
   }
 }
@@ -216,7 +246,17 @@ internal fn CellHeap.make_room(edit self, needed: Size) fails Full {
 }
 
 // Returns a cell with one holder, which takes over the caller's holds on `children`.
-internal fn CellHeap.allocate(edit self, item: Item, children: [Link; 2], key: Int = 0) -> Link {
+internal fn CellHeap.allocate(edit self, item: Item, children: [Link; 2]) -> Link {
+  @allocate_entry(0, Contents { item }, children)
+}
+
+// The same, for a cell whose words matter.
+internal fn CellHeap.allocate_entry(
+  edit self,
+  word: u32,
+  contents: Contents<Item>,
+  children: [Link; 2],
+) -> Link {
   require @free.size + @queue.size > 0
 
   // Garbage goes first, so that it wears away even if no spare time is ever offered.
@@ -227,7 +267,8 @@ internal fn CellHeap.allocate(edit self, item: Item, children: [Link; 2], key: I
     @free.pop(@cells)
   }
 
-  @cells[link] = Cell { holders: 1, children, key, item }
+  @cells[link] = Cell { holders: 1, word, children }
+  @contents[link] = contents
   link
 }
 

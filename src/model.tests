@@ -2,7 +2,7 @@
 // reachable is found by following links from the handles, without looking at any count.
 
 import random
-import ./heap { Cell, CellHeap, Full, Link, no_cell }
+import ./heap { Cell, CellHeap, Contents, Full, Link, no_cell }
 import ./helpers { expect_nothing_lost, no_room }
 import ./twins { Kind, Twin }
 
@@ -65,8 +65,8 @@ fn World.count_reachable(edit self) -> Int {
   seen.size
 }
 
-fn World.snapshot(edit self) -> List<Cell<Int>> {
-  List.filled_by(@heap.capacity() + 1, link => @heap.visit(Link(link)))
+fn World.snapshot(edit self) -> List<(Cell, Contents<Int>)> {
+  List.filled_by(@heap.capacity() + 1, i => (@heap.visit(Link(i)), @heap.contents_of(Link(i))))
 }
 
 // How many more cells would be reachable after an action, in a heap that has plenty.

@@ -17,8 +17,8 @@ internal type Route {
   // One bit for each side that it has yet to take, with the next in the highest.
   sides: u64,
   cells_left: Int,
-  // It stops early, once it has passed the cell that has this key.
-  key: Int? = none,
+  // It stops early, once it has passed the map's cell that has this hash.
+  hash: u64? = none,
 }
 
 // A route that passes a known number of cells.
@@ -26,14 +26,14 @@ internal fn Route.past(root: Root, sides: u64, cells: Int) -> Route {
   Route { end: root.link, sides, cells_left: cells }
 }
 
-// A route that passes the key's cell, or else ends at the vacant place for it.
-internal fn Route.past_key(root: Root, sides: u64, key: Int) -> Route {
-  Route { end: root.link, sides, cells_left: max_levels + 1, key }
+// A route that passes the cell for a key's hash, or else ends at the vacant place for it.
+internal fn Route.past_key(root: Root, hash: u64) -> Route {
+  Route { end: root.link, sides: hash, cells_left: max_levels + 1, hash }
 }
 
 // Lengthens a route by a cell that the caller has just visited. If nothing so far is shared, the
 // route passes it at once, and won't visit it again.
-internal inline fn Route.extend<Item: Plain>(edit self, cell: Cell<Item>, side: Int) {
+internal inline fn Route.extend(edit self, cell: Cell, side: Int) {
   @sides |= u64(side) << (63 - @cells_left)
   @cells_left += 1
   if @cells_left == 1 and cell.holders == 1 { @pass(cell) }
@@ -84,25 +84,34 @@ fn Route.is_over(self) -> Bool { @has_arrived() or @end == no_cell }
 fn Route.new_cells(self, adds_cell: Bool) -> Size { Int(adds_cell or not @has_arrived()) }
 
 // Goes on past `cell`, which is what's at the route's end.
-inline fn Route.pass<Item: Plain>(edit self, cell: Cell<Item>) {
+inline fn Route.pass(edit self, cell: Cell) {
   @parent = @end
   @side = Int(@sides >> 63)
   @end = cell.children[@side]
   @sides = @sides <<% 1
-  @cells_left = if @key == cell.key { 0 } else { @cells_left - 1 }
+  @cells_left -= 1
+}
+
+// Visits the cell at the route's end, and returns it. If it has the key, it's the last to be
+// passed.
+inline fn Route.visit_end<Item: Plain>(edit self, edit heap: CellHeap<Item>) -> Cell {
+  cell = heap.visit(@end)
+  if @hash is some(hash) and heap.has_hash(@end, hash) { @cells_left = 1 }
+  cell
 }
 
 // Stops at the first cell that has a second holder.
 inline fn Route.pass_own_cells<Item: Plain>(edit self, edit heap: CellHeap<Item>) {
-  while not @is_over() and not heap.is_shared(@end) { @pass(heap.visit(@end)) }
+  while not @is_over() and not heap.is_shared(@end) { @pass(@visit_end(edit heap)) }
 }
 
 // Puts a copy in place of the cell at the route's end, and goes on past it. The copy doesn't yet
 // hold the next cell, which will usually be replaced too.
 inline fn Route.pass_copy<Item: Plain>(edit self, edit heap: CellHeap<Item>, edit root: Root) {
-  cell = heap.visit(@end)
+  cell = @visit_end(edit heap)
   heap.hold(cell.children[1 - Int(@sides >> 63)])
-  @attach(edit heap, edit root, heap.allocate(cell.item, cell.children, cell.key))
+  duplicate = heap.allocate_entry(cell.word, heap.contents_of(@end), cell.children)
+  @attach(edit heap, edit root, duplicate)
   @pass(cell)
 }
 
@@ -121,10 +130,10 @@ fn Route.after_making_room<Item: Plain>(self, edit heap: CellHeap<Item>, adds_ce
 }
 
 fn Route.cells_needed<Item: Plain>(self, edit heap: CellHeap<Item>, adds_cell: Bool) -> Size {
-  if @key is none { return @cells_left + Int(adds_cell) }
+  if @hash is none { return @cells_left + Int(adds_cell) }
   var rest = self, copies = 0
   while not rest.is_over() {
-    rest.pass(heap.visit(rest.end))
+    rest.pass(rest.visit_end(edit heap))
     copies += 1
   }
 
