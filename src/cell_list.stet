@@ -14,7 +14,10 @@ pub fn CellList.new(edit heap: CellHeap<Item>) -> CellList<Item> {
 pub fn CellList.of(edit heap: CellHeap<Item>, items: [Item]) -> CellList<Item> fails Full {
   var root = heap.start_structure()
   heap.make_room(items.size)
-  for item in reverse items { root.link = heap.allocate(item, [no_cell, root.link]) }
+  for item in reverse items {
+    root.link = heap.allocate_in_chain(item, [no_cell, root.link])
+  }
+
   CellList { root, size: items.size }
 }
 
@@ -44,7 +47,7 @@ pub fn CellList.push_front(edit self, edit heap: CellHeap<Item>, item: Item) fai
 
   heap.start_call(@root)
   heap.make_room(1)
-  @root.link = heap.allocate(item, [no_cell, @root.link])
+  @root.link = heap.allocate_in_chain(item, [no_cell, @root.link])
   @size += 1
 }
 
@@ -67,8 +70,9 @@ pub fn CellList.each<Item: Plain, E>(self, edit heap: CellHeap<Item>, visit: fn(
   heap.start_call(@root)
   var link = @root.link
   while link != no_cell {
-    rest = heap.visit(link).children[1]
+    cell = heap.visit(link)
+    heap.prefetch(cell.word)
     visit(heap.contents_of(link).item)
-    link = rest
+    link = cell.children[1]
   }
 }

@@ -41,7 +41,7 @@ pub fn CellTree.node(
     fail full
   }
 
-  root.link = heap.allocate(item, [left_root.link, right_root.link])
+  root.link = heap.allocate_in_chain(item, [left_root.link, right_root.link])
   CellTree { root }
 }
 

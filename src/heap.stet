@@ -21,8 +21,8 @@ pub type Capacity = Int where 0 <= it <= 0xffff_ffff
 internal data Cell {
   // How many handles and cells point here. A queued cell still counts as holding its children.
   holders: u32 = 0,
-  // In a map, this is the high half of the key's hash. In a cell that's free or queued, or that a
-  // walk of an array or a tree has passed, it's the next link of that stack.
+  // In a map, this is the high half of the key's hash, and in a list or a tree it's a cell to
+  // prefetch. In a cell that's free or queued, or that `walk` has passed, it's a stack's next link.
   word: u32 = 0,
   children: [Link; 2] = [no_cell, no_cell],
 }
@@ -51,6 +51,9 @@ fn Stack.pop(edit self, cells: [Cell]) -> Link {
   link
 }
 
+// How many cells ahead a list or a tree is prefetched.
+const prefetch_distance = 8
+
 // A heap whose cells each hold one Item. It takes all of its memory when it's made.
 pub unique type CellHeap<Item: Plain> {
   id: u32,
@@ -60,6 +63,9 @@ pub unique type CellHeap<Item: Plain> {
   // The newest cell leaves the queue first, since it's the likeliest to be in the cache.
   queue: Stack = Stack {},
   meter: Meter = Meter.new(),
+  // A ring of the cells that lists and trees took last.
+  recent: [Link; prefetch_distance] = [no_cell; prefetch_distance],
+  oldest_recent: Int = 0,
 }
 
 // A call needed more cells than were available, where all garbage counts as available.
@@ -250,6 +256,15 @@ internal fn CellHeap.allocate(edit self, item: Item, children: [Link; 2]) -> Lin
   @allocate_entry(0, Contents { item }, children)
 }
 
+// The same, for a list or a tree. These are usually walked and freed in the opposite order to how
+// they were built, so each cell notes one that was taken a little earlier, to be prefetched.
+internal fn CellHeap.allocate_in_chain(edit self, item: Item, children: [Link; 2]) -> Link {
+  link = @allocate_entry(@recent[@oldest_recent], Contents { item }, children)
+  @recent[@oldest_recent] = link
+  @oldest_recent = (@oldest_recent + 1) % prefetch_distance
+  link
+}
+
 // The same, for a cell whose words matter.
 internal fn CellHeap.allocate_entry(
   edit self,
@@ -284,7 +299,18 @@ internal fn CellHeap.release(edit self, link: Link) {
   if link == no_cell { return }
   @meter.count_step()
   @cells[link].holders -= 1
-  if @cells[link].holders == 0 { @queue.push(edit @cells, link) }
+  if @cells[link].holders == 0 {
+    @prefetch(@cells[link].word)
+    @queue.push(edit @cells, link)
+  }
+}
+
+// Has the processor start to load a cell. That changes nothing, so any guess will do.
+internal fn CellHeap.prefetch(self, guess: u32) {
+  // An address that's far outside the heap would be slow to look up.
+  link = min(Int(guess), @cells.size)
+  @cells.prefetch(link)
+  @contents.prefetch(link)
 }
 
 // Takes a cell off the queue, and releases its children.
