@@ -14,13 +14,18 @@
 //                                  0   2 4   6
 
 import ./heap { CellHeap, Full, Link, Root, no_cell }
+import ./item_cache { Tenant, no_tenant }
 import ./route { Route }
 
 const all_right = ~u64(0)
 
 // A handle on an array, which has to be released. A change moves this handle to a new version, and
 // other handles keep theirs.
-pub unique type CellArray<Item: Plain> { internal root: Root, pub readonly size: Size } must finish
+pub unique type CellArray<Item: Plain> {
+  internal root: Root,
+  pub readonly size: Size,
+  tenant: Tenant = no_tenant,
+} must finish
 
 // Makes an empty array, which takes no cell.
 pub fn CellArray.new(edit heap: CellHeap<Item>) -> CellArray<Item> {
@@ -39,8 +44,9 @@ pub fn CellArray.filled_by(
 ) -> CellArray<Item> fails Full {
   var root = heap.start_structure()
   heap.make_room(size)
-  root.link = build(edit heap, 0, size, item_at)
-  CellArray { root, size }
+  tenant = heap.cache.admit()
+  root.link = build(edit heap, tenant, 0, size, item_at)
+  CellArray { root, size, tenant }
 }
 
 // Returns a second handle on the same cells, in one step.
@@ -54,21 +60,18 @@ pub fn CellArray.share(self, edit heap: CellHeap<Item>) -> CellArray<Item> {
 pub fn CellArray.release(take self, edit heap: CellHeap<Item>) {
   tested claim heap.steps().last <= 1
 
-  CellArray { root, .. } = take self
+  CellArray { root, tenant, .. } = take self
   heap.release_root(root)
+  heap.cache.evict(tenant)
 }
 
 // Returns none if the index is out of range.
 pub fn CellArray.get(self, edit heap: CellHeap<Item>, index: Int) -> Item? {
   heap.start_call(@root)
   if not 0 <= index < @size { return none }
-  var (sides, cells) = way_to(index, @size), link = @root.link
-  for _ in 1..cells {
-    link = heap.visit(link).children[sides >> 63]
-    sides = sides <<% 1
-  }
-
-  heap.visit_item(link)
+  item = heap.cache.get(@tenant, index) else return @read_cell(edit heap, index)
+  heap.count_cache_hit()
+  item
 }
 
 pub fn CellArray.set(edit self, edit heap: CellHeap<Item>, index: Int, item: Item) fails Full {
@@ -79,6 +82,7 @@ pub fn CellArray.set(edit self, edit heap: CellHeap<Item>, index: Int, item: Ite
   var route = Route.past(@root, sides, cells)
   route.prepare_change(edit heap, edit @root)
   heap.set_item(route.parent, item)
+  heap.cache.write(edit @tenant, index, item)
 }
 
 pub fn CellArray.push(edit self, edit heap: CellHeap<Item>, item: Item) fails Full {
@@ -89,6 +93,7 @@ pub fn CellArray.push(edit self, edit heap: CellHeap<Item>, item: Item) fails Fu
   // Like a carry in binary, the new cell gathers up the rest of the right edge.
   last = heap.allocate(item, [route.end, no_cell])
   route.attach(edit heap, edit @root, last)
+  heap.cache.write(edit @tenant, @size, item)
   @size += 1
 }
 
@@ -105,6 +110,7 @@ pub fn CellArray.pop(edit self, edit heap: CellHeap<Item>) -> Item? fails Full {
   heap.release(route.end)
   route.attach(edit heap, edit @root, last.children[0])
   @size -= 1
+  heap.cache.remove(@tenant, @size)
   item
 }
 
@@ -112,6 +118,19 @@ pub fn CellArray.pop(edit self, edit heap: CellHeap<Item>) -> Item? fails Full {
 pub fn CellArray.each<Item: Plain, E>(self, edit heap: CellHeap<Item>, visit: fn(Item) fails E)
     fails E {
   heap.walk(@root, visit)
+}
+
+// Reads an item from its cell, and caches it.
+fn CellArray.read_cell(self, edit heap: CellHeap<Item>, index: Int) -> Item {
+  var (sides, cells) = way_to(index, @size), link = @root.link
+  for _ in 1..cells {
+    link = heap.visit(link).children[sides >> 63]
+    sides = sides <<% 1
+  }
+
+  item = heap.visit_item(link)
+  heap.cache.offer(@tenant, index, item)
+  item
 }
 
 // The sides that lead to an index, from the highest bit down, and how many cells are on that way,
@@ -138,6 +157,7 @@ fn route_to_last(root: Root, size: Size) -> Route {
 // allow(deep-input): Each level has a size with fewer bits, and a heap's has at most 32.
 fn build<Item: Plain>(
   edit heap: CellHeap<Item>,
+  tenant: Tenant,
   start: Int,
   end: Int,
   item_at: fn(Int) -> Item,
@@ -147,8 +167,9 @@ fn build<Item: Plain>(
 
   if start == end { return no_cell }
   top = start + (1 << (u64(end - start).bit_width() - 1)) - 1
-  left = build(edit heap, start, top, item_at)
+  left = build(edit heap, tenant, start, top, item_at)
   item = item_at(top)
-  right = build(edit heap, top + 1, end, item_at)
+  heap.cache.offer(tenant, top, item)
+  right = build(edit heap, tenant, top + 1, end, item_at)
   heap.allocate(item, [left, right])
 }

@@ -5,6 +5,7 @@
 // no choice of keys can make a search visit more than 65 cells.
 
 import ./heap { Cell, CellHeap, Contents, Full, Link, Root, no_cell }
+import ./item_cache { Tenant, no_tenant }
 import ./route { Route, max_levels }
 
 // This is 2^64 over the golden ratio, which spreads runs of keys evenly. It has to be odd, or two
@@ -18,7 +19,11 @@ expect hash_factor *% inverse_factor == 1
 
 // A handle on a map, which has to be released. A change moves this handle to a new version, and
 // other handles keep theirs.
-pub unique type CellMap<Item: Plain> { internal root: Root, pub readonly size: Size } must finish
+pub unique type CellMap<Item: Plain> {
+  internal root: Root,
+  pub readonly size: Size,
+  tenant: Tenant = no_tenant,
+} must finish
 
 // Makes an empty map, which takes no cell.
 pub fn CellMap.new(edit heap: CellHeap<Item>) -> CellMap<Item> {
@@ -36,13 +41,18 @@ pub fn CellMap.share(self, edit heap: CellHeap<Item>) -> CellMap<Item> {
 pub fn CellMap.release(take self, edit heap: CellHeap<Item>) {
   tested claim heap.steps().last <= 1
 
-  CellMap { root, .. } = take self
+  CellMap { root, tenant, .. } = take self
   heap.release_root(root)
+  heap.cache.evict(tenant)
 }
 
 pub fn CellMap.get(self, edit heap: CellHeap<Item>, key: Int) -> Item? {
   heap.start_call(@root)
-  heap.contents_of(try search(edit heap, @root, hash_of(key), (_, _) => {})).item
+  if @size == 0 { return none }
+  cached = heap.cache.get(@tenant, key)
+  if not @is_all_cached(heap) and cached is none { return @read_cell(edit heap, key) }
+  heap.count_cache_hit()
+  cached
 }
 
 // Adds an entry, or replaces the item of a key that's already there.
@@ -59,11 +69,19 @@ pub fn CellMap.put(edit self, edit heap: CellHeap<Item>, key: Int, item: Item) f
     route.attach(edit heap, edit @root, entry)
     @size += 1
   }
+
+  heap.cache.write(edit @tenant, key, item)
 }
 
 // Removes an entry and returns its item. It needs cells only if the map shares some.
 pub fn CellMap.remove(edit self, edit heap: CellHeap<Item>, key: Int) -> Item? fails Full {
   heap.start_call(@root)
+  if @size == 0 { return none }
+  if @is_all_cached(heap) and heap.cache.get(@tenant, key) is none {
+    heap.count_cache_hit()
+    return none
+  }
+
   hash = hash_of(key)
   var route = Route.past(@root, sides: 0, cells: 0)
   entry = try search(edit heap, @root, hash, (cell, side) => route.extend(cell, side))
@@ -88,6 +106,7 @@ pub fn CellMap.remove(edit self, edit heap: CellHeap<Item>, key: Int) -> Item? f
     heap.set_entry(moved, leaf.word, leaf_contents)
   }
 
+  heap.cache.remove(@tenant, key)
   @size -= 1
   item
 }
@@ -110,6 +129,17 @@ pub fn CellMap.each<Item: Plain, E>(self, edit heap: CellHeap<Item>, visit: fn(I
       visit(key_of(heap.hash_of(entry)), heap.contents_of(entry).item)
     }
   }
+}
+
+fn CellMap.is_all_cached(self, heap: CellHeap<Item>) -> Bool {
+  heap.cache.size_of(@tenant) == @size
+}
+
+// Reads an item from its cell, and caches it.
+fn CellMap.read_cell(self, edit heap: CellHeap<Item>, key: Int) -> Item? {
+  item = heap.contents_of(try search(edit heap, @root, hash_of(key), (_, _) => {})).item
+  heap.cache.offer(@tenant, key, item)
+  item
 }
 
 fn hash_of(key: Int) -> u64 { u64.wrap(key) *% hash_factor }

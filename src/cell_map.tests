@@ -67,10 +67,12 @@ test "the deepest map that there can be is searched, copied and changed" (last_h
   keys = worst_keys(last_hash)
   var heap = CellHeap<Int>.new(2 * 65, 0)
   before = map_of(edit heap, keys)
-  expect before.get(edit heap, keys[64]) == 64
+  var model = entries(before, edit heap), after = before.share(edit heap)
+
+  // A new handle has nothing cached, so it has to search.
+  expect after.get(edit heap, keys[64]) == 64
   expect heap.steps().last == 65
 
-  var model = entries(before, edit heap), after = before.share(edit heap)
   if each(true, false) {
     expect after.put(edit heap, keys[64], -1) succeeds
     model[keys[64]] = -1

@@ -4,6 +4,7 @@
 // released only when it's taken off the queue, to be reused or tidied. Cells never form a cycle, so
 // all garbage hangs beneath the queue, and an empty queue means that there's none.
 
+import ./item_cache { ItemCache }
 import ./meter { Meter, Steps }
 
 // A cell's number. Cell 0 is never handed out, so that 0 can mean "no cell".
@@ -59,6 +60,7 @@ pub unique type CellHeap<Item: Plain> {
   id: u32,
   cells: List<Cell>,
   contents: List<Contents<Item>>,
+  internal cache: ItemCache<Item>,
   free: Stack,
   // The newest cell leaves the queue first, since it's the likeliest to be in the cache.
   queue: Stack = Stack {},
@@ -84,7 +86,8 @@ pub Full is Shown {
 pub fn CellHeap.new(capacity: Capacity, blank: Item, id: u32 = 0) -> CellHeap<Item> {
   var cells = List.filled(capacity + 1, Cell {}), free = Stack {}
   for link in reverse 1..=capacity { free.push(edit cells, Link(link)) }
-  CellHeap { id, cells, contents: List.filled(capacity + 1, Contents { item: blank }), free }
+  contents = List.filled(capacity + 1, Contents { item: blank })
+  CellHeap { id, cells, contents, cache: ItemCache<Item>.new(capacity, blank), free }
 }
 
 pub fn CellHeap.capacity(self) -> Int { @cells.size - 1 }
@@ -197,6 +200,9 @@ internal fn CellHeap.visit_item(edit self, link: Link) -> Item {
   @meter.count_step()
   @contents[link].item
 }
+
+// Counts the step of a call that the cache answered.
+internal fn CellHeap.count_cache_hit(edit self) { @meter.count_step() }
 
 // Overwrites a link, and leaves the counts of holders to the caller.
 internal fn CellHeap.set_child(edit self, link: Link, side: Int, child: Link) {
