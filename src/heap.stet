@@ -4,6 +4,7 @@
 // released only when it's taken off the queue, to be reused or tidied. Cells never form a cycle, so
 // all garbage hangs beneath the queue, and an empty queue means that there's none.
 
+import hint
 import ./item_cache { ItemCache }
 import ./meter { Meter, Steps }
 
@@ -35,7 +36,7 @@ internal data Contents<Item: Plain> { item: Item, word: u32 = 0 }
 internal data Root { heap_id: u32, link: Link }
 
 // A stack that's linked through the cells' words, so it needs no memory of its own.
-type Stack { top: Link = no_cell, size: Size = 0 }
+type Stack { top: Link = no_cell, size: u32 = 0 }
 
 fn Stack.push(edit self, edit cells: [Cell], link: Link) {
   cells[link].word = @top
@@ -67,7 +68,7 @@ pub unique type CellHeap<Item: Plain> {
   meter: Meter = Meter.new(),
   // A ring of the cells that lists and trees took last.
   recent: [Link; prefetch_distance] = [no_cell; prefetch_distance],
-  oldest_recent: Int = 0,
+  oldest_recent: u64 = 0,
 }
 
 // A call needed more cells than were available, where all garbage counts as available.
@@ -115,7 +116,7 @@ pub fn CellHeap.count_garbage(edit self) -> Size {
   @restore_holds(queued)
   @restore_holds(beneath)
   @queue = queued
-  queued.size + beneath.size
+  Int(queued.size) + beneath.size
 }
 
 pub fn CellHeap.steps(self) -> Steps { @meter.steps() }
@@ -171,7 +172,7 @@ internal fn CellHeap.move_root(edit self, edit root: Root, to: Link) {
 }
 
 // How many cells can be allocated without taking more garbage apart first.
-internal fn CellHeap.spare_cells(self) -> Int { @free.size + @queue.size }
+internal fn CellHeap.spare_cells(self) -> Int { Int(@free.size) + @queue.size }
 
 // This is part of the step that then visits the cell.
 internal fn CellHeap.is_shared(self, link: Link) -> Bool { @cells[link].holders > 1 }
@@ -246,25 +247,26 @@ internal fn CellHeap.walk<Item: Plain, E>(edit self, root: Root, visit: fn(Item)
 
 // Makes sure that the next `needed` calls of `allocate` will find cells. A change calls this before
 // it touches anything, so a refused one has nothing to undo.
-internal fn CellHeap.make_room(edit self, needed: Size) fails Full {
-  tested claim fails == (@free.size + @queue.size < needed)
+internal inline fn CellHeap.make_room(edit self, needed: Size) fails Full {
+  tested claim fails == (@spare_cells() < needed)
   tested claim if fails { @queue.size == 0 }
   tested claim if needed <= 1 { identical(self, old self) }
 
-  while @free.size + @queue.size < needed {
+  while @spare_cells() < needed {
+    hint.cold_path()
     if @queue.size == 0 { fail Full { needed, available: @free.size } }
     @free_one()
   }
 }
 
 // Returns a cell with one holder, which takes over the caller's holds on `children`.
-internal fn CellHeap.allocate(edit self, item: Item, children: [Link; 2]) -> Link {
+internal inline fn CellHeap.allocate(edit self, item: Item, children: [Link; 2]) -> Link {
   @allocate_entry(0, Contents { item }, children)
 }
 
 // The same, for a list or a tree. These are usually walked and freed in the opposite order to how
 // they were built, so each cell notes one that was taken a little earlier, to be prefetched.
-internal fn CellHeap.allocate_in_chain(edit self, item: Item, children: [Link; 2]) -> Link {
+internal inline fn CellHeap.allocate_in_chain(edit self, item: Item, children: [Link; 2]) -> Link {
   link = @allocate_entry(@recent[@oldest_recent], Contents { item }, children)
   @recent[@oldest_recent] = link
   @oldest_recent = (@oldest_recent + 1) % prefetch_distance
@@ -272,13 +274,13 @@ internal fn CellHeap.allocate_in_chain(edit self, item: Item, children: [Link; 2
 }
 
 // The same, for a cell whose words matter.
-internal fn CellHeap.allocate_entry(
+internal inline fn CellHeap.allocate_entry(
   edit self,
   word: u32,
   contents: Contents<Item>,
   children: [Link; 2],
 ) -> Link {
-  require @free.size + @queue.size > 0
+  require @spare_cells() > 0
 
   // Garbage goes first, so that it wears away even if no spare time is ever offered.
   link = if @queue.size > 0 {
@@ -294,19 +296,22 @@ internal fn CellHeap.allocate_entry(
 }
 
 // Adds a holder to a cell.
-internal fn CellHeap.hold(edit self, link: Link) {
-  if link == no_cell { return }
-  @meter.count_step()
-  @cells[link].holders += 1
+internal inline fn CellHeap.hold(edit self, link: Link) {
+  // A branch here would often be mispredicted.
+  is_cell = link != no_cell
+  @meter.count_steps(Int(is_cell))
+  @cells[link].holders += u32(Int(is_cell))
 }
 
 // Takes a holder from a cell, and queues the cell if that was its last.
-internal fn CellHeap.release(edit self, link: Link) {
+internal inline fn CellHeap.release(edit self, link: Link) {
   if link == no_cell { return }
   @meter.count_step()
   @cells[link].holders -= 1
   if @cells[link].holders == 0 {
+    // It's likely to be the next cell that's reused, and then its children are released.
     @prefetch(@cells[link].word)
+    for child in @cells[link].children { @cells.prefetch(child) }
     @queue.push(edit @cells, link)
   }
 }
@@ -320,13 +325,13 @@ internal fn CellHeap.prefetch(self, guess: u32) {
 }
 
 // Takes a cell off the queue, and releases its children.
-fn CellHeap.dequeue(edit self) -> Link {
+inline fn CellHeap.dequeue(edit self) -> Link {
   link = @queue.pop(@cells)
   @release_children(link)
   link
 }
 
-fn CellHeap.release_children(edit self, link: Link) {
+inline fn CellHeap.release_children(edit self, link: Link) {
   [left, right] = @visit(link).children
   @release(right)
   @release(left)

@@ -16,6 +16,8 @@ internal fn Meter.start_call(edit self) {
 
 internal fn Meter.count_step(edit self) { @last += 1 }
 
+internal fn Meter.count_steps(edit self, steps: Int) { @last += steps }
+
 internal fn Meter.steps(self) -> Steps {
   Steps { last: @last, worst: max(@earlier_worst, @last), total: @earlier_total + @last }
 }

@@ -50,14 +50,14 @@ internal inline fn Route.prepare_change<Item: Plain>(
   edit root: Root,
   adds_cell: Bool = false,
 ) fails Full {
-  @pass_own_cells(edit heap)
-
   // With plenty of room, there's no need to go down the route twice.
-  if not @is_over() and heap.spare_cells() <= max_levels {
-    self = @after_making_room(edit heap, adds_cell)
+  var has_room = heap.spare_cells() > max_levels
+  loop {
+    while not @is_over() and not heap.is_shared(@end) { @pass(@visit_end(edit heap)) }
+    if @is_over() { return heap.make_room(@new_cells(adds_cell)) }
+    if has_room { break }
+    has_room = @make_room(edit heap, adds_cell)
   }
-
-  if @is_over() { return heap.make_room(@new_cells(adds_cell)) }
 
   // The first shared cell loses a holder. Those beneath it are still held by their own parents.
   first_shared = @end
@@ -100,15 +100,11 @@ inline fn Route.visit_end<Item: Plain>(edit self, edit heap: CellHeap<Item>) -> 
   cell
 }
 
-// Stops at the first cell that has a second holder.
-inline fn Route.pass_own_cells<Item: Plain>(edit self, edit heap: CellHeap<Item>) {
-  while not @is_over() and not heap.is_shared(@end) { @pass(@visit_end(edit heap)) }
-}
-
 // Puts a copy in place of the cell at the route's end, and goes on past it. The copy doesn't yet
 // hold the next cell, which will usually be replaced too.
 inline fn Route.pass_copy<Item: Plain>(edit self, edit heap: CellHeap<Item>, edit root: Root) {
   cell = @visit_end(edit heap)
+  heap.prefetch(cell.children[Int(@sides >> 63)])
   heap.hold(cell.children[1 - Int(@sides >> 63)])
   duplicate = heap.allocate_entry(cell.word, heap.contents_of(@end), cell.children)
   @attach(edit heap, edit root, duplicate)
@@ -116,17 +112,16 @@ inline fn Route.pass_copy<Item: Plain>(edit self, edit heap: CellHeap<Item>, edi
 }
 
 // Makes room to copy the rest of the route. That frees garbage, which may be all that some cells
-// were shared with, so the route that it returns may have come further.
-fn Route.after_making_room<Item: Plain>(self, edit heap: CellHeap<Item>, adds_cell: Bool) -> Route
+// were shared with. So if there's too little, it returns false to have them counted again.
+fn Route.make_room<Item: Plain>(self, edit heap: CellHeap<Item>, adds_cell: Bool) -> Bool
     fails Full {
-  var route = self
-  heap.make_room(route.cells_needed(edit heap, adds_cell)) catch _ {
-    route.pass_own_cells(edit heap)
-    heap.make_room(route.cells_needed(edit heap, adds_cell))
+  had_garbage = heap.queued_cells() > 0
+  heap.make_room(@cells_needed(edit heap, adds_cell)) catch full {
+    if had_garbage { return false }
+    fail full
   }
 
-  route.pass_own_cells(edit heap)
-  route
+  true
 }
 
 fn Route.cells_needed<Item: Plain>(self, edit heap: CellHeap<Item>, adds_cell: Bool) -> Size {
