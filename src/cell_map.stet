@@ -59,6 +59,7 @@ pub fn CellMap.get(self, edit heap: CellHeap<Item>, key: Int) -> Item? {
 pub fn CellMap.put(edit self, edit heap: CellHeap<Item>, key: Int, item: Item) fails Full {
   heap.start_call(@root)
   hash = hash_of(key)
+  heap.prefetch_search(hash, @size)
   var route = Route.past_key(@root, hash)
   route.prepare_change(edit heap, edit @root)
   if route.has_arrived() {
@@ -83,6 +84,7 @@ pub fn CellMap.remove(edit self, edit heap: CellHeap<Item>, key: Int) -> Item? f
   }
 
   hash = hash_of(key)
+  heap.prefetch_search(hash, @size)
   var route = Route.past(@root, sides: 0, cells: 0)
   entry = try search(edit heap, @root, hash, (cell, side) => route.extend(cell, side))
   item = heap.contents_of(entry).item
@@ -137,7 +139,9 @@ fn CellMap.is_all_cached(self, heap: CellHeap<Item>) -> Bool {
 
 // Reads an item from its cell, and caches it.
 fn CellMap.read_cell(self, edit heap: CellHeap<Item>, key: Int) -> Item? {
-  item = heap.contents_of(try search(edit heap, @root, hash_of(key), (_, _) => {})).item
+  hash = hash_of(key)
+  heap.prefetch_search(hash, @size)
+  item = heap.contents_of(try search(edit heap, @root, hash, (_, _) => {})).item
   heap.cache.offer(@tenant, key, item)
   item
 }

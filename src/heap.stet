@@ -5,6 +5,7 @@
 // all garbage hangs beneath the queue, and an empty queue means that there's none.
 
 import hint
+import ./hints { Hints }
 import ./item_cache { ItemCache }
 import ./meter { Meter, Steps }
 
@@ -62,6 +63,7 @@ pub unique type CellHeap<Item: Plain> {
   cells: List<Cell>,
   contents: List<Contents<Item>>,
   internal cache: ItemCache<Item>,
+  internal hints: Hints,
   free: Stack,
   // The newest cell leaves the queue first, since it's the likeliest to be in the cache.
   queue: Stack = Stack {},
@@ -88,7 +90,14 @@ pub fn CellHeap.new(capacity: Capacity, blank: Item, id: u32 = 0) -> CellHeap<It
   var cells = List.filled(capacity + 1, Cell {}), free = Stack {}
   for link in reverse 1..=capacity { free.push(edit cells, Link(link)) }
   contents = List.filled(capacity + 1, Contents { item: blank })
-  CellHeap { id, cells, contents, cache: ItemCache<Item>.new(capacity, blank), free }
+  CellHeap {
+    id,
+    cells,
+    contents,
+    hints: Hints.new(capacity),
+    cache: ItemCache<Item>.new(capacity, blank),
+    free,
+  }
 }
 
 pub fn CellHeap.capacity(self) -> Int { @cells.size - 1 }
@@ -322,6 +331,11 @@ internal fn CellHeap.prefetch(self, guess: u32) {
   link = min(Int(guess), @cells.size)
   @cells.prefetch(link)
   @contents.prefetch(link)
+}
+
+// Prefetches the cells that a search of a map is likely to visit.
+internal inline fn CellHeap.prefetch_search(self, hash: u64, map_size: Size) {
+  @hints.guess(hash, map_size, link => @cells.prefetch(link))
 }
 
 // Takes a cell off the queue, and releases its children.

@@ -4,6 +4,7 @@
 // own in place, and copies the others, so a structure that was never shared needs no spare cells.
 
 import ./heap { Cell, CellHeap, Full, Link, Root, no_cell }
+import ./hints { Position }
 
 // No map has more levels than this, and an array has fewer.
 internal const max_levels = 65
@@ -11,6 +12,7 @@ internal const max_levels = 65
 internal type Route {
   // The cell that it has come to, or no_cell if that place is vacant.
   pub readonly end: Link,
+  position: Position = 1,
   // The last cell that it passed, and the side that it took there.
   pub readonly parent: Link = no_cell,
   side: Int = 0,
@@ -77,6 +79,7 @@ internal inline fn Route.attach<Item: Plain>(
 ) {
   if @parent == no_cell { root.link = link } else { heap.set_child(@parent, @side, link) }
   @end = link
+  if @hash is not none { heap.hints.note(@position, link) }
 }
 
 fn Route.is_over(self) -> Bool { @has_arrived() or @end == no_cell }
@@ -89,6 +92,7 @@ inline fn Route.pass(edit self, cell: Cell) {
   @side = Int(@sides >> 63)
   @end = cell.children[@side]
   @sides = @sides <<% 1
+  @position = (@position <<% 1) | u64(@side)
   @cells_left -= 1
 }
 
