@@ -27,6 +27,7 @@ internal data Cell {
   // In a map, this is the high half of the key's hash, and in a list or a tree it's a cell to
   // prefetch. In a cell that's free or queued, or that `walk` has passed, it's a stack's next link.
   word: u32 = 0,
+  // A free cell has none, and keeps a cell to prefetch in the first.
   children: [Link; 2] = [no_cell, no_cell],
 }
 
@@ -54,8 +55,18 @@ fn Stack.pop(edit self, cells: [Cell]) -> Link {
   link
 }
 
-// How many cells ahead a list or a tree is prefetched.
+// How many cells ahead a list, a tree or the stack of free cells is prefetched.
 const prefetch_distance = 8
+
+// The last few cells that were added to a chain.
+type Trail { links: [Link; prefetch_distance] = [no_cell; prefetch_distance], oldest: u64 = 0 }
+
+// Returns the cell that was added `prefetch_distance` before this one.
+inline fn Trail.add(edit self, link: Link) -> Link {
+  earlier = replace(edit @links[@oldest], link)
+  @oldest = (@oldest + 1) % prefetch_distance
+  earlier
+}
 
 // A heap whose cells each hold one Item. It takes all of its memory when it's made.
 pub unique type CellHeap<Item: Plain> {
@@ -68,9 +79,8 @@ pub unique type CellHeap<Item: Plain> {
   // The newest cell leaves the queue first, since it's the likeliest to be in the cache.
   queue: Stack = Stack {},
   meter: Meter = Meter.new(),
-  // A ring of the cells that lists and trees took last.
-  recent: [Link; prefetch_distance] = [no_cell; prefetch_distance],
-  oldest_recent: u64 = 0,
+  chained: Trail = Trail {},
+  freed: Trail = Trail {},
 }
 
 // A call needed more cells than were available, where all garbage counts as available.
@@ -276,9 +286,8 @@ internal inline fn CellHeap.allocate(edit self, item: Item, children: [Link; 2])
 // The same, for a list or a tree. These are usually walked and freed in the opposite order to how
 // they were built, so each cell notes one that was taken a little earlier, to be prefetched.
 internal inline fn CellHeap.allocate_in_chain(edit self, item: Item, children: [Link; 2]) -> Link {
-  link = @allocate_entry(@recent[@oldest_recent], Contents { item }, children)
-  @recent[@oldest_recent] = link
-  @oldest_recent = (@oldest_recent + 1) % prefetch_distance
+  link = @allocate(item, children)
+  @cells[link].word = @chained.add(link)
   link
 }
 
@@ -296,6 +305,7 @@ internal inline fn CellHeap.allocate_entry(
     @dequeue()
   } else {
     @meter.count_step()
+    @prefetch(@cells[@free.top].children[0])
     @free.pop(@cells)
   }
 
@@ -366,5 +376,6 @@ fn CellHeap.steps_to_dequeue(self) -> Int {
 
 fn CellHeap.free_one(edit self) {
   link = @dequeue()
+  @cells[link].children[0] = @freed.add(link)
   @free.push(edit @cells, link)
 }
