@@ -51,14 +51,14 @@ pub fn CellArray.filled_by(
 
 // Returns a second handle on the same cells, in one step.
 pub fn CellArray.share(self, edit heap: CellHeap<Item>) -> CellArray<Item> {
-  tested claim heap.steps().last <= 1
+  claim heap.steps().last <= 1
 
   CellArray { root: heap.share_root(@root), size: @size }
 }
 
 // Gives the array up, in one step.
 pub fn CellArray.release(take self, edit heap: CellHeap<Item>) {
-  tested claim heap.steps().last <= 1
+  claim heap.steps().last <= 1
 
   CellArray { root, tenant, .. } = take self
   heap.release_root(root)

@@ -23,14 +23,14 @@ pub fn CellList.of(edit heap: CellHeap<Item>, items: [Item]) -> CellList<Item> f
 
 // Returns a second handle on the same cells, in one step.
 pub fn CellList.share(self, edit heap: CellHeap<Item>) -> CellList<Item> {
-  tested claim heap.steps().last <= 1
+  claim heap.steps().last <= 1
 
   CellList { root: heap.share_root(@root), size: @size }
 }
 
 // Gives the list up, in one step.
 pub fn CellList.release(take self, edit heap: CellHeap<Item>) {
-  tested claim heap.steps().last <= 1
+  claim heap.steps().last <= 1
 
   CellList { root, .. } = take self
   heap.release_root(root)
@@ -42,8 +42,8 @@ pub fn CellList.first(self, edit heap: CellHeap<Item>) -> Item? {
 }
 
 pub fn CellList.push_front(edit self, edit heap: CellHeap<Item>, item: Item) fails Full {
-  tested claim heap.steps().last <= 3
-  tested claim fails == ((old heap).free_cells() == 0 and (old heap).queued_cells() == 0)
+  claim heap.steps().last <= 3
+  claim fails == ((old heap).free_cells() == 0 and (old heap).queued_cells() == 0)
 
   heap.start_call(@root)
   heap.make_room(1)
@@ -53,7 +53,7 @@ pub fn CellList.push_front(edit self, edit heap: CellHeap<Item>, item: Item) fai
 
 // Removes the first item and returns it. It needs no cell, so it works in a full heap.
 pub fn CellList.pop_front(edit self, edit heap: CellHeap<Item>) -> Item? {
-  tested claim heap.steps().last <= 3
+  claim heap.steps().last <= 3
 
   heap.start_call(@root)
   if @size == 0 { return none }

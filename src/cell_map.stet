@@ -32,14 +32,14 @@ pub fn CellMap.new(edit heap: CellHeap<Item>) -> CellMap<Item> {
 
 // Returns a second handle on the same cells, in one step.
 pub fn CellMap.share(self, edit heap: CellHeap<Item>) -> CellMap<Item> {
-  tested claim heap.steps().last <= 1
+  claim heap.steps().last <= 1
 
   CellMap { root: heap.share_root(@root), size: @size }
 }
 
 // Gives the map up, in one step.
 pub fn CellMap.release(take self, edit heap: CellHeap<Item>) {
-  tested claim heap.steps().last <= 1
+  claim heap.steps().last <= 1
 
   CellMap { root, tenant, .. } = take self
   heap.release_root(root)

@@ -11,8 +11,8 @@ pub fn CellTree.new(edit heap: CellHeap<Item>) -> CellTree<Item> {
 }
 
 pub fn CellTree.leaf(edit heap: CellHeap<Item>, item: Item) -> CellTree<Item> fails Full {
-  tested claim heap.steps().last <= 3
-  tested claim fails == ((old heap).free_cells() == 0 and (old heap).queued_cells() == 0)
+  claim heap.steps().last <= 3
+  claim fails == ((old heap).free_cells() == 0 and (old heap).queued_cells() == 0)
 
   left = CellTree<Item>.new(edit heap)
   right = CellTree<Item>.new(edit heap)
@@ -26,8 +26,8 @@ pub fn CellTree.node(
   item: Item,
   take right: CellTree<Item>,
 ) -> CellTree<Item> fails Full {
-  tested claim heap.steps().last <= 3
-  tested claim fails == ((old heap).free_cells() == 0 and (old heap).queued_cells() == 0)
+  claim heap.steps().last <= 3
+  claim fails == ((old heap).free_cells() == 0 and (old heap).queued_cells() == 0)
 
   CellTree { root: left_root } = take left
   CellTree { root: right_root } = take right
@@ -47,14 +47,14 @@ pub fn CellTree.node(
 
 // Returns a second handle on the same cells, in one step.
 pub fn CellTree.share(self, edit heap: CellHeap<Item>) -> CellTree<Item> {
-  tested claim heap.steps().last <= 1
+  claim heap.steps().last <= 1
 
   CellTree { root: heap.share_root(@root) }
 }
 
 // Gives the tree up, in one step.
 pub fn CellTree.release(take self, edit heap: CellHeap<Item>) {
-  tested claim heap.steps().last <= 1
+  claim heap.steps().last <= 1
 
   CellTree { root } = take self
   heap.release_root(root)
@@ -71,7 +71,7 @@ pub fn CellTree.item(self, edit heap: CellHeap<Item>) -> Item? {
 // Moves this handle down to a subtree, and gives up the rest. To keep the rest, share it first.
 pub fn CellTree.descend(edit self, edit heap: CellHeap<Item>, side: Side) {
   require not @is_empty()
-  tested claim heap.steps().last <= 3
+  claim heap.steps().last <= 3
 
   heap.start_call(@root)
   child = heap.visit(@root.link).children[Int(side)]

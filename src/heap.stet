@@ -144,10 +144,10 @@ pub fn CellHeap.reset_steps(edit self) { @meter = Meter.new() }
 
 // Offers spare time, in which garbage is taken apart. Returns how many cells were freed.
 pub fn CellHeap.tidy(edit self, max_steps: Int) -> Size {
-  tested claim @steps().last <= max(max_steps, 0)
+  claim @steps().last <= max(max_steps, 0)
 
   // It stops only when there's no garbage, or too little time for another cell.
-  tested claim @queued_cells() == 0 or @steps().last + 3 > max_steps
+  claim @queued_cells() == 0 or @steps().last + 3 > max_steps
 
   @meter.start_call()
   free_before = @free.size
@@ -267,9 +267,9 @@ internal fn CellHeap.walk<Item: Plain, E>(edit self, root: Root, visit: fn(Item)
 // Makes sure that the next `needed` calls of `allocate` will find cells. A change calls this before
 // it touches anything, so a refused one has nothing to undo.
 internal inline fn CellHeap.make_room(edit self, needed: Size) fails Full {
-  tested claim fails == (@spare_cells() < needed)
-  tested claim if fails { @queue.size == 0 }
-  tested claim if needed <= 1 { identical(self, old self) }
+  claim fails == (@spare_cells() < needed)
+  claim if fails { @queue.size == 0 }
+  claim if needed <= 1 { identical(self, old self) }
 
   while @spare_cells() < needed {
     hint.cold_path()
