@@ -7,6 +7,7 @@
 import hint
 import ./hints { Hints }
 import ./item_cache { ItemCache }
+import ./memory { resident_list }
 import ./meter { Meter, Steps }
 
 // A cell's number. Cell 0 is never handed out, so that 0 can mean "no cell".
@@ -99,7 +100,7 @@ pub Full is Shown {
 pub fn CellHeap.new(capacity: Capacity, blank: Item, id: u32 = 0) -> CellHeap<Item> {
   var cells = List.filled(capacity + 1, Cell {}), free = Stack {}
   for link in reverse 1..=capacity { free.push(edit cells, Link(link)) }
-  contents = List.filled(capacity + 1, Contents { item: blank })
+  contents = resident_list(capacity + 1, Contents { item: blank })
   CellHeap {
     id,
     cells,

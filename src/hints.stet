@@ -3,6 +3,8 @@
 // A search can't know its next cell until the last has come from memory. With these it can prefetch
 // them all at once. All maps share the table, and a wrong guess only wastes a prefetch.
 
+import ./memory { resident_list }
+
 // The top cell's position is 1, and a child's is twice its parent's, plus its side.
 internal type Position = u64
 
@@ -18,7 +20,7 @@ internal type Hints { links: List<u32> }
 internal fn Hints.new(capacity: Size) -> Hints {
   // The lowest level of the largest map would double the table, and gains next to nothing.
   levels = if capacity < smallest_map { 0 } else { u64(capacity).bit_width() - 1 }
-  Hints { links: List.filled(1 << levels, u32(0)) }
+  Hints { links: resident_list(1 << levels, u32(0)) }
 }
 
 internal inline fn Hints.note(edit self, position: Position, link: u32) {

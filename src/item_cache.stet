@@ -4,6 +4,8 @@
 // makes. The cache has pages of 64 neighboring keys. A page has just one slot where it can go, and
 // goes uncached if that's in use. The cells always have every item, so that only costs time.
 
+import ./memory { resident_list }
+
 const page_bits = 6
 const page_size = 1 << page_bits
 
@@ -42,8 +44,8 @@ internal fn ItemCache.new(capacity: Size, blank: Item) -> ItemCache<Item> {
   }
 
   ItemCache {
-    pages: List.filled(slots, Page {}),
-    items: List.filled(slots * page_size, blank),
+    pages: resident_list(slots, Page {}),
+    items: resident_list(slots * page_size, blank),
     lanes,
   }
 }
