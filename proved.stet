@@ -52,8 +52,10 @@ pub fn change_and_tidy(
 
   array.push(edit heap, number)
   array.set(edit heap, 0, number)
+  _ = array.get(edit heap, 0)
   _ = array.pop(edit heap)
   map.put(edit heap, number, number)
+  _ = map.get(edit heap, number)
   _ = map.remove(edit heap, number)
   _ = heap.count_garbage()
   _ = heap.tidy(number)

@@ -46,6 +46,19 @@ test "a new version copies only the cells on the way to its change" {
   expect_nothing_lost(edit heap)
 }
 
+test "an array is read in one step through the handle that wrote it, and searched through another" {
+  var heap = CellHeap<Int>.new(127 + 7, 0)
+  var array = CellArray<Int>.filled_by(edit heap, 127, index => index)
+  snapshot = array.share(edit heap)
+  array.set(edit heap, 0, -1) catch _ { no_room() }
+  expect array.get(edit heap, 0) == -1 and heap.steps().last == 1
+  expect array.get(edit heap, 126) == 126 and heap.steps().last == 1
+  expect snapshot.get(edit heap, 0) == 0 and heap.steps().last == 7
+  snapshot.release(edit heap)
+  array.release(edit heap)
+  expect_nothing_lost(edit heap)
+}
+
 test "a change that's a cell short takes none" {
   var heap = CellHeap<Int>.new(7 + 2, 0)
   before = CellArray<Int>.filled_by(edit heap, 7, index => index)

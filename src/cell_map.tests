@@ -34,6 +34,30 @@ test "a map agrees with a Map, and needs one cell for each key" (
   expect_nothing_lost(edit heap)
 }
 
+test "a map of small keys answers in one step, even for a key that it hasn't" {
+  var heap = CellHeap<Int>.new(100, 0)
+  var map = map_of(edit heap, List.filled_by(100, key => key))
+  expect map.remove(edit heap, 50) succeeds
+  expect map.get(edit heap, 99) == 99 and heap.steps().last == 1
+  for absent in [-1, 50, 100] {
+    expect map.get(edit heap, absent) is none and heap.steps().last == 1
+  }
+
+  map.release(edit heap)
+  expect_nothing_lost(edit heap)
+}
+
+test "keys whose hashes differ only in one half are told apart" (hash: u64) {
+  keys = [hash, hash ^ 1, hash ^ (1 << 32)].map(key_of)
+  var heap = CellHeap<Int>.new(3, 0)
+  map = map_of(edit heap, keys)
+  uncached = map.share(edit heap)
+  for item, key in keys { expect uncached.get(edit heap, key) == item }
+  expect uncached.get(edit heap, key_of(hash ^ 2)) is none
+  uncached.release(edit heap)
+  map.release(edit heap)
+}
+
 test "dropping a huge map costs the same as dropping one number" {
   size = each(1, 50_000)
   var heap = CellHeap<Int>.new(size, 0)
