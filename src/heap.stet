@@ -4,7 +4,6 @@
 // released only when it's taken off the queue, to be reused or tidied. Cells never form a cycle, so
 // all garbage hangs beneath the queue, and an empty queue means that there's none.
 
-import hint
 import ./hints { Hints }
 import ./item_cache { ItemCache }
 import ./memory { resident_list }
@@ -273,7 +272,6 @@ internal inline fn CellHeap.make_room(edit self, needed: Size) fails Full {
   claim if needed <= 1 { identical(self, old self) }
 
   while @spare_cells() < needed {
-    hint.cold_path()
     if @queue.size == 0 { fail Full { needed, available: @free.size } }
     @free_one()
   }
