@@ -1,7 +1,7 @@
 # Notes
 
 ## Open questions
-- **What is a step?** SPEC.md doesn't say. Here it's one visit to one cell.
+- **What is a step?** SPEC.md doesn't say. Here it's one visit to one cell, or one answer from the cache. Prefetching and keeping the cache up to date aren't counted, and add at most a fixed amount of work to each step and each call.
 - **Does the garbage that's "still waiting" include what hangs beneath the queue?** Versions share cells, so that number can't be known without a walk. The heap gives both: the length of the queue at once, and the exact total by a walk that a program has to ask for.
 
 ## Rules that must always hold
@@ -17,5 +17,6 @@
 - A new cell is taken from the garbage before the free cells, and the newest garbage goes first.
 - A call that needs several cells first takes apart enough garbage to be sure of them. So a refused call leaves no earlier garbage waiting, and `Full` says exactly how many cells were needed and available.
 - Reading a size, a count of cells or the steps isn't a call to the meter, and leaves `last` as it was. `count_garbage` is one.
+- The cache never changes an answer or a count of cells. It only lowers the steps of a `get`, or of a `remove` whose key is absent.
 - `get` returns none for an index that's out of range.
 - A heap has at most 2^32 - 1 cells, and a cell at most that many holders.

@@ -76,9 +76,10 @@ pub unique type CellHeap<Item: Plain> {
   internal cache: ItemCache<Item>,
   internal hints: Hints,
   free: Stack,
-  // The newest cell leaves the queue first, since it's the likeliest to be in the cache.
+  // The newest cell leaves the queue first, since the processor is likeliest to have it cached.
   queue: Stack = Stack {},
   meter: Meter = Meter.new(),
+  // The cells that lists and trees took last, and those that were freed last.
   chained: Trail = Trail {},
   freed: Trail = Trail {},
 }

@@ -1,4 +1,4 @@
-// Counts the steps in each call. A step is one visit to one cell.
+// Counts the steps in each call. A step is one visit to one cell, or one answer from the cache.
 
 // The steps of the latest call, of the longest one, and of them all.
 pub data Steps { last: Int, worst: Int, total: Int }
