@@ -4,12 +4,12 @@
 import random
 import ./heap { Cell, CellHeap, Contents, Full, Link, no_cell }
 import ./helpers { expect_nothing_lost, no_room }
-import ./twins { Kind, Twin }
+import ./twins { Kind, Twin, place_count }
 
 const slot_count = 4
 
 type Slot = Int where 0 <= it < slot_count
-type Small = Int where 0 <= it < 24
+type Small = Int where 0 <= it < place_count
 
 type Action =
   | build(Slot, Kind, Small)
@@ -129,7 +129,7 @@ test "the rules hold after every action" (capacity: Small, actions: List<Action>
 
 fn random_action(edit rng: random.Rng) -> Action {
   slot = rng.below(slot_count)
-  number = rng.below(24)
+  number = rng.below(place_count)
   match rng.below(16) {
     0 | 1 => :build(slot, Kind.all[rng.below(Kind.all.size)], number)
     2 | 3 => :share(rng.below(slot_count), slot)

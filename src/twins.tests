@@ -6,6 +6,9 @@ import ./cell_map { CellMap }
 import ./cell_tree { CellTree }
 import ./heap { CellHeap, Full, Link }
 
+// A model's places, which are a map's keys, are below this.
+pub const place_count = 24
+
 pub type Kind = list | array | map | tree
 pub type PlainTree = empty | node(PlainTree, Int, PlainTree)
 
@@ -134,7 +137,7 @@ pub fn Twin.expect_alike(self, edit heap: CellHeap<Int>) {
     :map(map, plain) => {
       map.each(edit heap, (_, item) => items.push(item))
       expect items.sorted() == plain.values().sorted() and map.size == plain.size
-      for key, item in plain { expect map.get(edit heap, key) == item }
+      for key in -1..=place_count { expect map.get(edit heap, key) == plain.get(key) }
     }
     :tree(tree, plain) => {
       tree.each(edit heap, item => items.push(item))
