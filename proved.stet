@@ -1,18 +1,97 @@
-// This file is only here for its proofs, which show that calls keep away from the system's
-// allocator, since that could pause the program.
+// This file is only here for its proofs. A generic function is proved for the types that it's given
+// here, which are a number and a variant that holds a record, floats and an optional.
 
 import ./trickle { CellArray, CellHeap, CellList, CellMap, CellTree, Full }
 
-pub fn release_one_of_each(
-  edit heap: CellHeap<Int>,
-  take list: CellList<Int>,
-  take array: CellArray<Int>,
-  take map: CellMap<Int>,
-  take tree: CellTree<Int>,
-) {
-  claim terminates
+pub data Pose { x: F64, y: F64, heading: F32 }
+pub type Reading = nothing | pose(Pose) | distance(u16?)
+
+pub fn use_numbers(edit heap: CellHeap<Int>, items: [Int], number: Int) {
+  make_every_call(edit heap, items, number)
+}
+
+pub fn use_readings(edit heap: CellHeap<Reading>, items: [Reading], number: Int) {
+  make_every_call(edit heap, items, number)
+}
+
+// Once a heap is made, no call goes to the system's allocator, since that could pause the program.
+fn make_every_call<Item: Plain>(edit heap: CellHeap<Item>, items: [Item], number: Int) {
   claim never allocates
   claim never frees
+
+  item = items.first() else return
+  var list = CellList<Item>.new(edit heap), array = CellArray<Item>.new(edit heap)
+  var map = CellMap<Item>.new(edit heap), tree = CellTree<Item>.new(edit heap)
+  use_list(edit heap, edit list, items, item) catch _ {}
+  use_array(edit heap, edit array, items, item) catch _ {}
+  use_map(edit heap, edit map, number, item) catch _ {}
+  use_tree(edit heap, edit tree, item) catch _ {}
+  release_one_of_each(edit heap, take list, take array, take map, take tree)
+
+  _ = (heap.capacity(), heap.free_cells(), heap.queued_cells(), heap.steps())
+  _ = heap.count_garbage()
+  _ = heap.tidy(number)
+  heap.reset_steps()
+}
+
+fn use_list<Item: Plain>(
+  edit heap: CellHeap<Item>,
+  edit list: CellList<Item>,
+  items: [Item],
+  item: Item,
+) fails Full {
+  CellList<Item>.of(edit heap, items).release(edit heap)
+  list.share(edit heap).release(edit heap)
+  request_list_cell(edit heap, edit list, item)
+  list.each(edit heap, _ => {})
+  _ = list.first(edit heap)
+  _ = list.pop_front(edit heap)
+}
+
+fn use_array<Item: Plain>(
+  edit heap: CellHeap<Item>,
+  edit array: CellArray<Item>,
+  items: [Item],
+  item: Item,
+) fails Full {
+  CellArray<Item>.of(edit heap, items).release(edit heap)
+  CellArray<Item>.filled_by(edit heap, items.size, _ => item).release(edit heap)
+  array.share(edit heap).release(edit heap)
+  array.push(edit heap, item)
+  array.set(edit heap, 0, item)
+  array.each(edit heap, _ => {})
+  _ = array.get(edit heap, 0)
+  _ = array.pop(edit heap)
+}
+
+fn use_map<Item: Plain>(edit heap: CellHeap<Item>, edit map: CellMap<Item>, key: Int, item: Item)
+    fails Full {
+  map.share(edit heap).release(edit heap)
+  map.put(edit heap, key, item)
+  map.each(edit heap, (_, _) => {})
+  _ = map.get(edit heap, key)
+  _ = map.remove(edit heap, key)
+}
+
+fn use_tree<Item: Plain>(edit heap: CellHeap<Item>, edit tree: CellTree<Item>, item: Item)
+    fails Full {
+  leaf = CellTree<Item>.leaf(edit heap, item)
+  right = tree.share(edit heap)
+  joined = request_tree_cell(edit heap, take leaf, item, take right)
+  replace(edit tree, take joined).release(edit heap)
+  tree.each(edit heap, _ => {})
+  _ = tree.item(edit heap)
+  if not tree.is_empty() { tree.descend(edit heap, :left) }
+}
+
+fn release_one_of_each<Item: Plain>(
+  edit heap: CellHeap<Item>,
+  take list: CellList<Item>,
+  take array: CellArray<Item>,
+  take map: CellMap<Item>,
+  take tree: CellTree<Item>,
+) {
+  claim terminates
 
   list.release(edit heap)
   array.release(edit heap)
@@ -20,43 +99,20 @@ pub fn release_one_of_each(
   tree.release(edit heap)
 }
 
-pub fn request_list_cell(edit heap: CellHeap<Int>, edit list: CellList<Int>, item: Int) fails Full {
+fn request_list_cell<Item: Plain>(edit heap: CellHeap<Item>, edit list: CellList<Item>, item: Item)
+    fails Full {
   claim terminates
-  claim never allocates
-  claim never frees
 
   list.push_front(edit heap, item)
 }
 
-pub fn request_tree_cell(
-  edit heap: CellHeap<Int>,
-  take left: CellTree<Int>,
-  item: Int,
-  take right: CellTree<Int>,
-) -> CellTree<Int> fails Full {
+fn request_tree_cell<Item: Plain>(
+  edit heap: CellHeap<Item>,
+  take left: CellTree<Item>,
+  item: Item,
+  take right: CellTree<Item>,
+) -> CellTree<Item> fails Full {
   claim terminates
-  claim never allocates
-  claim never frees
 
-  CellTree<Int>.node(edit heap, take left, item, take right)
-}
-
-pub fn change_and_tidy(
-  edit heap: CellHeap<Int>,
-  edit array: CellArray<Int>,
-  edit map: CellMap<Int>,
-  number: Int,
-) fails Full {
-  claim never allocates
-  claim never frees
-
-  array.push(edit heap, number)
-  array.set(edit heap, 0, number)
-  _ = array.get(edit heap, 0)
-  _ = array.pop(edit heap)
-  map.put(edit heap, number, number)
-  _ = map.get(edit heap, number)
-  _ = map.remove(edit heap, number)
-  _ = heap.count_garbage()
-  _ = heap.tidy(number)
+  CellTree<Item>.node(edit heap, take left, item, take right)
 }
