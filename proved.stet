@@ -2,6 +2,7 @@
 // here, which are a number and a variant that holds a record, floats and an optional.
 
 import ./trickle { CellArray, CellHeap, CellList, CellMap, CellTree, Full }
+import ./src/heap { free_or_reachable, nothing_held_is_nothing_reachable }
 
 pub data Pose { x: F64, y: F64, heading: F32 }
 pub type Reading = nothing | pose(Pose) | distance(u16?)
@@ -12,6 +13,22 @@ pub fn use_numbers(edit heap: CellHeap<Int>, items: [Int], number: Int) {
 
 pub fn use_readings(edit heap: CellHeap<Reading>, items: [Reading], number: Int) {
   make_every_call(edit heap, items, number)
+}
+
+// No cell is ever lost. Tidying frees all that's not reachable, which is every cell if none is
+// held.
+fn tidy_all<Item: Plain>(edit heap: CellHeap<Item>) {
+  claim if (old heap).is_sound() {
+    heap.free_cells() == heap.capacity() - heap.reachable_cells()
+  }
+
+  claim if (old heap).is_sound() and every count in (old heap).handles() { count == 0 } {
+    heap.free_cells() == (old heap).capacity()
+  }
+
+  _ = heap.tidy(Int.max_value())
+  proof free_or_reachable(heap)
+  proof nothing_held_is_nothing_reachable(heap)
 }
 
 // Once a heap is made, no call goes to the system's allocator, since that could pause the program.
@@ -30,7 +47,7 @@ fn make_every_call<Item: Plain>(edit heap: CellHeap<Item>, items: [Item], number
 
   _ = (heap.capacity(), heap.free_cells(), heap.queued_cells(), heap.steps())
   _ = heap.count_garbage()
-  _ = heap.tidy(number)
+  tidy_all(edit heap)
   heap.reset_steps()
 }
 
@@ -103,6 +120,10 @@ fn request_list_cell<Item: Plain>(edit heap: CellHeap<Item>, edit list: CellList
     fails Full {
   claim terminates
 
+  // A request is refused only when every cell is reachable.
+  claim if fails and (old heap).is_sound() { (old heap).reachable_cells() == (old heap).capacity() }
+
+  proof free_or_reachable(heap)
   list.push_front(edit heap, item)
 }
 
@@ -113,6 +134,8 @@ fn request_tree_cell<Item: Plain>(
   take right: CellTree<Item>,
 ) -> CellTree<Item> fails Full {
   claim terminates
+  claim if fails and (old heap).is_sound() { (old heap).reachable_cells() == (old heap).capacity() }
 
+  proof free_or_reachable(heap)
   CellTree<Item>.node(edit heap, take left, item, take right)
 }

@@ -27,8 +27,14 @@ pub unique type CellArray<Item: Plain> {
   tenant: Tenant = no_tenant,
 } must finish
 
+// The cell that this handle holds.
+pub spec fn CellArray.top(self) -> Int { @root.link }
+
 // Makes an empty array, which takes no cell.
 pub fn CellArray.new(edit heap: CellHeap<Item>) -> CellArray<Item> {
+  claim result.top() == no_cell
+  claim if (old heap).is_sound() { heap.has_moved_hold(old heap, no_cell, no_cell) }
+
   CellArray { root: heap.start_structure(), size: 0 }
 }
 
@@ -52,6 +58,8 @@ pub fn CellArray.filled_by(
 // Returns a second handle on the same cells, in one step.
 pub fn CellArray.share(self, edit heap: CellHeap<Item>) -> CellArray<Item> {
   claim heap.steps().last <= 1
+  claim result.top() == @top()
+  claim if (old heap).is_sound_with(@top()) { heap.has_moved_hold(old heap, no_cell, @top()) }
 
   CellArray { root: heap.share_root(@root), size: @size }
 }
@@ -59,6 +67,7 @@ pub fn CellArray.share(self, edit heap: CellHeap<Item>) -> CellArray<Item> {
 // Gives the array up, in one step.
 pub fn CellArray.release(take self, edit heap: CellHeap<Item>) {
   claim heap.steps().last <= 1
+  claim if (old heap).is_sound_with(@top()) { heap.has_moved_hold(old heap, @top(), no_cell) }
 
   CellArray { root, tenant, .. } = take self
   heap.release_root(root)

@@ -1,20 +1,34 @@
 // Immutable linked lists. A cell's right child is the rest of its list.
 
-import ./heap { CellHeap, Full, Root, no_cell }
+import ./heap { CellHeap, Full, Root, children_are_in_use, no_cell }
 
 // A handle on a list, which has to be released. A change moves this handle to a new version, and
 // other handles keep theirs.
 pub unique type CellList<Item: Plain> { internal root: Root, pub readonly size: Size } must finish
 
+// The cell that this handle holds.
+pub spec fn CellList.top(self) -> Int { @root.link }
+
 // Makes an empty list, which takes no cell.
 pub fn CellList.new(edit heap: CellHeap<Item>) -> CellList<Item> {
+  claim result.top() == no_cell
+  claim if (old heap).is_sound() { heap.has_moved_hold(old heap, no_cell, no_cell) }
+
   CellList { root: heap.start_structure(), size: 0 }
 }
 
 pub fn CellList.of(edit heap: CellHeap<Item>, items: [Item]) -> CellList<Item> fails Full {
+  claim if fails full { full.needed == items.size and heap.is_too_full(full) }
+  claim if fails { heap.has_only_refused(old heap) }
+  claim if succeeds and (old heap).is_sound() {
+    heap.has_moved_hold(old heap, no_cell, result.top())
+  }
+
   var root = heap.start_structure()
   heap.make_room(items.size)
   for item in reverse items {
+    invariant if (old heap).is_sound() { heap.has_moved_hold(old heap, no_cell, root.link) }
+
     root.link = heap.allocate_in_chain(item, [no_cell, root.link])
   }
 
@@ -24,6 +38,8 @@ pub fn CellList.of(edit heap: CellHeap<Item>, items: [Item]) -> CellList<Item> f
 // Returns a second handle on the same cells, in one step.
 pub fn CellList.share(self, edit heap: CellHeap<Item>) -> CellList<Item> {
   claim heap.steps().last <= 1
+  claim result.top() == @top()
+  claim if (old heap).is_sound_with(@top()) { heap.has_moved_hold(old heap, no_cell, @top()) }
 
   CellList { root: heap.share_root(@root), size: @size }
 }
@@ -31,6 +47,7 @@ pub fn CellList.share(self, edit heap: CellHeap<Item>) -> CellList<Item> {
 // Gives the list up, in one step.
 pub fn CellList.release(take self, edit heap: CellHeap<Item>) {
   claim heap.steps().last <= 1
+  claim if (old heap).is_sound_with(@top()) { heap.has_moved_hold(old heap, @top(), no_cell) }
 
   CellList { root, .. } = take self
   heap.release_root(root)
@@ -44,6 +61,13 @@ pub fn CellList.first(self, edit heap: CellHeap<Item>) -> Item? {
 pub fn CellList.push_front(edit self, edit heap: CellHeap<Item>, item: Item) fails Full {
   claim heap.steps().last <= 3
   claim fails == ((old heap).free_cells() == 0 and (old heap).queued_cells() == 0)
+  claim if fails {
+    identical(self, old self) and heap.has_only_refused(old heap)
+  }
+
+  claim if (old heap).is_sound_with((old self).top()) {
+    heap.has_moved_hold(old heap, (old self).top(), @top())
+  }
 
   heap.start_call(@root)
   heap.make_room(1)
@@ -54,11 +78,15 @@ pub fn CellList.push_front(edit self, edit heap: CellHeap<Item>, item: Item) fai
 // Removes the first item and returns it. It needs no cell, so it works in a full heap.
 pub fn CellList.pop_front(edit self, edit heap: CellHeap<Item>) -> Item? {
   claim heap.steps().last <= 3
+  claim if (old heap).is_sound_with((old self).top()) {
+    heap.has_moved_hold(old heap, (old self).top(), @top())
+  }
 
   heap.start_call(@root)
   if @size == 0 { return none }
   rest = heap.visit(@root.link).children[1]
   item = heap.contents_of(@root.link).item
+  proof children_are_in_use(heap, @root.link)
   heap.move_root(edit @root, rest)
   @size -= 1
   item

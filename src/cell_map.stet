@@ -25,14 +25,22 @@ pub unique type CellMap<Item: Plain> {
   tenant: Tenant = no_tenant,
 } must finish
 
+// The cell that this handle holds.
+pub spec fn CellMap.top(self) -> Int { @root.link }
+
 // Makes an empty map, which takes no cell.
 pub fn CellMap.new(edit heap: CellHeap<Item>) -> CellMap<Item> {
+  claim result.top() == no_cell
+  claim if (old heap).is_sound() { heap.has_moved_hold(old heap, no_cell, no_cell) }
+
   CellMap { root: heap.start_structure(), size: 0 }
 }
 
 // Returns a second handle on the same cells, in one step.
 pub fn CellMap.share(self, edit heap: CellHeap<Item>) -> CellMap<Item> {
   claim heap.steps().last <= 1
+  claim result.top() == @top()
+  claim if (old heap).is_sound_with(@top()) { heap.has_moved_hold(old heap, no_cell, @top()) }
 
   CellMap { root: heap.share_root(@root), size: @size }
 }
@@ -40,6 +48,7 @@ pub fn CellMap.share(self, edit heap: CellHeap<Item>) -> CellMap<Item> {
 // Gives the map up, in one step.
 pub fn CellMap.release(take self, edit heap: CellHeap<Item>) {
   claim heap.steps().last <= 1
+  claim if (old heap).is_sound_with(@top()) { heap.has_moved_hold(old heap, @top(), no_cell) }
 
   CellMap { root, tenant, .. } = take self
   heap.release_root(root)

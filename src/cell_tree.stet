@@ -1,18 +1,29 @@
 // Immutable binary trees of any shape.
 
-import ./heap { CellHeap, Full, Root, Side, no_cell }
+import ./heap { CellHeap, Full, Root, Side, children_are_in_use, no_cell }
+import ./ledger { added }
 
 // A handle on a tree, which has to be released or made part of a larger tree.
 pub unique type CellTree<Item: Plain> { internal root: Root } must finish
 
+// The cell that this handle holds.
+pub spec fn CellTree.top(self) -> Int { @root.link }
+
 // Makes an empty tree, which takes no cell.
 pub fn CellTree.new(edit heap: CellHeap<Item>) -> CellTree<Item> {
+  claim result.top() == no_cell
+  claim if (old heap).is_sound() { heap.has_moved_hold(old heap, no_cell, no_cell) }
+
   CellTree { root: heap.start_structure() }
 }
 
 pub fn CellTree.leaf(edit heap: CellHeap<Item>, item: Item) -> CellTree<Item> fails Full {
   claim heap.steps().last <= 3
   claim fails == ((old heap).free_cells() == 0 and (old heap).queued_cells() == 0)
+  claim if fails { heap.has_only_refused(old heap) }
+  claim if succeeds and (old heap).is_sound() {
+    heap.has_moved_hold(old heap, no_cell, result.top())
+  }
 
   left = CellTree<Item>.new(edit heap)
   right = CellTree<Item>.new(edit heap)
@@ -28,6 +39,16 @@ pub fn CellTree.node(
 ) -> CellTree<Item> fails Full {
   claim heap.steps().last <= 3
   claim fails == ((old heap).free_cells() == 0 and (old heap).queued_cells() == 0)
+
+  // The two holds go to the new cell, or else are given up.
+  spec tops = [old left.root.link, old right.root.link]
+  spec is_ready = (old heap).is_sound() and (old heap).are_held(tops)
+  spec rest = added(added((old heap).handles(), tops[0], -1), tops[1], -1)
+  claim if is_ready and fails { heap.is_sound() and heap.handles() == rest }
+  claim if fails and tops == [no_cell, no_cell] { heap.has_only_refused(old heap) }
+  claim if is_ready and succeeds {
+    heap.is_sound_with(result.top()) and heap.handles() == added(rest, result.top(), 1)
+  }
 
   CellTree { root: left_root } = take left
   CellTree { root: right_root } = take right
@@ -48,6 +69,8 @@ pub fn CellTree.node(
 // Returns a second handle on the same cells, in one step.
 pub fn CellTree.share(self, edit heap: CellHeap<Item>) -> CellTree<Item> {
   claim heap.steps().last <= 1
+  claim result.top() == @top()
+  claim if (old heap).is_sound_with(@top()) { heap.has_moved_hold(old heap, no_cell, @top()) }
 
   CellTree { root: heap.share_root(@root) }
 }
@@ -55,6 +78,7 @@ pub fn CellTree.share(self, edit heap: CellHeap<Item>) -> CellTree<Item> {
 // Gives the tree up, in one step.
 pub fn CellTree.release(take self, edit heap: CellHeap<Item>) {
   claim heap.steps().last <= 1
+  claim if (old heap).is_sound_with(@top()) { heap.has_moved_hold(old heap, @top(), no_cell) }
 
   CellTree { root } = take self
   heap.release_root(root)
@@ -72,9 +96,13 @@ pub fn CellTree.item(self, edit heap: CellHeap<Item>) -> Item? {
 pub fn CellTree.descend(edit self, edit heap: CellHeap<Item>, side: Side) {
   require not @is_empty()
   claim heap.steps().last <= 3
+  claim if (old heap).is_sound_with((old self).top()) {
+    heap.has_moved_hold(old heap, (old self).top(), @top())
+  }
 
   heap.start_call(@root)
   child = heap.visit(@root.link).children[Int(side)]
+  proof children_are_in_use(heap, @root.link)
   heap.move_root(edit @root, child)
 }
 

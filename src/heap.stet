@@ -4,10 +4,14 @@
 // released only when it's taken off the queue, to be reused or tidied. Cells never form a cycle, so
 // all garbage hangs beneath the queue, and an empty queue means that there's none.
 
+part heap_rules
+
 import ./hints { Hints }
 import ./item_cache { ItemCache }
+import ./ledger { Ledger, Pair, Place, added, is_layered, no_children, parents_of, times_in }
 import ./memory { resident_list }
 import ./meter { Meter, Steps }
+import ./reach
 
 // A cell's number. Cell 0 is never handed out, so that 0 can mean "no cell".
 internal type Link = u32
@@ -38,12 +42,13 @@ internal data Contents<Item: Plain> { item: Item, word: u32 = 0 }
 internal data Root { heap_id: u32, link: Link }
 
 // A stack that's linked through the cells' words, so it needs no memory of its own.
-type Stack { top: Link = no_cell, size: u32 = 0 }
+type Stack { top: Link = no_cell, size: u32 = 0, links: ProofOnly<List<Link>> = proof_only([]) }
 
 fn Stack.push(edit self, edit cells: [Cell], link: Link) {
   cells[link].word = @top
   @top = link
   @size += 1
+  @links = proof_only(@links + [link])
 }
 
 fn Stack.pop(edit self, cells: [Cell]) -> Link {
@@ -52,6 +57,7 @@ fn Stack.pop(edit self, cells: [Cell]) -> Link {
   link = @top
   @top = cells[link].word
   @size -= 1
+  @links = proof_only(@links[..max(@links.size - 1, 0)])
   link
 }
 
@@ -82,6 +88,7 @@ pub unique type CellHeap<Item: Plain> {
   // The cells that lists and trees took last, and those that were freed last.
   chained: Trail = Trail {},
   freed: Trail = Trail {},
+  internal ledger: ProofOnly<Ledger>,
 }
 
 // A call needed more cells than were available, where all garbage counts as available.
@@ -98,8 +105,19 @@ pub Full is Shown {
 //
 // Give heaps of the same Item different ids. Passing a structure the wrong heap is then a panic.
 pub fn CellHeap.new(capacity: Capacity, blank: Item, id: u32 = 0) -> CellHeap<Item> {
+  claim result.is_sound() and result.capacity() == capacity
+  claim every count in result.handles() { count == 0 }
+
   var cells = List.filled(capacity + 1, Cell {}), free = Stack {}
-  for link in reverse 1..=capacity { free.push(edit cells, Link(link)) }
+  for link in reverse 1..capacity + 1 {
+    invariant free.is_linked(cells) and free.size == capacity + 1 - link
+    invariant every each in free.links { each >= link }
+    invariant every cell in cells { cell.holders == 0 and cell.children == no_children }
+
+    free.push(edit cells, Link(link))
+  }
+
+  proof ledger.starts_empty(capacity + 1)
   contents = resident_list(capacity + 1, Contents { item: blank })
   CellHeap {
     id,
@@ -108,6 +126,7 @@ pub fn CellHeap.new(capacity: Capacity, blank: Item, id: u32 = 0) -> CellHeap<It
     hints: Hints.new(capacity),
     cache: ItemCache<Item>.new(capacity, blank),
     free,
+    ledger: proof_only(Ledger.new(capacity + 1)),
   }
 }
 
@@ -149,10 +168,18 @@ pub fn CellHeap.tidy(edit self, max_steps: Int) -> Size {
 
   // It stops only when there's no garbage, or too little time for another cell.
   claim @queued_cells() == 0 or @steps().last + 3 > max_steps
+  claim result == @free_cells() - (old self).free_cells() and @steps().last <= 3 * result
+  claim if (old self).is_sound() { @is_sound() and @is_only_tidied(old self) }
 
   @meter.start_call()
   free_before = @free.size
-  while @queue.size > 0 and @meter.last + @steps_to_dequeue() <= max_steps { @free_one() }
+  while @queue.size > 0 and @meter.last + @steps_to_dequeue() <= max_steps {
+    invariant @meter.last <= 3 * (@free.size - free_before)
+    invariant if (old self).is_sound() { @is_sound() and @is_only_tidied(old self) }
+
+    @free_one()
+  }
+
   @free.size - free_before
 }
 
@@ -174,6 +201,10 @@ internal fn CellHeap.check_owns(self, root: Root) {
 
 // This is the whole of each structure's `share`.
 internal fn CellHeap.share_root(edit self, root: Root) -> Root {
+  claim result == root
+  claim if (old self).is_sound_with(root.link) { @has_moved_hold(old self, no_cell, root.link) }
+
+  proof ledger.parents_are_counted(@ledger.holds, root.link)
   @start_call(root)
   @hold(root.link)
   root
@@ -181,12 +212,19 @@ internal fn CellHeap.share_root(edit self, root: Root) -> Root {
 
 // This is the whole of each structure's `release`.
 internal fn CellHeap.release_root(edit self, root: Root) {
+  claim if (old self).is_sound_with(root.link) { @has_moved_hold(old self, root.link, no_cell) }
+
   @start_call(root)
   @release(root.link)
 }
 
 // Moves a handle's hold to another cell, which may hang beneath the one that it leaves.
 internal fn CellHeap.move_root(edit self, edit root: Root, to: Link) {
+  claim root.link == to
+  claim if (old self).is_sound_with(old root.link) and (old self).is_in_use(to) {
+    @has_moved_hold(old self, old root.link, to)
+  }
+
   @hold(to)
   @release(replace(edit root.link, to))
 }
@@ -271,8 +309,15 @@ internal inline fn CellHeap.make_room(edit self, needed: Size) fails Full {
   claim fails == (@spare_cells() < needed)
   claim if fails { @queue.size == 0 }
   claim if needed <= 1 { identical(self, old self) }
+  claim if fails full { full.needed == needed and @is_too_full(full) }
+  claim if (old self).is_sound() { @is_sound() and @is_only_tidied(old self) }
+  claim if (old self).is_sound() { @ledger.levels == old @ledger.levels }
 
   while @spare_cells() < needed {
+    invariant if (old self).is_sound() { @is_sound() and @is_only_tidied(old self) }
+    invariant if (old self).is_sound() { @ledger.levels == old @ledger.levels }
+
+    proof free_or_reachable(self)
     if @queue.size == 0 { fail Full { needed, available: @free.size } }
     @free_one()
   }
@@ -280,12 +325,30 @@ internal inline fn CellHeap.make_room(edit self, needed: Size) fails Full {
 
 // Returns a cell with one holder, which takes over the caller's holds on `children`.
 internal inline fn CellHeap.allocate(edit self, item: Item, children: [Link; 2]) -> Link {
-  @allocate_entry(0, Contents { item }, children)
+  spec is_ready = (old self).is_sound() and (old self).are_held(children)
+  claim if is_ready { @is_sound() and result != no_cell and @is_held(result) }
+  claim if is_ready {
+    @handles()
+      == added(added(added((old self).handles(), result, 1), children[0], -1), children[1], -1)
+  }
+
+  proof ledger.parents_are_counted(@ledger.holds, children[0])
+  proof ledger.parents_are_counted(@ledger.holds, children[1])
+  link = @allocate_entry(0, Contents { item }, children)
+  @note_holds(link, proof_only(children))
+  link
 }
 
 // The same, for a list or a tree. These are usually walked and freed in the opposite order to how
 // they were built, so each cell notes one that was taken a little earlier, to be prefetched.
 internal inline fn CellHeap.allocate_in_chain(edit self, item: Item, children: [Link; 2]) -> Link {
+  spec is_ready = (old self).is_sound() and (old self).are_held(children)
+  claim if is_ready { @is_sound() and result != no_cell and @is_held(result) }
+  claim if is_ready {
+    @handles()
+      == added(added(added((old self).handles(), result, 1), children[0], -1), children[1], -1)
+  }
+
   link = @allocate(item, children)
   @cells[link].word = @chained.add(link)
   link
@@ -300,6 +363,27 @@ internal inline fn CellHeap.allocate_entry(
 ) -> Link {
   require @spare_cells() > 0
 
+  spec is_ready = (old self).can_allocate(children)
+  claim if is_ready { @is_balanced() and @keeps_cells_of(old self, result) }
+  claim if is_ready {
+    0 < result < @cells.size and (old @cells)[result].holders == 0
+  }
+
+  claim if is_ready { @ledger.handles == added(old @ledger.handles, result, 1) }
+  claim if is_ready {
+    @ledger.holds == (old @ledger.holds).with_item_at(result, no_children)
+  }
+
+  claim if is_ready {
+    @ledger.levels == (old @ledger).with_new_cell(result, children).levels
+  }
+
+  claim if is_ready {
+    @only_queues_from((old @ledger).with_place(result, :in_use).places)
+  }
+
+  claim @cells[result] == Cell { holders: 1, word, children }
+
   // Garbage goes first, so that it wears away even if no spare time is ever offered.
   link = if @queue.size > 0 {
     @dequeue()
@@ -311,27 +395,37 @@ internal inline fn CellHeap.allocate_entry(
 
   @cells[link] = Cell { holders: 1, word, children }
   @contents[link] = contents
+  proof ledger.parents_are_counted(@ledger.holds, link)
+  @ledger = proof_only(@ledger.with_new_cell(link, children))
   link
 }
 
 // Adds a holder to a cell.
 internal inline fn CellHeap.hold(edit self, link: Link) {
+  claim if (old self).is_balanced() and (old self).is_in_use(link) { @is_balanced() }
+
   // A branch here would often be mispredicted.
   is_cell = link != no_cell
   @meter.count_steps(Int(is_cell))
   @cells[link].holders += u32(Int(is_cell))
+  @ledger = proof_only(@ledger.with_handles(link, 1))
 }
 
 // Takes a holder from a cell, and queues the cell if that was its last.
 internal inline fn CellHeap.release(edit self, link: Link) {
+  claim if (old self).is_balanced() and (old self).is_held(link) { @is_balanced() }
+
   if link == no_cell { return }
+  proof ledger.parents_are_counted(@ledger.holds, link)
   @meter.count_step()
   @cells[link].holders -= 1
+  @ledger = proof_only(@ledger.with_handles(link, -1))
   if @cells[link].holders == 0 {
     // It's likely to be the next cell that's reused, and then its children are released.
     @prefetch(@cells[link].word)
     for child in @cells[link].children { @cells.prefetch(child) }
     @queue.push(edit @cells, link)
+    @ledger = proof_only(@ledger.with_place(link, :queued))
   }
 }
 
@@ -350,15 +444,53 @@ internal inline fn CellHeap.prefetch_search(self, hash: u64, map_size: Size) {
 
 // Takes a cell off the queue, and releases its children.
 inline fn CellHeap.dequeue(edit self) -> Link {
+  spec is_ready = (old self).is_balanced() and (old self).holds_children(old @queue.top)
+  claim result == old @queue.top
+  claim if is_ready { @is_balanced() and @keeps_cells_of(old self, no_cell) }
+  claim if is_ready {
+    @ledger.handles == old @ledger.handles and @ledger.levels == old @ledger.levels
+  }
+
+  claim if is_ready {
+    @ledger.holds == (old @ledger.holds).with_item_at(result, no_children)
+  }
+
+  claim if is_ready {
+    @only_queues_from((old @ledger).with_place(result, :aside).places)
+  }
+
   link = @queue.pop(@cells)
+  @ledger = proof_only(@ledger.with_place(link, :aside))
   @release_children(link)
   link
 }
 
 inline fn CellHeap.release_children(edit self, link: Link) {
+  spec is_ready = (old self).is_balanced() and (old self).holds_children(link)
+  claim if is_ready { @is_balanced() and @keeps_cells_of(old self, no_cell) }
+  claim if is_ready {
+    @ledger.handles == old @ledger.handles and @ledger.levels == old @ledger.levels
+  }
+
+  claim if is_ready {
+    @ledger.holds == (old @ledger.holds).with_item_at(link, no_children)
+  }
+
+  claim if is_ready { @only_queues_from(old @ledger.places) }
+
   [left, right] = @visit(link).children
+  @note_holds(link, proof_only(no_children))
   @release(right)
   @release(left)
+}
+
+// Notes that a cell takes over the caller's holds on `pair`, and that the caller gets the cell's.
+internal inline fn CellHeap.note_holds(edit self, link: Link, pair: ProofOnly<Pair>) {
+  claim if (old self).is_balanced() and (old self).can_hold(link, pair) { @is_balanced() }
+  claim @ledger == (old @ledger).with_holds(link, pair)
+
+  proof if link < @ledger.holds.size { ledger.parents_after_change(@ledger.holds, link, pair) }
+  @ledger = proof_only(@ledger.with_holds(link, pair))
 }
 
 // Undoes `release_children` for each of these cells.
@@ -375,7 +507,11 @@ fn CellHeap.steps_to_dequeue(self) -> Int {
 }
 
 fn CellHeap.free_one(edit self) {
+  claim if (old self).is_sound() { @is_sound() and @is_only_tidied(old self) }
+  claim if (old self).is_sound() { @ledger.levels == old @ledger.levels }
+
   link = @dequeue()
   @cells[link].children[0] = @freed.add(link)
   @free.push(edit @cells, link)
+  @ledger = proof_only(@ledger.with_place(link, :free))
 }

@@ -1,0 +1,235 @@
+// What's true of a heap between calls, and between the parts of a call.
+
+part of heap
+
+// The counts of holders are right, there's no cycle, and each cell is in use, queued or free.
+pub spec fn CellHeap.is_sound(self) -> Bool { @is_balanced() and @is_settled_except(no_cell) }
+
+// How many handles hold each cell.
+pub spec fn CellHeap.handles(self) -> [Int] { @ledger.handles }
+
+// Whether following links from some handle leads to the cell.
+pub spec fn CellHeap.is_reachable(self, link: Int) -> Bool {
+  reach.is_reachable(@cells, @handles(), link)
+}
+
+pub spec fn CellHeap.reachable_cells(self) -> Int {
+  range_list(0, @cells.size).count(link => @is_reachable(link))
+}
+
+// Whether the heap is sound, and this is a hold that the caller has on it.
+pub spec fn CellHeap.is_sound_with(self, top: Int) -> Bool { @is_sound() and @is_held(top) }
+
+// Whether the heap is sound, and one hold has moved since `before`. Either end may be no cell.
+pub spec fn CellHeap.has_moved_hold(self, before: CellHeap<Item>, from: Int, to: Int) -> Bool {
+  @is_sound_with(to) and @handles() == added(added(before.handles(), from, -1), to, 1)
+}
+
+// Whether nothing has happened to the cells and their handles, except that garbage was freed.
+pub spec fn CellHeap.is_only_tidied(self, before: CellHeap<Item>) -> Bool {
+  @handles() == before.handles() and @keeps_cells_of(before, no_cell)
+}
+
+// Whether a call has taken no cell and changed none, though it may have freed garbage.
+pub spec fn CellHeap.has_only_refused(self, before: CellHeap<Item>) -> Bool {
+  identical(@cache, before.cache)
+    and if before.is_sound() { @is_sound() and @is_only_tidied(before) } else { true }
+}
+
+// Whether a refusal is right: too few cells are free, and all of the others are reachable.
+pub spec fn CellHeap.is_too_full(self, full: Full) -> Bool {
+  @queue.size == 0
+    and full.available == @free.size
+    and full.available < full.needed
+    and (not @is_sound() or full.available == @capacity() - @reachable_cells())
+}
+
+// What stays true in the middle of a call, when a cell may not yet hold its children.
+internal spec fn CellHeap.is_balanced(self) -> Bool {
+  @contents.size == @cells.size > 0
+    and @ledger.has_size(@cells.size)
+    and @cells[no_cell].holders == 0
+    and @cells[no_cell].children == no_children
+    and @ledger.places[no_cell] == :aside
+    and are_counts_right(@cells, @ledger.handles, @ledger.holds)
+    and are_places_right(@cells, @ledger.places)
+    and is_layered(@ledger.holds, @ledger.levels)
+    and @free.is_linked(@cells)
+    and @free.is_all(@ledger.places, :free)
+    and @queue.is_linked(@cells)
+    and @queue.is_all(@ledger.places, :queued)
+}
+
+spec fn are_counts_right(cells: [Cell], handles: [Int], holds: [Pair]) -> Bool {
+  handles.size == cells.size and every link in 1..cells.size {
+    handles[link] >= 0 and cells[link].holders == handles[link] + parents_of(holds, link)
+  }
+}
+
+spec fn are_places_right(cells: [Cell], places: [Place]) -> Bool {
+  places.size == cells.size
+    and every link in 1..cells.size { (places[link] == :in_use) == (cells[link].holders > 0) }
+}
+
+// The cells' words lead from the top of the stack through each of its links, once.
+spec fn Stack.is_linked(self, cells: [Cell]) -> Bool {
+  @links.size == @size
+    and (@size == 0 or @top == @links[@size - 1])
+    and (every link in @links { 0 < link < cells.size })
+    and (every at in 1..@links.size { cells[@links[at]].word == @links[at - 1] })
+    and every later in 0..@links.size {
+      every at in 0..later { @links[at] != @links[later] }
+    }
+}
+
+// The stack has all of the cells that are in this place, and no others.
+spec fn Stack.is_all(self, places: [Place], place: Place) -> Bool {
+  @size == places.count(each => each == place)
+    and every link in @links { link < places.size and places[link] == place }
+}
+
+// Each other cell is free and holds nothing, or else is in use or queued, and holds its children.
+internal spec fn CellHeap.is_settled_except(self, unsettled: Int) -> Bool {
+  @ledger.has_size(@cells.size)
+    and every link in 1..@cells.size { link == unsettled or @is_settled(link) }
+}
+
+internal spec fn CellHeap.is_settled(self, link: Int) -> Bool {
+  @ledger.has_size(@cells.size)
+    and 0 <= link < @cells.size
+    and @ledger.places[link] != :aside
+    and @ledger.holds[link]
+      == if @ledger.places[link] == :free { no_children } else { @cells[link].children }
+}
+
+spec fn CellHeap.holds_children(self, link: Int) -> Bool {
+  0 < link < @cells.size and @ledger.holds_of(link) == @cells[link].children
+}
+
+// Whether it's safe to read this link or add a holder to it.
+internal spec fn CellHeap.is_in_use(self, link: Int) -> Bool {
+  link == no_cell or (0 < link < @cells.size and @cells[link].holders > 0)
+}
+
+// Whether the caller has this many holds on a link.
+internal spec fn CellHeap.has_holds(self, link: Int, times: Int) -> Bool {
+  link == no_cell or (0 < link < @ledger.handles.size and @ledger.handles[link] >= times)
+}
+
+internal spec fn CellHeap.is_held(self, link: Int) -> Bool { @has_holds(link, 1) }
+
+internal spec fn CellHeap.are_held(self, pair: Pair) -> Bool {
+  @has_holds(pair[0], times_in(pair, pair[0])) and @is_held(pair[1])
+}
+
+// Whether the caller has the holds to give a cell, once it has got the cell's, and no cycle
+// results.
+internal spec fn CellHeap.can_hold(self, link: Int, pair: Pair) -> Bool {
+  0 < link < @cells.size and every child in pair {
+    @has_holds(child, times_in(pair, child) - times_in(@ledger.holds_of(link), child))
+      and @ledger.levels_of(child) < @ledger.levels_of(link)
+  }
+}
+
+spec fn CellHeap.can_allocate(self, children: Pair) -> Bool {
+  @is_balanced()
+    and @is_settled(if @queue.size > 0 { @queue.top } else { @free.top })
+    and @is_in_use(children[0])
+    and @is_in_use(children[1])
+}
+
+// Whether each cell that's still in use was in use before, and has what it had then.
+internal spec fn CellHeap.keeps_cells_of(self, before: CellHeap<Item>, but: Int) -> Bool {
+  @cells.size == before.cells.size
+    and @contents.size == @cells.size
+    and before.contents.size == @cells.size
+    and every link in 1..@cells.size {
+      if link != but and @cells[link].holders > 0 {
+        before.cells[link].holders > 0
+          and @cells[link].word == before.cells[link].word
+          and @cells[link].children == before.cells[link].children
+          and identical(@contents[link], before.contents[link])
+      }
+    }
+}
+
+// Whether each cell is in the place that it was, or else has gone from being in use to the queue.
+spec fn CellHeap.only_queues_from(self, places: [Place]) -> Bool {
+  @ledger.places.size == places.size and every link, place in places {
+    @ledger.places[link] == place or (place == :in_use and @ledger.places[link] == :queued)
+  }
+}
+
+// A cell that's in use keeps its children in use.
+internal proof fn children_are_in_use<Item: Plain>(heap: CellHeap<Item>, link: Int) {
+  claim if heap.is_balanced()
+      and heap.is_in_use(link)
+      and (link == no_cell or heap.is_settled(link)) {
+    every child in heap.cells[link].children { heap.is_in_use(child) }
+  }
+
+  if 0 <= link < heap.cells.size {
+    ledger.parents_are_counted(heap.ledger.holds, heap.cells[link].children[0])
+    ledger.parents_are_counted(heap.ledger.holds, heap.cells[link].children[1])
+  }
+}
+
+// With no garbage waiting, each cell is either free or reachable.
+pub proof fn free_or_reachable<Item: Plain>(heap: CellHeap<Item>) {
+  claim if heap.is_sound() and heap.queued_cells() == 0 {
+    heap.free_cells() + heap.reachable_cells() == heap.capacity()
+  }
+
+  if heap.is_sound() and heap.queued_cells() == 0 {
+    places = heap.ledger.places
+    count_range(places, each => each == :queued)
+    prove every link in 1..heap.cells.size { places[link] == :in_use or places[link] == :free }
+    used_cells_are_reachable(heap, heap.cells)
+    ledger.places_add_up(places)
+    prove places.count(each => each == :aside) == 1 by {
+      count_range(places[1..], each => each == :aside)
+    }
+  }
+}
+
+// Once no dead cell holds another, the cells that are in use are exactly the reachable ones.
+proof fn used_cells_are_reachable<Item: Plain>(heap: CellHeap<Item>, cells: [Cell]) {
+  require heap.is_balanced(), cells.size == heap.cells.size
+  require every link in 1..cells.size {
+    heap.ledger.holds[link]
+      == if heap.ledger.places[link] == :in_use { cells[link].children } else { no_children }
+  }
+
+  claim heap.ledger.places.count(each => each == :in_use)
+    == range_list(0, cells.size).count(link => reach.is_reachable(cells, heap.handles(), link))
+
+  places = heap.ledger.places
+  prove reach.live_cells_hold(cells, heap.ledger) and reach.dead_cells_let_go(heap.ledger)
+  prove every link in 0..cells.size {
+    (places[link] == :in_use) == reach.is_reachable(cells, heap.handles(), link)
+  } by {
+    if reach.is_reachable(cells, heap.handles(), link) {
+      reach.reachable_cells_are_counted(cells, heap.ledger, link)
+    }
+
+    if places[link] == :in_use { reach.counted_cells_are_reachable(cells, heap.ledger, link) }
+  }
+
+  links = range_list(0, cells.size)
+  count_same(
+    links,
+    link => places.get(link) == :in_use,
+    link => reach.is_reachable(cells, heap.handles(), link),
+  )
+  ledger.count_by_link(places, :in_use)
+}
+
+pub proof fn nothing_held_is_nothing_reachable<Item: Plain>(heap: CellHeap<Item>) {
+  claim if every count in heap.handles() { count == 0 } { heap.reachable_cells() == 0 }
+
+  if every count in heap.handles() { count == 0 } {
+    prove every link in 0..heap.cells.size { not heap.is_reachable(link) } by {
+      reach.nothing_is_reachable(heap.cells, heap.handles(), link)
+    }
+  }
+}

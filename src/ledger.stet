@@ -1,0 +1,142 @@
+// A record of who holds each cell. Only proofs read it, and no build keeps it.
+
+import ./heap { Link, no_cell }
+
+// A cell is set aside while a call has taken it off a stack, and hasn't yet put it anywhere.
+internal type Place = in_use | free | queued | aside
+
+internal type Pair = [Link; 2]
+
+internal const no_children: Pair = [no_cell, no_cell]
+
+// Each list has an item for each cell.
+internal spec data Ledger {
+  // How many handles hold the cell. A call that's under way counts its own holds here too.
+  handles: List<Int>,
+  // The cells that it holds. Between calls these are its children, unless it's free.
+  holds: List<Pair>,
+  // A limit on the levels of the structure that it's the top of, which shows that there's no cycle.
+  levels: List<Int>,
+  places: List<Place>,
+}
+
+internal spec fn Ledger.new(size: Int) -> Ledger {
+  links = range_list(0, max(size, 1))
+  Ledger {
+    handles: links.map(_ => 0),
+    holds: links.map(_ => no_children),
+    levels: links.map(link => min(link, 1)),
+    places: links.map(link => if link == no_cell { Place.aside } else { Place.free }),
+  }
+}
+
+internal spec fn Ledger.has_size(self, size: Int) -> Bool {
+  @handles.size == size and @holds.size == size and @levels.size == size and @places.size == size
+}
+
+internal spec fn Ledger.holds_of(self, link: Int) -> Pair { @holds.get(link) else no_children }
+
+internal spec fn Ledger.levels_of(self, link: Int) -> Int { @levels.get(link) else 0 }
+
+// How many cells hold this one. A cell that holds it on both sides counts twice.
+internal spec fn parents_of(holds: [Pair], link: Int) -> Int {
+  opaque
+  holds.sum(pair => times_in(pair, link))
+}
+
+internal spec fn times_in(pair: Pair, link: Int) -> Int {
+  Int(pair[0] == link) + Int(pair[1] == link)
+}
+
+// Each cell has more levels than those that it holds.
+internal spec fn is_layered(holds: [Pair], levels: [Int]) -> Bool {
+  holds.size == levels.size > 0
+    and holds[no_cell] == no_children
+    and levels[no_cell] == 0
+    and every link in 1..holds.size {
+      [left, right] = holds[link]
+      left < holds.size
+        and right < holds.size
+        and 0 <= levels[left] < levels[link]
+        and 0 <= levels[right] < levels[link]
+    }
+}
+
+// The counts, with `change` added to this cell's. Nothing counts the holds on no_cell.
+internal spec fn added(counts: [Int], link: Int, change: Int) -> [Int] {
+  if 0 < link < counts.size { counts.with_item_at(link, counts[link] + change) } else { counts }
+}
+
+internal spec fn replaced<T: Exact>(items: [T], link: Int, item: T) -> [T] {
+  if 0 <= link < items.size { items.with_item_at(link, item) } else { items }
+}
+
+internal spec fn Ledger.with_handles(self, link: Int, change: Int) -> Ledger {
+  Ledger { ..self, handles: added(@handles, link, change) }
+}
+
+internal spec fn Ledger.with_place(self, link: Int, place: Place) -> Ledger {
+  Ledger { ..self, places: replaced(@places, link, place) }
+}
+
+// The call gives a cell its holds on `pair`, and gets those that the cell had.
+internal spec fn Ledger.with_holds(self, link: Int, pair: Pair) -> Ledger {
+  before = @holds_of(link)
+  taken = added(added(@handles, before[0], 1), before[1], 1)
+  handles = added(added(taken, pair[0], -1), pair[1], -1)
+  Ledger { ..self, handles, holds: replaced(@holds, link, pair) }
+}
+
+// A new cell is held by the call, and has one more level than its children. It doesn't hold them
+// yet.
+internal spec fn Ledger.with_new_cell(self, link: Int, children: Pair) -> Ledger {
+  level = 1 + max(@levels_of(children[0]), @levels_of(children[1]))
+  Ledger {
+    ..@with_handles(link, 1).with_place(link, :in_use),
+    levels: replaced(@levels, link, level),
+  }
+}
+
+internal proof fn parents_after_change(holds: [Pair], changed: Int, pair: Pair) {
+  require 0 <= changed < holds.size
+  claim every link in 0..holds.size {
+    parents_of(holds.with_item_at(changed, pair), link)
+      == parents_of(holds, link) - times_in(holds[changed], link) + times_in(pair, link)
+  } by {
+    unfold parents_of(holds, link)
+    unfold parents_of(holds.with_item_at(changed, pair), link)
+    sum_with(holds, changed, pair, each => times_in(each, link))
+  }
+}
+
+internal proof fn parents_are_counted(holds: [Pair], link: Int) {
+  claim parents_of(holds, link) >= 0
+  claim every parent in 0..holds.size { parents_of(holds, link) >= times_in(holds[parent], link) }
+  claim parents_of(holds, link) == 0
+    or any parent in 0..holds.size { times_in(holds[parent], link) > 0 }
+
+  unfold parents_of(holds, link)
+}
+
+internal proof fn starts_empty(size: Int) {
+  require size > 0
+  claim every link in 1..size { parents_of(Ledger.new(size).holds, link) == 0 } by {
+    parents_are_counted(Ledger.new(size).holds, link)
+  }
+
+  claim Ledger.new(size).places.count(each => each == :free) == size - 1
+  claim Ledger.new(size).places.count(each => each == :queued) == 0
+}
+
+internal proof fn places_add_up(places: [Place]) {
+  claim places.size
+    == places.count(each => each == :in_use)
+      + places.count(each => each == :free)
+      + places.count(each => each == :queued)
+      + places.count(each => each == :aside)
+}
+
+internal proof fn count_by_link(places: [Place], place: Place) {
+  claim places.count(each => each == place)
+    == range_list(0, places.size).count(link => places.get(link) == place)
+}
