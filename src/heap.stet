@@ -4,7 +4,7 @@
 // released only when it's taken off the queue, to be reused or tidied. Cells never form a cycle, so
 // all garbage hangs beneath the queue, and an empty queue means that there's none.
 
-part heap_rules
+part count_rules, heap_rules
 
 import ./hints { Hints }
 import ./item_cache { ItemCache }
@@ -42,13 +42,13 @@ internal data Contents<Item: Plain> { item: Item, word: u32 = 0 }
 internal data Root { heap_id: u32, link: Link }
 
 // A stack that's linked through the cells' words, so it needs no memory of its own.
-type Stack { top: Link = no_cell, size: u32 = 0, links: ProofOnly<List<Link>> = proof_only([]) }
+type Stack { top: Link = no_cell, size: u32 = 0, links: ProofOnly<List<Int>> = proof_only([]) }
 
 fn Stack.push(edit self, edit cells: [Cell], link: Link) {
   cells[link].word = @top
   @top = link
   @size += 1
-  @links = proof_only(@links + [link])
+  @links = proof_only(@links + [Int(link)])
 }
 
 fn Stack.pop(edit self, cells: [Cell]) -> Link {
@@ -111,12 +111,13 @@ pub fn CellHeap.new(capacity: Capacity, blank: Item, id: u32 = 0) -> CellHeap<It
   var cells = List.filled(capacity + 1, Cell {}), free = Stack {}
   for link in reverse 1..capacity + 1 {
     invariant free.is_linked(cells) and free.size == capacity + 1 - link
-    invariant every each in free.links { each >= link }
+    invariant every at, each in free.links { each == capacity - at }
     invariant every cell in cells { cell.holders == 0 and cell.children == no_children }
 
     free.push(edit cells, Link(link))
   }
 
+  prove every link in 1..=capacity { free.links[capacity - link] == link }
   proof ledger.starts_empty(capacity + 1)
   contents = resident_list(capacity + 1, Contents { item: blank })
   CellHeap {
@@ -141,20 +142,59 @@ pub fn CellHeap.queued_cells(self) -> Size { @queue.size }
 // Counts all of the garbage, including what hangs beneath the queue, and frees none. It takes up to
 // six steps for each cell that it counts, so it's for a status screen and not for a control loop.
 pub fn CellHeap.count_garbage(edit self) -> Size {
+  spec was_sound = (old self).is_sound()
+  claim if was_sound {
+    result == @capacity() - @free_cells() - (old self).reachable_cells()
+  }
+
+  claim if was_sound { @has_moved_hold(old self, no_cell, no_cell) }
+  claim @free_cells() == (old self).free_cells() and @queued_cells() == (old self).queued_cells()
+
+  proof if was_sound { nothing_is_aside(self) }
   @meter.start_call()
 
   // Release what the garbage holds, to see which cells would die.
   queued = replace(edit @queue, Stack {})
+  proof ledger.setting_queue_aside(@ledger.places)
+  @ledger = proof_only(Ledger { ..@ledger, places: ledger.with_queue_aside(@ledger.places) })
   var rest = copy queued, beneath = Stack {}
-  while rest.size > 0 { @release_children(rest.pop(@cells)) }
-  while @queue.size > 0 {
-    link = @dequeue()
-    beneath.push(edit @cells, link)
+  while rest.size > 0 {
+    invariant if was_sound { @is_counting(old self, rest, beneath) and beneath.size == 0 }
+
+    spec (earlier, waiting) = (self, rest)
+    proof if was_sound { can_let_go(old self, self, rest, beneath) }
+    @release_children(rest.pop(@cells))
+    proof if was_sound {
+      one_more_lets_go(old self, earlier, self, waiting, rest, beneath)
+    }
   }
 
+  while @queue.size > 0 {
+    invariant if was_sound { @is_counting(old self, rest, beneath) }
+
+    spec (earlier, found) = (self, beneath)
+    proof if was_sound { can_let_go(old self, self, rest, beneath) }
+    link = @dequeue()
+    spec dequeued = self
+    beneath.push(edit @cells, link)
+    proof if was_sound {
+      one_more_is_found(old self, earlier, dequeued, self, rest, found, beneath)
+    }
+  }
+
+  spec counted = self
+  proof if was_sound { garbage_is_aside(old self, self, rest, beneath) }
   @restore_holds(queued)
+  spec halfway = self
+  proof if was_sound { can_restore_rest(old self, counted, self, rest, beneath) }
   @restore_holds(beneath)
+  spec restored = self
   @queue = queued
+  @ledger = proof_only(old @ledger)
+  proof if was_sound {
+    all_is_restored(old self, counted, halfway, restored, self, rest, beneath)
+  }
+
   Int(queued.size) + beneath.size
 }
 
@@ -446,14 +486,7 @@ internal inline fn CellHeap.prefetch_search(self, hash: u64, map_size: Size) {
 inline fn CellHeap.dequeue(edit self) -> Link {
   spec is_ready = (old self).is_balanced() and (old self).holds_children(old @queue.top)
   claim result == old @queue.top
-  claim if is_ready { @is_balanced() and @keeps_cells_of(old self, no_cell) }
-  claim if is_ready {
-    @ledger.handles == old @ledger.handles and @ledger.levels == old @ledger.levels
-  }
-
-  claim if is_ready {
-    @ledger.holds == (old @ledger.holds).with_item_at(result, no_children)
-  }
+  claim if is_ready { @has_let_go(old self, result) }
 
   claim if is_ready {
     @only_queues_from((old @ledger).with_place(result, :aside).places)
@@ -467,16 +500,9 @@ inline fn CellHeap.dequeue(edit self) -> Link {
 
 inline fn CellHeap.release_children(edit self, link: Link) {
   spec is_ready = (old self).is_balanced() and (old self).holds_children(link)
-  claim if is_ready { @is_balanced() and @keeps_cells_of(old self, no_cell) }
   claim if is_ready {
-    @ledger.handles == old @ledger.handles and @ledger.levels == old @ledger.levels
+    @has_let_go(old self, link) and @only_queues_from(old @ledger.places)
   }
-
-  claim if is_ready {
-    @ledger.holds == (old @ledger.holds).with_item_at(link, no_children)
-  }
-
-  claim if is_ready { @only_queues_from(old @ledger.places) }
 
   [left, right] = @visit(link).children
   @note_holds(link, proof_only(no_children))
@@ -495,9 +521,23 @@ internal inline fn CellHeap.note_holds(edit self, link: Link, pair: ProofOnly<Pa
 
 // Undoes `release_children` for each of these cells.
 fn CellHeap.restore_holds(edit self, parents: Stack) {
+  spec is_ready = (old self).can_restore(parents)
+  claim if is_ready { @has_restored(old self, parents.links) }
+
   var rest = parents
   while rest.size > 0 {
-    for child in @visit(rest.pop(@cells)).children { @hold(child) }
+    invariant if is_ready {
+      rest.is_linked(@cells) and rest.links.is_prefix_of(parents.links)
+    }
+
+    invariant if is_ready { @has_restored(old self, parents.links[rest.links.size..]) }
+
+    parent = rest.pop(@cells)
+    children = @visit(parent).children
+    @hold(children[0])
+    @hold(children[1])
+    proof if is_ready { ledger.parents_after_change(@ledger.holds, parent, children) }
+    @note_holds(parent, proof_only(children))
   }
 }
 

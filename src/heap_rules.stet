@@ -85,7 +85,8 @@ spec fn Stack.is_linked(self, cells: [Cell]) -> Bool {
 // The stack has all of the cells that are in this place, and no others.
 spec fn Stack.is_all(self, places: [Place], place: Place) -> Bool {
   @size == places.count(each => each == place)
-    and every link in @links { link < places.size and places[link] == place }
+    and (every link in @links { 0 <= link < places.size and places[link] == place })
+    and every link in 0..places.size { places[link] != place or @links.has(link) }
 }
 
 // Each other cell is free and holds nothing, or else is in use or queued, and holds its children.
@@ -160,6 +161,47 @@ spec fn CellHeap.only_queues_from(self, places: [Place]) -> Bool {
   }
 }
 
+// Whether every cell has the children that it had, and each dead one is on its stack as before.
+spec fn CellHeap.keeps_links_of(self, before: CellHeap<Item>) -> Bool {
+  @cells.size == before.cells.size and every link, cell in before.cells {
+    @cells[link].children == cell.children and (cell.holders > 0 or @cells[link].word == cell.word)
+  }
+}
+
+// Whether all that has happened is that a cell has released its children.
+spec fn CellHeap.has_let_go(self, before: CellHeap<Item>, link: Int) -> Bool {
+  @is_balanced()
+    and @keeps_cells_of(before, no_cell)
+    and @keeps_links_of(before)
+    and @ledger.handles == before.ledger.handles
+    and @ledger.levels == before.ledger.levels
+    and 0 < link < before.ledger.holds.size
+    and @ledger.holds == before.ledger.holds.with_item_at(link, no_children)
+}
+
+// Whether the two differ in nothing that matters but one cell's word.
+spec fn CellHeap.has_new_word(self, before: CellHeap<Item>, link: Int) -> Bool {
+  0 < link < before.cells.size
+    and @cells.size == before.cells.size
+    and @cells
+      == before.cells.with_item_at(link, Cell { ..before.cells[link], word: @cells[link].word })
+    and identical(self, CellHeap { ..before, cells: @cells })
+}
+
+// Only the words of free and queued cells are links of the heap's stacks.
+proof fn word_is_spare<Item: Plain>(before: CellHeap<Item>, after: CellHeap<Item>, link: Int) {
+  require before.is_balanced(), after.has_new_word(before, link)
+  require before.ledger.places[link] == :in_use or before.ledger.places[link] == :aside
+  claim after.is_balanced()
+}
+
+proof fn nothing_is_aside<Item: Plain>(heap: CellHeap<Item>) {
+  require heap.is_sound()
+  claim heap.ledger.places.count(each => each == :aside) == 1
+
+  count_range(heap.ledger.places[1..], each => each == :aside)
+}
+
 // A cell that's in use keeps its children in use.
 internal proof fn children_are_in_use<Item: Plain>(heap: CellHeap<Item>, link: Int) {
   claim if heap.is_balanced()
@@ -186,9 +228,7 @@ pub proof fn free_or_reachable<Item: Plain>(heap: CellHeap<Item>) {
     prove every link in 1..heap.cells.size { places[link] == :in_use or places[link] == :free }
     used_cells_are_reachable(heap, heap.cells)
     ledger.places_add_up(places)
-    prove places.count(each => each == :aside) == 1 by {
-      count_range(places[1..], each => each == :aside)
-    }
+    nothing_is_aside(heap)
   }
 }
 

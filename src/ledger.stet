@@ -140,3 +140,21 @@ internal proof fn count_by_link(places: [Place], place: Place) {
   claim places.count(each => each == place)
     == range_list(0, places.size).count(link => places.get(link) == place)
 }
+
+internal spec fn with_queue_aside(places: [Place]) -> [Place] {
+  places.map(place => if place == :queued { Place.aside } else { place })
+}
+
+internal proof fn setting_queue_aside(places: [Place]) {
+  spec after = with_queue_aside(places)
+  claim after.count(each => each == :queued) == 0
+  claim after.count(each => each == :free) == places.count(each => each == :free)
+  claim after.count(each => each == :aside)
+    == places.count(each => each == :aside) + places.count(each => each == :queued)
+}
+
+internal proof fn same_count(before: [Place], after: [Place], place: Place) {
+  require before.size == after.size
+  require every link in 0..before.size { (before[link] == place) == (after[link] == place) }
+  claim before.count(each => each == place) == after.count(each => each == place)
+}

@@ -1,0 +1,185 @@
+// Why `count_garbage` gives the exact count, and leaves every count of holders as it found it.
+//
+// In these lemmas, `first` is the heap as the call found it.
+
+part of heap
+
+// The first queue is set aside, and so are the cells that have been `found` beneath it. All of
+// those have let go of their children, apart from any that are still `waiting`.
+spec fn CellHeap.is_counting(self, first: CellHeap<Item>, waiting: Stack, found: Stack) -> Bool {
+  places = @ledger.places
+  was = first.ledger.places
+  @is_balanced()
+    and @keeps_links_of(first)
+    and was.size == places.size
+    and @keeps_cells_of(first, no_cell)
+    and @handles() == first.handles()
+    and waiting.is_linked(@cells)
+    and found.is_linked(@cells)
+    and places.count(each => each == :aside) == 1 + first.queue.size + found.size
+    and (every link in found.links { places[link] == :aside and was[link] == :in_use })
+    and (every link in waiting.links { @holds_children(link) and was[link] == :queued })
+    and every link in 1..places.size {
+      (places[link] == :free) == (was[link] == :free)
+        and (was[link] != :queued or places[link] == :aside)
+        and if places[link] == :aside {
+          (was[link] == :queued or found.links.has(link))
+            and (@ledger.holds[link] == no_children or waiting.links.has(link))
+        } else {
+          @ledger.holds[link] == first.ledger.holds_of(link)
+        }
+    }
+}
+
+spec fn CellHeap.can_restore(self, parents: Stack) -> Bool {
+  @ledger.has_size(@cells.size)
+    and @cells.size > 0
+    and are_counts_right(@cells, @ledger.handles, @ledger.holds)
+    and parents.is_linked(@cells)
+    and every link in parents.links { @ledger.holds[link] == no_children }
+}
+
+// Whether these cells hold their children again, and nothing else has changed.
+spec fn CellHeap.has_restored(self, before: CellHeap<Item>, parents: [Int]) -> Bool {
+  @ledger.has_size(@cells.size)
+    and @cells.size == before.cells.size > 0
+    and are_counts_right(@cells, @ledger.handles, @ledger.holds)
+    and @handles() == before.handles()
+    and @cells[no_cell] == before.cells[no_cell]
+    and every link, cell in before.cells {
+      @cells[link].children == cell.children
+        and @cells[link].word == cell.word
+        and @ledger.holds[link]
+          == if parents.has(link) { cell.children } else { before.ledger.holds_of(link) }
+    }
+}
+
+proof fn can_let_go<Item: Plain>(
+  first: CellHeap<Item>,
+  heap: CellHeap<Item>,
+  waiting: Stack,
+  found: Stack,
+) {
+  require first.is_sound(), heap.is_counting(first, waiting, found)
+  claim heap.is_balanced()
+  claim waiting.size == 0 or heap.holds_children(waiting.top)
+  claim heap.queue.size == 0 or heap.holds_children(heap.queue.top)
+}
+
+proof fn one_more_lets_go<Item: Plain>(
+  first: CellHeap<Item>,
+  before: CellHeap<Item>,
+  after: CellHeap<Item>,
+  waiting: Stack,
+  rest: Stack,
+  found: Stack,
+) {
+  require first.is_sound(),
+    before.is_counting(first, waiting, found),
+    waiting.size > 0,
+    found.size == 0
+  require rest.links == waiting.links[..waiting.size - 1], rest.size == waiting.size - 1
+  require rest.top == before.cells[waiting.top].word
+  require after.has_let_go(before, waiting.top), after.only_queues_from(before.ledger.places)
+  claim after.is_counting(first, rest, found)
+
+  prove waiting.links == rest.links + [Int(waiting.top)] and not rest.links.has(waiting.top)
+  prove every link in rest.links { before.cells[link].holders == 0 }
+  prove rest.is_linked(after.cells)
+
+  ledger.same_count(before.ledger.places, after.ledger.places, :aside)
+}
+
+proof fn one_more_is_found<Item: Plain>(
+  first: CellHeap<Item>,
+  before: CellHeap<Item>,
+  dequeued: CellHeap<Item>,
+  after: CellHeap<Item>,
+  waiting: Stack,
+  found: Stack,
+  more: Stack,
+) {
+  spec link = before.queue.top
+
+  require first.is_sound(), before.is_counting(first, waiting, found), waiting.size == 0
+  require before.queue.size > 0, dequeued.has_let_go(before, link)
+  require dequeued.only_queues_from(before.ledger.with_place(link, :aside).places)
+  require after.has_new_word(dequeued, link), after.cells[link].word == found.top
+  require more.top == link, more.size == found.size + 1, more.links == found.links + [Int(link)]
+
+  claim after.is_counting(first, waiting, more)
+
+  prove before.ledger.places[link] == :queued and first.ledger.places[link] == :in_use
+  prove every each in found.links { each != link and before.cells[each].holders == 0 }
+  prove found.is_linked(dequeued.cells)
+  prove more.is_linked(after.cells)
+  word_is_spare(dequeued, after, link)
+  prove more.links.has(link)
+  prove every each in found.links { more.links.has(each) }
+  prove after.keeps_links_of(first)
+  prove after.keeps_cells_of(first, no_cell)
+  ledger.same_count(before.ledger.with_place(link, :aside).places, after.ledger.places, :aside)
+}
+
+// When nothing more would die, what has been set aside is all that's neither free nor reachable.
+proof fn garbage_is_aside<Item: Plain>(
+  first: CellHeap<Item>,
+  heap: CellHeap<Item>,
+  waiting: Stack,
+  found: Stack,
+) {
+  require first.is_sound(),
+    heap.is_counting(first, waiting, found),
+    waiting.size == 0,
+    heap.queue.size == 0
+  claim first.queue.size + found.size
+    == heap.capacity() - heap.free_cells() - first.reachable_cells()
+  claim heap.can_restore(first.queue)
+
+  prove every link in first.queue.links {
+    first.cells[link].holders == 0 and heap.ledger.places[link] == :aside
+  }
+
+  used_cells_are_reachable(heap, first.cells)
+  ledger.places_add_up(heap.ledger.places)
+}
+
+proof fn can_restore_rest<Item: Plain>(
+  first: CellHeap<Item>,
+  counted: CellHeap<Item>,
+  halfway: CellHeap<Item>,
+  waiting: Stack,
+  found: Stack,
+) {
+  require first.is_sound(), counted.is_counting(first, waiting, found), waiting.size == 0
+  require halfway.has_restored(counted, first.queue.links)
+  claim halfway.can_restore(found)
+
+  prove every link in found.links { not first.queue.links.has(link) }
+}
+
+proof fn all_is_restored<Item: Plain>(
+  first: CellHeap<Item>,
+  counted: CellHeap<Item>,
+  halfway: CellHeap<Item>,
+  restored: CellHeap<Item>,
+  last: CellHeap<Item>,
+  waiting: Stack,
+  found: Stack,
+) {
+  require first.is_sound(), counted.is_counting(first, waiting, found), waiting.size == 0
+  require halfway.has_restored(counted, first.queue.links),
+    restored.has_restored(halfway, found.links)
+  require identical(last, CellHeap { ..first, cells: restored.cells, meter: last.meter })
+  claim last.is_sound()
+
+  prove every link in 0..last.cells.size { restored.ledger.holds[link] == first.ledger.holds[link] }
+  prove restored.ledger.holds == first.ledger.holds
+  prove every link, cell in first.cells {
+    last.cells[link].holders == cell.holders and last.cells[link].children == cell.children
+  }
+
+  prove last.keeps_links_of(first)
+  prove every link in first.free.links { first.cells[link].holders == 0 }
+  prove every link in first.queue.links { first.cells[link].holders == 0 }
+}
