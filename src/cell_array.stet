@@ -76,6 +76,8 @@ pub fn CellArray.release(take self, edit heap: CellHeap<Item>) {
 
 // Returns none if the index is out of range.
 pub fn CellArray.get(self, edit heap: CellHeap<Item>, index: Int) -> Item? {
+  claim if (old heap).is_sound_with(@top()) { heap.is_only_read(old heap) }
+
   heap.start_call(@root)
   if not 0 <= index < @size { return none }
   item = heap.cache.get(@tenant, index) else return @read_cell(edit heap, index)
@@ -126,6 +128,8 @@ pub fn CellArray.pop(edit self, edit heap: CellHeap<Item>) -> Item? fails Full {
 // Passes each item to `visit`, from first to last, and stops if that fails.
 pub fn CellArray.each<Item: Plain, E>(self, edit heap: CellHeap<Item>, visit: fn(Item) fails E)
     fails E {
+  claim if (old heap).is_sound_with(@top()) { heap.is_only_read(old heap) }
+
   heap.walk(@root, visit)
 }
 

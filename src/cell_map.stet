@@ -56,6 +56,8 @@ pub fn CellMap.release(take self, edit heap: CellHeap<Item>) {
 }
 
 pub fn CellMap.get(self, edit heap: CellHeap<Item>, key: Int) -> Item? {
+  claim if (old heap).is_sound_with(@top()) { heap.is_only_read(old heap) }
+
   heap.start_call(@root)
   if @size == 0 { return none }
   cached = heap.cache.get(@tenant, key)
@@ -125,6 +127,8 @@ pub fn CellMap.remove(edit self, edit heap: CellHeap<Item>, key: Int) -> Item? f
 // Passes each key and item to `visit`, in no particular order, and stops if that fails.
 pub fn CellMap.each<Item: Plain, E>(self, edit heap: CellHeap<Item>, visit: fn(Int, Item) fails E)
     fails E {
+  claim if (old heap).is_sound_with(@top()) { heap.is_only_read(old heap) }
+
   // The heap's own walk would overwrite the hashes.
   heap.start_call(@root)
   var ancestors = [no_cell; max_levels], depth = 0, link = @root.link

@@ -88,6 +88,9 @@ pub fn CellTree.is_empty(self) -> Bool { @root.link == no_cell }
 
 // The item in the top cell, or none if the tree is empty.
 pub fn CellTree.item(self, edit heap: CellHeap<Item>) -> Item? {
+  claim heap.steps().last <= 1
+  claim if (old heap).is_sound_with(@top()) { heap.is_only_read(old heap) }
+
   heap.start_call(@root)
   if @is_empty() { none } else { heap.visit_item(@root.link) }
 }
@@ -109,5 +112,7 @@ pub fn CellTree.descend(edit self, edit heap: CellHeap<Item>, side: Side) {
 // Passes each item to `visit`, from left to right, and stops if that fails.
 pub fn CellTree.each<Item: Plain, E>(self, edit heap: CellHeap<Item>, visit: fn(Item) fails E)
     fails E {
+  claim if (old heap).is_sound_with(@top()) { heap.is_only_read(old heap) }
+
   heap.walk(@root, visit)
 }

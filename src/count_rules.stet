@@ -171,7 +171,7 @@ proof fn all_is_restored<Item: Plain>(
   require halfway.has_restored(counted, first.queue.links),
     restored.has_restored(halfway, found.links)
   require identical(last, CellHeap { ..first, cells: restored.cells, meter: last.meter })
-  claim last.is_sound()
+  claim last.is_only_read(first)
 
   prove every link in 0..last.cells.size { restored.ledger.holds[link] == first.ledger.holds[link] }
   prove restored.ledger.holds == first.ledger.holds

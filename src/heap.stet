@@ -147,7 +147,7 @@ pub fn CellHeap.count_garbage(edit self) -> Size {
     result == @capacity() - @free_cells() - (old self).reachable_cells()
   }
 
-  claim if was_sound { @has_moved_hold(old self, no_cell, no_cell) }
+  claim if was_sound { @is_only_read(old self) }
   claim @free_cells() == (old self).free_cells() and @queued_cells() == (old self).queued_cells()
 
   proof if was_sound { nothing_is_aside(self) }
@@ -329,14 +329,24 @@ internal fn CellHeap.set_entry(edit self, link: Link, word: u32, contents: Conte
 // Passes each item of an array or a tree to `visit`, from left to right. The way back up is kept in
 // the cells, so any depth will do. Shared cells are safe too, since none is its own ancestor.
 internal fn CellHeap.walk<Item: Plain, E>(edit self, root: Root, visit: fn(Item) fails E) fails E {
+  spec is_ready = (old self).is_sound_with(root.link)
+  claim if is_ready { @is_only_read(old self) }
+
+  proof ledger.parents_are_counted(@ledger.holds, root.link)
   @start_call(root)
   var ancestors = Stack {}, link = root.link
   while link != no_cell or ancestors.size > 0 {
+    invariant if is_ready { @is_only_read(old self) and @is_walking(ancestors, link) }
+
     if link != no_cell {
+      spec earlier = self
+      proof children_are_in_use(self, link)
       ancestors.push(edit @cells, link)
+      proof if is_ready { word_is_spare(earlier, self, link) }
       link = @visit(link).children[0]
     } else {
       ancestor = ancestors.pop(@cells)
+      proof children_are_in_use(self, ancestor)
       link = @visit(ancestor).children[1]
       visit(@contents[ancestor].item)
     }

@@ -30,6 +30,17 @@ pub spec fn CellHeap.is_only_tidied(self, before: CellHeap<Item>) -> Bool {
   @handles() == before.handles() and @keeps_cells_of(before, no_cell)
 }
 
+// Whether the heap is sound, and each cell has the holders, the children and the item that it had.
+pub spec fn CellHeap.is_only_read(self, before: CellHeap<Item>) -> Bool {
+  @is_sound()
+    and @handles() == before.handles()
+    and identical(@contents, before.contents)
+    and @cells.size == before.cells.size
+    and every link, cell in before.cells {
+      @cells[link].holders == cell.holders and @cells[link].children == cell.children
+    }
+}
+
 // Whether a call has taken no cell and changed none, though it may have freed garbage.
 pub spec fn CellHeap.has_only_refused(self, before: CellHeap<Item>) -> Bool {
   identical(@cache, before.cache)
@@ -166,6 +177,20 @@ spec fn CellHeap.keeps_links_of(self, before: CellHeap<Item>) -> Bool {
   @cells.size == before.cells.size and every link, cell in before.cells {
     @cells[link].children == cell.children and (cell.holders > 0 or @cells[link].word == cell.word)
   }
+}
+
+// Each ancestor has more levels than those after it, so a walk never has a cell on its stack twice.
+spec fn CellHeap.is_walking(self, ancestors: Stack, link: Int) -> Bool {
+  ancestors.is_linked(@cells)
+    and @is_in_use(link)
+    and (every each in ancestors.links {
+      @is_in_use(each) and @ledger.levels_of(link) < @ledger.levels_of(each)
+    })
+    and every later, each in ancestors.links {
+      every at in 0..later {
+        @ledger.levels_of(each) < @ledger.levels_of(ancestors.links[at])
+      }
+    }
 }
 
 // Whether all that has happened is that a cell has released its children.
