@@ -13,9 +13,9 @@
 //                                   / \   / \
 //                                  0   2 4   6
 
-import ./heap { CellHeap, Full, Link, Root, no_cell }
+import ./heap { CellHeap, Contents, Full, Link, Root, children_are_in_use, no_cell }
 import ./item_cache { Tenant, no_tenant }
-import ./route { Route }
+import ./route { Route, ends_are_in_use }
 
 const all_right = ~u64(0)
 
@@ -39,6 +39,14 @@ pub fn CellArray.new(edit heap: CellHeap<Item>) -> CellArray<Item> {
 }
 
 pub fn CellArray.of(edit heap: CellHeap<Item>, items: [Item]) -> CellArray<Item> fails Full {
+  claim if succeeds and (old heap).is_sound() {
+    heap.has_moved_hold(old heap, no_cell, result.top())
+  }
+
+  claim if fails full {
+    full.needed == items.size and heap.has_only_refused(old heap) and heap.is_too_full(full)
+  }
+
   CellArray<Item>.filled_by(edit heap, items.size, index => items[index])
 }
 
@@ -48,6 +56,14 @@ pub fn CellArray.filled_by(
   size: Size,
   item_at: fn(Int) -> Item,
 ) -> CellArray<Item> fails Full {
+  claim if succeeds and (old heap).is_sound() {
+    heap.has_moved_hold(old heap, no_cell, result.top())
+  }
+
+  claim if fails full {
+    full.needed == size and heap.has_only_refused(old heap) and heap.is_too_full(full)
+  }
+
   var root = heap.start_structure()
   heap.make_room(size)
   tenant = heap.cache.admit()
@@ -87,6 +103,13 @@ pub fn CellArray.get(self, edit heap: CellHeap<Item>, index: Int) -> Item? {
 
 pub fn CellArray.set(edit self, edit heap: CellHeap<Item>, index: Int, item: Item) fails Full {
   require 0 <= index < @size
+  claim if (old heap).is_sound_with((old self).top()) {
+    heap.has_moved_hold(old heap, (old self).top(), @top())
+  }
+
+  claim if fails full {
+    identical(self, old self) and heap.has_only_refused(old heap) and heap.is_too_full(full)
+  }
 
   heap.start_call(@root)
   (sides, cells) = way_to(index, @size)
@@ -97,19 +120,34 @@ pub fn CellArray.set(edit self, edit heap: CellHeap<Item>, index: Int, item: Ite
 }
 
 pub fn CellArray.push(edit self, edit heap: CellHeap<Item>, item: Item) fails Full {
+  claim if (old heap).is_sound_with((old self).top()) {
+    heap.has_moved_hold(old heap, (old self).top(), @top())
+  }
+
+  claim if fails full {
+    identical(self, old self) and heap.has_only_refused(old heap) and heap.is_too_full(full)
+  }
+
   heap.start_call(@root)
   var route = route_to_last(@root, @size + 1)
   route.prepare_change(edit heap, edit @root, adds_cell: true)
 
   // Like a carry in binary, the new cell gathers up the rest of the right edge.
-  last = heap.allocate(item, [route.end, no_cell])
-  route.attach(edit heap, edit @root, last)
+  route.insert(edit heap, edit @root, 0, Contents { item })
   heap.cache.write(edit @tenant, @size, item)
   @size += 1
 }
 
 // Removes the last item and returns it. It needs cells only if the array shares some.
 pub fn CellArray.pop(edit self, edit heap: CellHeap<Item>) -> Item? fails Full {
+  claim if (old heap).is_sound_with((old self).top()) {
+    heap.has_moved_hold(old heap, (old self).top(), @top())
+  }
+
+  claim if fails full {
+    identical(self, old self) and heap.has_only_refused(old heap) and heap.is_too_full(full)
+  }
+
   heap.start_call(@root)
   if @size == 0 { return none }
   var route = route_to_last(@root, @size)
@@ -117,9 +155,10 @@ pub fn CellArray.pop(edit self, edit heap: CellHeap<Item>) -> Item? fails Full {
 
   last = heap.visit(route.end)
   item = heap.contents_of(route.end).item
+  proof ends_are_in_use(route, heap, @root.link)
+  proof children_are_in_use(heap, route.end)
   heap.hold(last.children[0])
-  heap.release(route.end)
-  route.attach(edit heap, edit @root, last.children[0])
+  route.replace_end(edit heap, edit @root, last.children[0])
   @size -= 1
   heap.cache.remove(@tenant, @size)
   item
@@ -177,6 +216,7 @@ fn build<Item: Plain>(
 ) -> Link {
   require start <= end
   decreases end - start
+  claim if (old heap).is_sound() { heap.has_moved_hold(old heap, no_cell, result) }
 
   if start == end { return no_cell }
   top = start + (1 << (u64(end - start).bit_width() - 1)) - 1

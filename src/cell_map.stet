@@ -4,9 +4,9 @@
 // side to take at each level. That needs no rebalancing, and since no two keys have the same hash,
 // no choice of keys can make a search visit more than 65 cells.
 
-import ./heap { Cell, CellHeap, Contents, Full, Link, Root, no_cell }
+import ./heap { CellHeap, Contents, Full, Link, Root, no_cell }
 import ./item_cache { Tenant, no_tenant }
-import ./route { Route, max_levels }
+import ./route { Route, ends_are_in_use, max_levels }
 
 // This is 2^64 over the golden ratio, which spreads runs of keys evenly. It has to be odd, or two
 // keys could have the same hash.
@@ -68,6 +68,14 @@ pub fn CellMap.get(self, edit heap: CellHeap<Item>, key: Int) -> Item? {
 
 // Adds an entry, or replaces the item of a key that's already there.
 pub fn CellMap.put(edit self, edit heap: CellHeap<Item>, key: Int, item: Item) fails Full {
+  claim if (old heap).is_sound_with((old self).top()) {
+    heap.has_moved_hold(old heap, (old self).top(), @top())
+  }
+
+  claim if fails full {
+    identical(self, old self) and heap.has_only_refused(old heap) and heap.is_too_full(full)
+  }
+
   heap.start_call(@root)
   hash = hash_of(key)
   heap.prefetch_search(hash, @size)
@@ -76,9 +84,7 @@ pub fn CellMap.put(edit self, edit heap: CellHeap<Item>, key: Int, item: Item) f
   if route.has_arrived() {
     heap.set_item(route.parent, item)
   } else {
-    contents = Contents { item, word: u32.wrap(hash) }
-    entry = heap.allocate_entry(u32(hash >> 32), contents, [no_cell, no_cell])
-    route.attach(edit heap, edit @root, entry)
+    route.insert(edit heap, edit @root, u32(hash >> 32), Contents { item, word: u32.wrap(hash) })
     @size += 1
   }
 
@@ -87,6 +93,14 @@ pub fn CellMap.put(edit self, edit heap: CellHeap<Item>, key: Int, item: Item) f
 
 // Removes an entry and returns its item. It needs cells only if the map shares some.
 pub fn CellMap.remove(edit self, edit heap: CellHeap<Item>, key: Int) -> Item? fails Full {
+  claim if (old heap).is_sound_with((old self).top()) {
+    heap.has_moved_hold(old heap, (old self).top(), @top())
+  }
+
+  claim if fails full {
+    identical(self, old self) and heap.has_only_refused(old heap) and heap.is_too_full(full)
+  }
+
   heap.start_call(@root)
   if @size == 0 { return none }
   if @is_all_cached(heap) and heap.cache.get(@tenant, key) is none {
@@ -97,26 +111,21 @@ pub fn CellMap.remove(edit self, edit heap: CellHeap<Item>, key: Int) -> Item? f
   hash = hash_of(key)
   heap.prefetch_search(hash, @size)
   var route = Route.past(@root, sides: 0, cells: 0)
-  entry = try search(edit heap, @root, hash, (cell, side) => route.extend(cell, side))
+  proof ends_are_in_use(route, heap, @root.link)
+  entry = try route.extend_to_key(edit heap, @root, hash)
   item = heap.contents_of(entry).item
 
   // Any leaf beneath the entry can take its place, since their hashes start alike.
-  var leaf_link = entry, leaf = heap.visit(entry)
-  while leaf.children != [no_cell, no_cell] {
-    side = Int(leaf.children[0] == no_cell)
-    route.extend(leaf, side)
-    leaf_link = leaf.children[side]
-    leaf = heap.visit(leaf_link)
-  }
-
+  (leaf_link, leaf) = route.extend_to_leaf(edit heap, proof_only(@root), entry)
   leaf_contents = heap.contents_of(leaf_link)
   route.prepare_change(edit heap, edit @root)
-  heap.release(route.end)
-  route.attach(edit heap, edit @root, no_cell)
+  route.replace_end(edit heap, edit @root, no_cell)
   if leaf_link != entry {
     // The entry's cell may have been copied, so find it again.
-    moved = search(edit heap, @root, hash, (_, _) => {}) else panic("the entry is still there")
-    heap.set_entry(moved, leaf.word, leaf_contents)
+    var again = Route.past_key(@root, hash)
+    again.pass_unshared(edit heap, proof_only(@root))
+    if not again.has_arrived() { panic("the entry should still be there, and unshared") }
+    heap.set_entry(again.parent, leaf.word, leaf_contents)
   }
 
   heap.cache.remove(@tenant, key)
@@ -154,7 +163,7 @@ fn CellMap.is_all_cached(self, heap: CellHeap<Item>) -> Bool {
 fn CellMap.read_cell(self, edit heap: CellHeap<Item>, key: Int) -> Item? {
   hash = hash_of(key)
   heap.prefetch_search(hash, @size)
-  item = heap.contents_of(try search(edit heap, @root, hash, (_, _) => {})).item
+  item = heap.contents_of(try search(edit heap, @root, hash)).item
   heap.cache.offer(@tenant, key, item)
   item
 }
@@ -163,20 +172,13 @@ fn hash_of(key: Int) -> u64 { u64.wrap(key) *% hash_factor }
 
 fn key_of(hash: u64) -> Int { Int.wrap(hash *% inverse_factor) }
 
-// Finds a key's cell, and tells `pass` of each link that it follows, as a cell and a side.
-inline fn search<Item: Plain>(
-  edit heap: CellHeap<Item>,
-  root: Root,
-  hash: u64,
-  pass: fn(Cell, Int),
-) -> Link? {
+// Finds a key's cell.
+inline fn search<Item: Plain>(edit heap: CellHeap<Item>, root: Root, hash: u64) -> Link? {
   var sides = hash, link = root.link
   while link != no_cell {
     cell = heap.visit(link)
     if heap.has_hash(link, hash) { return link }
-    side = Int(sides >> 63)
-    link = cell.children[side]
-    if link != no_cell { pass(cell, side) }
+    link = cell.children[sides >> 63]
     sides = sides <<% 1
   }
 

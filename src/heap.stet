@@ -303,16 +303,24 @@ internal fn CellHeap.visit_item(edit self, link: Link) -> Item {
 // Counts the step of a call that the cache answered.
 internal fn CellHeap.count_cache_hit(edit self) { @meter.count_step() }
 
-// Overwrites a link, and leaves the counts of holders to the caller.
+// Overwrites a link. The caller gives up a hold on `child`, and gets any that the link had.
 internal fn CellHeap.set_child(edit self, link: Link, side: Int, child: Link) {
   require link < @cells.size and @cells[link].holders == 1
 
+  spec is_ready = (old self).can_set_child(link, side, child)
+  claim if is_ready { @has_new_child(old self, link, side, child) }
+
   @meter.count_step()
+  proof if is_ready { ledger.room_keeps_layers(@ledger, link, child) }
+  @ledger = proof_only(@ledger.with_room_for(link, child))
   @cells[link].children[side] = child
+  prove if is_ready { @is_balanced() and @can_hold(link, @cells[link].children) }
+  @note_holds(link, proof_only(@children_of(link)))
 }
 
 internal fn CellHeap.set_item(edit self, link: Link, item: Item) {
   require link < @cells.size and @cells[link].holders == 1
+  claim if (old self).is_sound() { @has_moved_hold(old self, no_cell, no_cell) }
 
   @meter.count_step()
   @contents[link].item = item
@@ -320,6 +328,7 @@ internal fn CellHeap.set_item(edit self, link: Link, item: Item) {
 
 internal fn CellHeap.set_entry(edit self, link: Link, word: u32, contents: Contents<Item>) {
   require link < @cells.size and @cells[link].holders == 1
+  claim if (old self).is_sound() { @has_moved_hold(old self, no_cell, no_cell) }
 
   @meter.count_step()
   @cells[link].word = word
@@ -432,6 +441,12 @@ internal inline fn CellHeap.allocate_entry(
     @only_queues_from((old @ledger).with_place(result, :in_use).places)
   }
 
+  claim if is_ready {
+    every link in 0..@cells.size {
+      link == result or @children_of(link) == (old self).children_of(link)
+    }
+  }
+
   claim @cells[result] == Cell { holders: 1, word, children }
 
   // Garbage goes first, so that it wears away even if no spare time is ever offered.
@@ -452,7 +467,11 @@ internal inline fn CellHeap.allocate_entry(
 
 // Adds a holder to a cell.
 internal inline fn CellHeap.hold(edit self, link: Link) {
-  claim if (old self).is_balanced() and (old self).is_in_use(link) { @is_balanced() }
+  spec is_ready = (old self).is_balanced() and (old self).is_in_use(link)
+  claim @ledger == (old @ledger).with_handles(link, 1)
+  claim if is_ready {
+    @is_balanced() and @keeps_links_of(old self) and @keeps_cells_of(old self, no_cell)
+  }
 
   // A branch here would often be mispredicted.
   is_cell = link != no_cell
@@ -463,7 +482,16 @@ internal inline fn CellHeap.hold(edit self, link: Link) {
 
 // Takes a holder from a cell, and queues the cell if that was its last.
 internal inline fn CellHeap.release(edit self, link: Link) {
-  claim if (old self).is_balanced() and (old self).is_held(link) { @is_balanced() }
+  spec is_ready = (old self).is_balanced() and (old self).is_held(link)
+  claim if is_ready {
+    @is_balanced() and @only_queues_from(old @ledger.places) and @keeps_links_of(old self)
+  }
+
+  claim if is_ready {
+    @keeps_cells_of(old self, no_cell) and @handles() == added((old self).handles(), link, -1)
+  }
+
+  claim @ledger.holds == old @ledger.holds and @ledger.levels == old @ledger.levels
 
   if link == no_cell { return }
   proof ledger.parents_are_counted(@ledger.holds, link)

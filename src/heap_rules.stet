@@ -65,10 +65,8 @@ internal spec fn CellHeap.is_balanced(self) -> Bool {
     and are_counts_right(@cells, @ledger.handles, @ledger.holds)
     and are_places_right(@cells, @ledger.places)
     and is_layered(@ledger.holds, @ledger.levels)
-    and @free.is_linked(@cells)
-    and @free.is_all(@ledger.places, :free)
-    and @queue.is_linked(@cells)
-    and @queue.is_all(@ledger.places, :queued)
+    and @free.is_right(@cells, @ledger.places, :free)
+    and @queue.is_right(@cells, @ledger.places, :queued)
 }
 
 spec fn are_counts_right(cells: [Cell], handles: [Int], holds: [Pair]) -> Bool {
@@ -80,6 +78,14 @@ spec fn are_counts_right(cells: [Cell], handles: [Int], holds: [Pair]) -> Bool {
 spec fn are_places_right(cells: [Cell], places: [Place]) -> Bool {
   places.size == cells.size
     and every link in 1..cells.size { (places[link] == :in_use) == (cells[link].holders > 0) }
+}
+
+spec fn Stack.is_right(self, cells: [Cell], places: [Place], place: Place) -> Bool {
+  opaque
+
+  claim if result and @size > 0 { 0 < @top < places.size and places[@top] == place }
+
+  @is_linked(cells) and @is_all(places, place)
 }
 
 // The cells' words lead from the top of the stack through each of its links, once.
@@ -143,9 +149,49 @@ internal spec fn CellHeap.can_hold(self, link: Int, pair: Pair) -> Bool {
   }
 }
 
-spec fn CellHeap.can_allocate(self, children: Pair) -> Bool {
+internal spec fn CellHeap.can_set_child(self, link: Int, side: Int, child: Int) -> Bool {
   @is_balanced()
-    and @is_settled(if @queue.size > 0 { @queue.top } else { @free.top })
+    and 0 < link < @cells.size
+    and 0 <= side <= 1
+    and @ledger.holds[link][1 - side] == @cells[link].children[1 - side]
+    and @is_held(child)
+    and child != link
+    and @ledger.levels_of(child) <= @ledger.levels_of(link)
+}
+
+// Whether all that has happened is that a cell holds a new child, and the caller has its old hold.
+internal spec fn CellHeap.has_new_child(
+  self,
+  before: CellHeap<Item>,
+  link: Int,
+  side: Int,
+  child: Link,
+) -> Bool {
+  was = before.ledger
+  children: Pair = if side == 0 {
+    [child, before.children_of(link)[1]]
+  } else {
+    [before.children_of(link)[0], child]
+  }
+
+  @is_balanced()
+    and 0 < link < before.cells.size
+    and 0 <= side <= 1
+    and @cells == before.cells.with_item_at(link, Cell { ..before.cells[link], children })
+    and @ledger.places == was.places
+    and @ledger.holds == ledger.replaced(was.holds, link, children)
+    and @ledger.handles == added(added(was.handles, was.holds_of(link)[side], 1), child, -1)
+    and (was.levels_of(child) == was.levels_of(link) or @ledger.levels == was.levels)
+    and every each in 0..@cells.size {
+      if each == child or was.levels_of(each) < was.levels_of(child) {
+        @ledger.levels_of(each) == was.levels_of(each)
+      }
+    }
+}
+
+internal spec fn CellHeap.can_allocate(self, children: Pair) -> Bool {
+  @is_balanced()
+    and (@spare_cells() == 0 or @is_settled(if @queue.size > 0 { @queue.top } else { @free.top }))
     and @is_in_use(children[0])
     and @is_in_use(children[1])
 }
@@ -191,6 +237,14 @@ spec fn CellHeap.is_walking(self, ancestors: Stack, link: Int) -> Bool {
         @ledger.levels_of(each) < @ledger.levels_of(ancestors.links[at])
       }
     }
+}
+
+internal spec fn CellHeap.cell_at(self, link: Int) -> Cell { @cells.get(link) else Cell {} }
+
+internal spec fn CellHeap.children_of(self, link: Int) -> Pair { @cell_at(link).children }
+
+internal spec fn CellHeap.is_path(self, top: Int, path: [Int]) -> Bool {
+  ledger.is_path(@ledger.holds, @ledger.levels, top, path)
 }
 
 // Whether all that has happened is that a cell has released its children.
@@ -239,6 +293,58 @@ internal proof fn children_are_in_use<Item: Plain>(heap: CellHeap<Item>, link: I
     ledger.parents_are_counted(heap.ledger.holds, heap.cells[link].children[0])
     ledger.parents_are_counted(heap.ledger.holds, heap.cells[link].children[1])
   }
+}
+
+internal proof fn path_is_in_use<Item: Plain>(heap: CellHeap<Item>, top: Int, path: [Int]) {
+  spec is_ready = heap.is_balanced() and heap.is_held(top)
+  claim if is_ready { heap.is_in_use(top) }
+  claim if is_ready and heap.is_path(top, path) {
+    every link in path { heap.is_in_use(link) }
+  }
+
+  unfold ledger.is_path(heap.ledger.holds, heap.ledger.levels, top, path)
+  ledger.parents_are_counted(heap.ledger.holds, top)
+  if is_ready and heap.is_path(top, path) {
+    prove every at in 1..path.size { heap.is_in_use(path[at]) } by {
+      ledger.parents_are_counted(heap.ledger.holds, path[at])
+    }
+  }
+}
+
+internal proof fn path_survives_tidying<Item: Plain>(
+  before: CellHeap<Item>,
+  after: CellHeap<Item>,
+  top: Int,
+  path: [Int],
+) {
+  require before.is_sound_with(top), before.is_path(top, path)
+  require after.is_sound(), after.is_only_tidied(before)
+  claim every link in path {
+    after.children_of(link) == before.children_of(link)
+      and after.ledger.holds_of(link) == before.ledger.holds_of(link)
+  }
+
+  unfold ledger.is_path(before.ledger.holds, before.ledger.levels, top, path)
+  prove every at in 0..path.size { after.is_in_use(path[at]) } by {
+    place_survives_tidying(before, after, top, path, at)
+  }
+}
+
+proof fn place_survives_tidying<Item: Plain>(
+  before: CellHeap<Item>,
+  after: CellHeap<Item>,
+  top: Int,
+  path: [Int],
+  at: Int,
+) {
+  require before.is_sound_with(top), before.is_path(top, path), 0 <= at < path.size
+  require after.is_sound(), after.is_only_tidied(before)
+  decreases at
+  claim after.is_in_use(path[at])
+
+  unfold ledger.is_path(before.ledger.holds, before.ledger.levels, top, path)
+  if at > 0 { place_survives_tidying(before, after, top, path, at - 1) }
+  ledger.parents_are_counted(after.ledger.holds, path[at])
 }
 
 // With no garbage waiting, each cell is either free or reachable.

@@ -62,8 +62,37 @@ internal spec fn is_layered(holds: [Pair], levels: [Int]) -> Bool {
     }
 }
 
+// Whether the path starts at `top`, and each of its cells holds the next.
+internal spec fn is_path(holds: [Pair], levels: [Int], top: Int, path: [Int]) -> Bool {
+  opaque
+
+  claim if result {
+    path.size > 0
+      and path[0] == top
+      and 0 < top < levels.size
+      and 0 < path[path.size - 1] < levels.size
+      and levels[top] >= levels[path[path.size - 1]]
+  }
+
+  path.size > 0
+    and path[0] == top
+    and holds.size == levels.size
+    and (every link in path { 0 < link < holds.size })
+    and every at in 1..path.size {
+      times_in(holds[path[at - 1]], path[at]) > 0
+        and levels[path[at - 1]] > levels[path[path.size - 1]]
+    }
+}
+
 // The counts, with `change` added to this cell's. Nothing counts the holds on no_cell.
 internal spec fn added(counts: [Int], link: Int, change: Int) -> [Int] {
+  opaque
+
+  claim result.size == counts.size
+  claim every at in 0..counts.size {
+    result[at] == counts[at] + if at == link and at > 0 { change } else { 0 }
+  }
+
   if 0 < link < counts.size { counts.with_item_at(link, counts[link] + change) } else { counts }
 }
 
@@ -94,6 +123,37 @@ internal spec fn Ledger.with_new_cell(self, link: Int, children: Pair) -> Ledger
   Ledger {
     ..@with_handles(link, 1).with_place(link, :in_use),
     levels: replaced(@levels, link, level),
+  }
+}
+
+// If a cell is to hold a child that has as many levels, all that's at least that high goes up one.
+internal spec fn Ledger.with_room_for(self, link: Int, child: Int) -> Ledger {
+  level = @levels_of(child)
+  if level < @levels_of(link) { return self }
+  levels = range_list(0, @levels.size).map(each => {
+    @levels_of(each) + Int(each != child and @levels_of(each) >= level)
+  })
+
+  Ledger { ..self, levels }
+}
+
+internal proof fn room_keeps_layers(ledger: Ledger, link: Int, child: Int) {
+  spec after = ledger.with_room_for(link, child)
+
+  require is_layered(ledger.holds, ledger.levels),
+    0 < link < ledger.holds.size,
+    0 <= child < ledger.holds.size
+  require child != link, ledger.levels_of(child) <= ledger.levels_of(link)
+
+  claim is_layered(ledger.holds, after.levels) and after.levels_of(child) < after.levels_of(link)
+  claim every each in 0..ledger.levels.size {
+    if ledger.levels[each] < ledger.levels[link] { after.levels_of(each) < after.levels_of(link) }
+  }
+
+  claim every each in 0..ledger.levels.size {
+    if each == child or ledger.levels[each] < ledger.levels[child] {
+      after.levels_of(each) == ledger.levels[each]
+    }
   }
 }
 
@@ -157,4 +217,32 @@ internal proof fn same_count(before: [Place], after: [Place], place: Place) {
   require before.size == after.size
   require every link in 0..before.size { (before[link] == place) == (after[link] == place) }
   claim before.count(each => each == place) == after.count(each => each == place)
+}
+
+internal proof fn path_grows(holds: [Pair], levels: [Int], top: Int, path: [Int], next: Int) {
+  require is_layered(holds, levels), 0 < next < holds.size
+  require if path.is_empty() {
+    next == top
+  } else {
+    is_path(holds, levels, top, path) and times_in(holds[path[path.size - 1]], next) > 0
+  }
+
+  claim is_path(holds, levels, top, path + [next])
+
+  unfold is_path(holds, levels, top, path)
+  unfold is_path(holds, levels, top, path + [next])
+}
+
+// A path doesn't depend on what its last cell holds, or on any other cell.
+internal proof fn path_stays(before: Ledger, after: Ledger, top: Int, path: [Int]) {
+  require is_path(before.holds, before.levels, top, path), after.has_size(before.holds.size)
+  require every link in path {
+    after.levels_of(link) == before.levels_of(link)
+      and (link == path[path.size - 1] or after.holds_of(link) == before.holds_of(link))
+  }
+
+  claim is_path(after.holds, after.levels, top, path)
+
+  unfold is_path(before.holds, before.levels, top, path)
+  unfold is_path(after.holds, after.levels, top, path)
 }

@@ -3,8 +3,14 @@
 // A change writes only to cells that no other handle can reach. It uses those that are already its
 // own in place, and copies the others, so a structure that was never shared needs no spare cells.
 
-import ./heap { Cell, CellHeap, Full, Link, Root, no_cell }
+part route_rules
+
+import ./heap {
+  Cell, CellHeap, Contents, Full, Link, Root, children_are_in_use, no_cell, path_is_in_use,
+  path_survives_tidying,
+}
 import ./hints { Position }
+import ./ledger { Pair, added, path_grows, path_stays }
 
 // No map has more levels than this, and an array has fewer.
 internal const max_levels = 65
@@ -21,6 +27,7 @@ internal type Route {
   cells_left: Int,
   // It stops early, once it has passed the map's cell that has this hash.
   hash: u64? = none,
+  passed: ProofOnly<List<Int>> = proof_only([]),
 }
 
 // A route that passes a known number of cells.
@@ -33,12 +40,60 @@ internal fn Route.past_key(root: Root, hash: u64) -> Route {
   Route { end: root.link, sides: hash, cells_left: max_levels + 1, hash }
 }
 
-// Lengthens a route by a cell that the caller has just visited. If nothing so far is shared, the
-// route passes it at once, and won't visit it again.
-internal inline fn Route.extend(edit self, cell: Cell, side: Int) {
-  @sides |= u64(side) << (63 - @cells_left)
-  @cells_left += 1
-  if @cells_left == 1 and cell.holders == 1 { @pass(cell) }
+// Lengthens a route that's at the top of a map, as far as the cell that has this hash. Returns
+// that.
+internal inline fn Route.extend_to_key<Item: Plain>(
+  edit self,
+  edit heap: CellHeap<Item>,
+  root: Root,
+  hash: u64,
+) -> Link? {
+  spec is_ready = (old self).leads_to(old heap, root.link, root.link)
+  claim if is_ready and result is some(link) { @leads_to(heap, root.link, link) }
+
+  var sides = hash, link = root.link
+  while link != no_cell {
+    invariant if is_ready { @leads_to(heap, root.link, link) }
+
+    proof children_are_in_use(heap, link)
+    proof can_pass(self, heap, root.link)
+    cell = heap.visit(link)
+    if heap.has_hash(link, hash) { return link }
+    side = Int(sides >> 63)
+    link = cell.children[side]
+    if link == no_cell { break }
+    @extend(cell, side)
+    sides = sides <<% 1
+  }
+
+  none
+}
+
+// Lengthens a route that leads to `start`, as far as a leaf. Returns the leaf's link and its cell.
+internal inline fn Route.extend_to_leaf<Item: Plain>(
+  edit self,
+  edit heap: CellHeap<Item>,
+  root: ProofOnly<Root>,
+  start: Link,
+) -> (Link, Cell) {
+  spec is_ready = (old self).leads_to(old heap, root.link, start)
+  claim if is_ready { @leads_to(heap, root.link, result.0) }
+
+  var link = start, cell = heap.visit(start)
+  while cell.children != [no_cell, no_cell] {
+    invariant if is_ready {
+      @leads_to(heap, root.link, link) and cell == heap.cell_at(link)
+    }
+
+    proof children_are_in_use(heap, link)
+    proof can_pass(self, heap, root.link)
+    side = Int(cell.children[0] == no_cell)
+    @extend(cell, side)
+    link = cell.children[side]
+    cell = heap.visit(link)
+  }
+
+  (link, cell)
 }
 
 // Whether it has passed the cell that it was meant to, and hasn't just come to a vacant place.
@@ -52,26 +107,103 @@ internal inline fn Route.prepare_change<Item: Plain>(
   edit root: Root,
   adds_cell: Bool = false,
 ) fails Full {
+  spec is_ready = (old self).is_sound(old heap, old root.link)
+  claim if is_ready and succeeds { @is_sound(heap, root.link) }
+  claim if is_ready { heap.has_moved_hold(old heap, old root.link, root.link) }
+  claim if fails full {
+    root == old root and heap.has_only_refused(old heap) and heap.is_too_full(full)
+  }
+
   // With plenty of room, there's no need to go down the route twice.
   var has_room = heap.spare_cells() > max_levels
   loop {
-    while not @is_over() and not heap.is_shared(@end) { @pass(@visit_end(edit heap)) }
+    invariant heap.has_only_refused(old heap)
+    invariant if is_ready { @is_sound(heap, root.link) }
+
+    @pass_unshared(edit heap, proof_only(root))
     if @is_over() { return heap.make_room(@new_cells(adds_cell)) }
     if has_room { break }
+    spec untidied = heap
     has_room = @make_room(edit heap, adds_cell)
+    proof if is_ready { survives_tidying(self, untidied, heap, root.link) }
   }
 
-  // The first shared cell loses a holder. Those beneath it are still held by their own parents.
-  first_shared = @end
-  @pass_copy(edit heap, edit root)
-  heap.release(first_shared)
-  while not @is_over() { @pass_copy(edit heap, edit root) }
-  heap.hold(@end)
+  @copy_rest(edit heap, edit root)
 }
 
-// Puts `link` at the end of a prepared route. The caller gives up a hold on it, and gets the hold
-// on the cell that was there.
-internal inline fn Route.attach<Item: Plain>(
+// Goes down the route until it's over, or comes to a cell that's shared.
+internal inline fn Route.pass_unshared<Item: Plain>(
+  edit self,
+  edit heap: CellHeap<Item>,
+  root: ProofOnly<Root>,
+) {
+  spec is_ready = (old self).is_sound(old heap, root.link)
+  claim if is_ready { @is_sound(heap, root.link) }
+
+  while not @is_over() and not heap.is_shared(@end) {
+    invariant if is_ready { @is_sound(heap, root.link) }
+
+    proof can_pass(self, heap, root.link)
+    @pass(@visit_end(edit heap))
+  }
+}
+
+// Puts a new cell at the end of a prepared route, with whatever was there on its left.
+internal inline fn Route.insert<Item: Plain>(
+  edit self,
+  edit heap: CellHeap<Item>,
+  edit root: Root,
+  word: u32,
+  contents: Contents<Item>,
+) {
+  spec is_ready = (old self).is_sound(old heap, old root.link)
+  claim if is_ready { heap.has_moved_hold(old heap, old root.link, root.link) }
+
+  proof ends_are_in_use(self, heap, root.link)
+  children = [@end, no_cell]
+  spec before = heap
+  prove if is_ready { heap.can_allocate(children) }
+  link = heap.allocate_entry(word, contents, children)
+  proof if is_ready { keeps_following(self, before, heap, root.link, link) }
+  prove if is_ready { heap.is_settled_except(link) }
+  prove if is_ready and @parent != no_cell { heap.can_set_child(@parent, @side, link) }
+  @attach(edit heap, edit root, link)
+  prove if is_ready { heap.is_balanced() and heap.is_settled_except(link) }
+  prove if is_ready { heap.can_hold(link, children) }
+
+  heap.note_holds(link, proof_only(children))
+}
+
+// Puts `link` in place of the cell at the end of a prepared route, and releases that cell. The
+// caller gives up a hold on `link`.
+internal inline fn Route.replace_end<Item: Plain>(
+  edit self,
+  edit heap: CellHeap<Item>,
+  edit root: Root,
+  link: Link,
+) {
+  spec is_ready = (old self).is_sound(old heap, old root.link)
+    and (old heap).is_held(link)
+    and (link == no_cell
+      or (old heap).ledger.levels_of(link) < (old heap).ledger.levels_of(old @end))
+  claim if is_ready { heap.is_sound_with(root.link) }
+  claim if is_ready {
+    heap.handles()
+      == added(added(added((old heap).handles(), link, -1), old root.link, -1), root.link, 1)
+  }
+
+  proof ends_are_in_use(self, heap, root.link)
+  replaced = @end
+  prove if is_ready and @parent != no_cell { heap.can_set_child(@parent, @side, link) }
+  @attach(edit heap, edit root, link)
+  prove if is_ready { heap.is_sound_with(replaced) }
+
+  heap.release(replaced)
+}
+
+// Puts `link` at the end of the route. The caller gives up a hold on it, and gets the hold on the
+// cell that was there.
+inline fn Route.attach<Item: Plain>(
   edit self,
   edit heap: CellHeap<Item>,
   edit root: Root,
@@ -86,8 +218,17 @@ fn Route.is_over(self) -> Bool { @has_arrived() or @end == no_cell }
 
 fn Route.new_cells(self, adds_cell: Bool) -> Size { Int(adds_cell or not @has_arrived()) }
 
+// Lengthens a route by a cell that the caller has just visited. If nothing so far is shared, the
+// route passes it at once, and won't visit it again.
+inline fn Route.extend(edit self, cell: Cell, side: Int) {
+  @sides |= u64(side) << (63 - @cells_left)
+  @cells_left += 1
+  if @cells_left == 1 and cell.holders == 1 { @pass(cell) }
+}
+
 // Goes on past `cell`, which is what's at the route's end.
 inline fn Route.pass(edit self, cell: Cell) {
+  @passed = proof_only(@passed + [Int(@end)])
   @parent = @end
   @side = Int(@sides >> 63)
   @end = cell.children[@side]
@@ -104,14 +245,115 @@ inline fn Route.visit_end<Item: Plain>(edit self, edit heap: CellHeap<Item>) -> 
   cell
 }
 
+// Copies the cell at the route's end, which is shared, and each that the route has yet to pass.
+inline fn Route.copy_rest<Item: Plain>(edit self, edit heap: CellHeap<Item>, edit root: Root) {
+  spec is_ready = (old self).is_sound(old heap, old root.link) and old @end != no_cell
+  spec rest = added((old heap).handles(), old root.link, -1)
+  claim if is_ready {
+    @is_sound(heap, root.link) and heap.handles() == added(rest, root.link, 1)
+  }
+
+  // The first shared cell loses a holder. Those beneath it are still held by their own parents.
+  first_shared = @end
+  @pass_copy(edit heap, edit root)
+
+  heap.release(first_shared)
+  prove if is_ready { heap.handles() == added(rest, root.link, 1) }
+  prove if is_ready { heap.is_held(root.link) }
+  prove if is_ready { heap.is_settled_except(@parent) }
+  prove if is_ready { heap.is_in_use(@end) }
+
+  while not @is_over() {
+    invariant if is_ready {
+      @is_copying(heap, root.link) and heap.handles() == added(rest, root.link, 1)
+    }
+
+    @pass_copy(edit heap, edit root)
+  }
+
+  proof ends_are_in_use(self, heap, root.link)
+  heap.hold(@end)
+  spec unsettled = heap
+  prove if is_ready { heap.can_hold(@parent, heap.children_of(@parent)) }
+  heap.note_holds(@parent, proof_only(heap.children_of(@parent)))
+  proof if is_ready {
+    path_stays(unsettled.ledger, heap.ledger, root.link, @passed)
+  }
+
+  prove if is_ready { heap.handles() == added(unsettled.handles(), @end, -1) }
+  prove if is_ready { heap.handles() == added(rest, root.link, 1) }
+  prove if is_ready { heap.is_sound() }
+}
+
 // Puts a copy in place of the cell at the route's end, and goes on past it. The copy doesn't yet
 // hold the next cell, which will usually be replaced too.
 inline fn Route.pass_copy<Item: Plain>(edit self, edit heap: CellHeap<Item>, edit root: Root) {
+  spec is_first = (old self).is_sound(old heap, old root.link) and old @end != no_cell
+  spec is_later = (old self).is_copying(old heap, old root.link) and old @end != no_cell
+  claim if is_first or is_later { @is_copying(heap, root.link) }
+  claim if is_first or is_later {
+    heap.ledger.levels_of(@end) < heap.ledger.levels_of(old @end)
+  }
+
+  claim if is_later { root == old root and heap.handles() == (old heap).handles() }
+  claim if is_first {
+    heap.handles()
+      == added(added(added((old heap).handles(), old root.link, -1), root.link, 1), old @end, 1)
+  }
+
+  claim if is_first {
+    heap.is_held(old @end) and heap.is_settled(old @end) and old @end != @parent
+  }
+
+  proof ends_are_in_use(self, heap, root.link)
+  proof children_are_in_use(heap, @end)
   cell = @visit_end(edit heap)
-  heap.prefetch(cell.children[Int(@sides >> 63)])
-  heap.hold(cell.children[1 - Int(@sides >> 63)])
+  side = Int(@sides >> 63)
+  heap.prefetch(cell.children[side])
+  spec is_ready = is_first or is_later
+  spec before = heap
+  prove if is_ready {
+    heap.is_settled(@end) and heap.ledger.holds_of(@end) == cell.children
+  }
+
+  heap.hold(cell.children[1 - side])
+  prove if is_ready { heap.can_allocate(cell.children) }
   duplicate = heap.allocate_entry(cell.word, heap.contents_of(@end), cell.children)
+  spec held = without_side(cell.children, side)
+  prove if is_ready { heap.can_hold(duplicate, held) }
+  heap.note_holds(duplicate, proof_only(held))
+  prove if is_ready { heap.handles() == added(before.handles(), duplicate, 1) }
+  proof if is_ready { keeps_following(self, before, heap, root.link, duplicate) }
+  prove if is_ready {
+    heap.ledger.levels_of(duplicate) <= before.ledger.levels_of(@end)
+  }
+
+  prove if is_ready {
+    every link in 1..=heap.capacity() {
+      link == @parent or link == duplicate or heap.is_settled(link)
+    }
+  }
+
+  prove if is_ready and @parent != no_cell { heap.can_set_child(@parent, @side, duplicate) }
+  spec unattached = heap
+  spec original = @end
   @attach(edit heap, edit root, duplicate)
+  prove if is_ready {
+    heap.is_balanced() and heap.is_settled_except(duplicate) and heap.is_held(root.link)
+  }
+
+  prove if is_ready { heap.ledger.levels == unattached.ledger.levels }
+  proof if is_ready and @parent != no_cell {
+    path_stays(unattached.ledger, heap.ledger, root.link, @passed)
+  }
+
+  proof if is_ready {
+    path_grows(heap.ledger.holds, heap.ledger.levels, root.link, @passed, duplicate)
+  }
+
+  prove if is_ready { heap.ledger.holds_of(original) == cell.children }
+  proof ledger.parents_are_counted(heap.ledger.holds, cell.children[side])
+  prove if is_ready { heap.is_in_use(cell.children[side]) }
   @pass(cell)
 }
 
@@ -119,6 +361,10 @@ inline fn Route.pass_copy<Item: Plain>(edit self, edit heap: CellHeap<Item>, edi
 // were shared with. So if there's too little, it returns false to have them counted again.
 fn Route.make_room<Item: Plain>(self, edit heap: CellHeap<Item>, adds_cell: Bool) -> Bool
     fails Full {
+  claim heap.has_only_refused(old heap)
+  claim if (old heap).is_sound() { heap.ledger.levels == (old heap).ledger.levels }
+  claim if fails full { heap.is_too_full(full) }
+
   had_garbage = heap.queued_cells() > 0
   heap.make_room(@cells_needed(edit heap, adds_cell)) catch full {
     if had_garbage { return false }

@@ -1,0 +1,114 @@
+// What's true of a route and its heap, as a change goes down it.
+
+part of route
+
+// Whether the route has come down from `top`, which the caller holds, along links that are still
+// there.
+internal spec fn Route.follows<Item: Plain>(self, heap: CellHeap<Item>, top: Int) -> Bool {
+  heap.is_held(top)
+    and 0 <= @side <= 1
+    and if @passed.is_empty() {
+      @parent == no_cell and @end == top
+    } else {
+      heap.is_path(top, @passed)
+        and @parent == @passed[@passed.size - 1]
+        and @end == heap.children_of(@parent)[@side]
+        and heap.ledger.levels_of(@end) < heap.ledger.levels_of(@parent)
+    }
+}
+
+internal spec fn Route.is_sound<Item: Plain>(self, heap: CellHeap<Item>, top: Int) -> Bool {
+  heap.is_sound() and @follows(heap, top)
+}
+
+// While a route is being lengthened, it has either come as far as `link` or has cells left to pass.
+internal spec fn Route.leads_to<Item: Plain>(
+  self,
+  heap: CellHeap<Item>,
+  top: Int,
+  link: Int,
+) -> Bool {
+  @is_sound(heap, top)
+    and heap.is_in_use(link)
+    and @hash is none
+    and @cells_left >= 0
+    and (@cells_left > 0 or (@end == link and @sides == 0))
+}
+
+// The last cell that it passed is a copy, which doesn't yet hold the cell at the route's end.
+spec fn Route.is_copying<Item: Plain>(self, heap: CellHeap<Item>, top: Int) -> Bool {
+  heap.is_balanced()
+    and heap.is_settled_except(@parent)
+    and @follows(heap, top)
+    and @parent != no_cell
+    and heap.is_in_use(@end)
+    and heap.ledger.holds_of(@parent) == without_side(heap.children_of(@parent), @side)
+}
+
+spec fn without_side(children: Pair, side: Int) -> Pair {
+  if side == 0 { [no_cell, children[1]] } else { [children[0], no_cell] }
+}
+
+internal proof fn ends_are_in_use<Item: Plain>(route: Route, heap: CellHeap<Item>, top: Int) {
+  claim if heap.is_balanced() and route.follows(heap, top) {
+    heap.is_in_use(route.parent) and every link in route.passed { heap.is_in_use(link) }
+  }
+
+  claim if route.is_sound(heap, top) { heap.is_in_use(route.end) }
+
+  path_is_in_use(heap, top, route.passed)
+  children_are_in_use(heap, route.parent)
+}
+
+proof fn survives_tidying<Item: Plain>(
+  route: Route,
+  before: CellHeap<Item>,
+  after: CellHeap<Item>,
+  top: Int,
+) {
+  require route.is_sound(before, top), after.is_sound(), after.is_only_tidied(before)
+  require after.ledger.levels == before.ledger.levels
+  claim route.is_sound(after, top)
+
+  if not route.passed.is_empty() {
+    path_survives_tidying(before, after, top, route.passed)
+    path_stays(before.ledger, after.ledger, top, route.passed)
+  }
+}
+
+proof fn can_pass<Item: Plain>(route: Route, heap: CellHeap<Item>, top: Int) {
+  spec is_ready = route.is_sound(heap, top) and route.end != no_cell
+  claim if is_ready {
+    heap.is_path(top, route.passed + [Int(route.end)]) and heap.is_in_use(route.end)
+  }
+
+  ends_are_in_use(route, heap, top)
+  if is_ready {
+    path_grows(heap.ledger.holds, heap.ledger.levels, top, route.passed, route.end)
+  }
+}
+
+// A route goes on following its cells while any others change.
+proof fn keeps_following<Item: Plain>(
+  route: Route,
+  before: CellHeap<Item>,
+  after: CellHeap<Item>,
+  top: Int,
+  new: Int,
+) {
+  require before.is_balanced(), route.follows(before, top), not before.is_in_use(new)
+  require after.is_balanced(), after.capacity() == before.capacity(), after.is_held(top)
+  require every link in 0..=before.capacity() {
+    link == new
+      or (after.ledger.levels_of(link) == before.ledger.levels_of(link)
+        and after.ledger.holds_of(link) == before.ledger.holds_of(link)
+        and after.children_of(link) == before.children_of(link))
+  }
+
+  require before.is_in_use(route.end)
+  claim route.follows(after, top) and after.is_in_use(route.parent) and new != route.parent
+
+  ends_are_in_use(route, before, top)
+  if not route.passed.is_empty() { path_stays(before.ledger, after.ledger, top, route.passed) }
+  ends_are_in_use(route, after, top)
+}
