@@ -13,9 +13,9 @@
 //                                   / \   / \
 //                                  0   2 4   6
 
-import ./heap { CellHeap, Contents, Full, Link, Root, children_are_in_use, no_cell }
+import ./heap { CellHeap, Contents, Full, Link, Root, fewer_are_spared, no_cell }
 import ./item_cache { Tenant, no_tenant }
-import ./route { Route, ends_are_in_use }
+import ./route { Route }
 
 const all_right = ~u64(0)
 
@@ -92,7 +92,7 @@ pub fn CellArray.release(take self, edit heap: CellHeap<Item>) {
 
 // Returns none if the index is out of range.
 pub fn CellArray.get(self, edit heap: CellHeap<Item>, index: Int) -> Item? {
-  claim if (old heap).is_sound_with(@top()) { heap.is_only_read(old heap) }
+  claim if (old heap).is_sound_with(@top()) { heap.is_undisturbed(old heap) }
 
   heap.start_call(@root)
   if not 0 <= index < @size { return none }
@@ -115,7 +115,7 @@ pub fn CellArray.set(edit self, edit heap: CellHeap<Item>, index: Int, item: Ite
   (sides, cells) = way_to(index, @size)
   var route = Route.past(@root, sides, cells)
   route.prepare_change(edit heap, edit @root)
-  heap.set_item(route.parent, item)
+  route.set_item(edit heap, proof_only(@root), item)
   heap.cache.write(edit @tenant, index, item)
 }
 
@@ -155,9 +155,7 @@ pub fn CellArray.pop(edit self, edit heap: CellHeap<Item>) -> Item? fails Full {
 
   last = heap.visit(route.end)
   item = heap.contents_of(route.end).item
-  proof ends_are_in_use(route, heap, @root.link)
-  proof children_are_in_use(heap, route.end)
-  heap.hold(last.children[0])
+
   route.replace_end(edit heap, edit @root, last.children[0])
   @size -= 1
   heap.cache.remove(@tenant, @size)
@@ -167,7 +165,7 @@ pub fn CellArray.pop(edit self, edit heap: CellHeap<Item>) -> Item? fails Full {
 // Passes each item to `visit`, from first to last, and stops if that fails.
 pub fn CellArray.each<Item: Plain, E>(self, edit heap: CellHeap<Item>, visit: fn(Item) fails E)
     fails E {
-  claim if (old heap).is_sound_with(@top()) { heap.is_only_read(old heap) }
+  claim if (old heap).is_sound_with(@top()) { heap.is_only_walked(old heap) }
 
   heap.walk(@root, visit)
 }
@@ -223,6 +221,11 @@ fn build<Item: Plain>(
   left = build(edit heap, tenant, start, top, item_at)
   item = item_at(top)
   heap.cache.offer(tenant, top, item)
+  spec with_left = heap
   right = build(edit heap, tenant, top + 1, end, item_at)
+  proof if (old heap).is_sound() {
+    fewer_are_spared(with_left, heap, with_left.others(no_cell), (old heap).others(no_cell))
+  }
+
   heap.allocate(item, [left, right])
 }

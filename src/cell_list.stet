@@ -55,7 +55,7 @@ pub fn CellList.release(take self, edit heap: CellHeap<Item>) {
 
 pub fn CellList.first(self, edit heap: CellHeap<Item>) -> Item? {
   claim heap.steps().last <= 1
-  claim if (old heap).is_sound_with(@top()) { heap.is_only_read(old heap) }
+  claim if (old heap).is_sound_with(@top()) { heap.is_undisturbed(old heap) }
 
   heap.start_call(@root)
   if @size == 0 { none } else { heap.visit_item(@root.link) }
@@ -98,7 +98,7 @@ pub fn CellList.pop_front(edit self, edit heap: CellHeap<Item>) -> Item? {
 // Passes each item to `visit`, from first to last, and stops if that fails.
 pub fn CellList.each<Item: Plain, E>(self, edit heap: CellHeap<Item>, visit: fn(Item) fails E)
     fails E {
-  claim if (old heap).is_sound_with(@top()) { heap.is_only_read(old heap) }
+  claim if (old heap).is_sound_with(@top()) { heap.is_undisturbed(old heap) }
 
   heap.start_call(@root)
   var link = @root.link

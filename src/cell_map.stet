@@ -56,7 +56,7 @@ pub fn CellMap.release(take self, edit heap: CellHeap<Item>) {
 }
 
 pub fn CellMap.get(self, edit heap: CellHeap<Item>, key: Int) -> Item? {
-  claim if (old heap).is_sound_with(@top()) { heap.is_only_read(old heap) }
+  claim if (old heap).is_sound_with(@top()) { heap.is_undisturbed(old heap) }
 
   heap.start_call(@root)
   if @size == 0 { return none }
@@ -82,7 +82,7 @@ pub fn CellMap.put(edit self, edit heap: CellHeap<Item>, key: Int, item: Item) f
   var route = Route.past_key(@root, hash)
   route.prepare_change(edit heap, edit @root)
   if route.has_arrived() {
-    heap.set_item(route.parent, item)
+    route.set_item(edit heap, proof_only(@root), item)
   } else {
     route.insert(edit heap, edit @root, u32(hash >> 32), Contents { item, word: u32.wrap(hash) })
     @size += 1
@@ -125,7 +125,7 @@ pub fn CellMap.remove(edit self, edit heap: CellHeap<Item>, key: Int) -> Item? f
     var again = Route.past_key(@root, hash)
     again.pass_unshared(edit heap, proof_only(@root))
     if not again.has_arrived() { panic("the entry should still be there, and unshared") }
-    heap.set_entry(again.parent, leaf.word, leaf_contents)
+    again.set_entry(edit heap, proof_only(@root), leaf.word, leaf_contents)
   }
 
   heap.cache.remove(@tenant, key)
@@ -136,7 +136,7 @@ pub fn CellMap.remove(edit self, edit heap: CellHeap<Item>, key: Int) -> Item? f
 // Passes each key and item to `visit`, in no particular order, and stops if that fails.
 pub fn CellMap.each<Item: Plain, E>(self, edit heap: CellHeap<Item>, visit: fn(Int, Item) fails E)
     fails E {
-  claim if (old heap).is_sound_with(@top()) { heap.is_only_read(old heap) }
+  claim if (old heap).is_sound_with(@top()) { heap.is_undisturbed(old heap) }
 
   // The heap's own walk would overwrite the hashes.
   heap.start_call(@root)

@@ -1,6 +1,6 @@
 // Immutable binary trees of any shape.
 
-import ./heap { CellHeap, Full, Root, Side, children_are_in_use, no_cell }
+import ./heap { CellHeap, Full, Root, Side, children_are_in_use, no_cell, spared }
 import ./ledger { added }
 
 // A handle on a tree, which has to be released or made part of a larger tree.
@@ -43,12 +43,9 @@ pub fn CellTree.node(
   // The two holds go to the new cell, or else are given up.
   spec tops = [old left.root.link, old right.root.link]
   spec is_ready = (old heap).is_sound() and (old heap).are_held(tops)
-  spec rest = added(added((old heap).handles(), tops[0], -1), tops[1], -1)
-  claim if is_ready and fails { heap.is_sound() and heap.handles() == rest }
+  claim if is_ready and fails { heap.has_joined(old heap, tops, no_cell) }
   claim if fails and tops == [no_cell, no_cell] { heap.has_only_refused(old heap) }
-  claim if is_ready and succeeds {
-    heap.is_sound_with(result.top()) and heap.handles() == added(rest, result.top(), 1)
-  }
+  claim if is_ready and succeeds { heap.has_joined(old heap, tops, result.top()) }
 
   CellTree { root: left_root } = take left
   CellTree { root: right_root } = take right
@@ -59,6 +56,10 @@ pub fn CellTree.node(
   heap.make_room(1) catch full {
     heap.release(left_root.link)
     heap.release(right_root.link)
+    proof if is_ready {
+      spared(old heap, heap, added((old heap).others(tops[0]), tops[1], -1), no_cell)
+    }
+
     fail full
   }
 
@@ -89,7 +90,7 @@ pub fn CellTree.is_empty(self) -> Bool { @root.link == no_cell }
 // The item in the top cell, or none if the tree is empty.
 pub fn CellTree.item(self, edit heap: CellHeap<Item>) -> Item? {
   claim heap.steps().last <= 1
-  claim if (old heap).is_sound_with(@top()) { heap.is_only_read(old heap) }
+  claim if (old heap).is_sound_with(@top()) { heap.is_undisturbed(old heap) }
 
   heap.start_call(@root)
   if @is_empty() { none } else { heap.visit_item(@root.link) }
@@ -112,7 +113,7 @@ pub fn CellTree.descend(edit self, edit heap: CellHeap<Item>, side: Side) {
 // Passes each item to `visit`, from left to right, and stops if that fails.
 pub fn CellTree.each<Item: Plain, E>(self, edit heap: CellHeap<Item>, visit: fn(Item) fails E)
     fails E {
-  claim if (old heap).is_sound_with(@top()) { heap.is_only_read(old heap) }
+  claim if (old heap).is_sound_with(@top()) { heap.is_only_walked(old heap) }
 
   heap.walk(@root, visit)
 }

@@ -171,7 +171,8 @@ proof fn all_is_restored<Item: Plain>(
   require halfway.has_restored(counted, first.queue.links),
     restored.has_restored(halfway, found.links)
   require identical(last, CellHeap { ..first, cells: restored.cells, meter: last.meter })
-  claim last.is_only_read(first)
+  require identical(counted.contents, first.contents)
+  claim last.is_undisturbed(first)
 
   prove every link in 0..last.cells.size { restored.ledger.holds[link] == first.ledger.holds[link] }
   prove restored.ledger.holds == first.ledger.holds
@@ -182,4 +183,8 @@ proof fn all_is_restored<Item: Plain>(
   prove last.keeps_links_of(first)
   prove every link in first.free.links { first.cells[link].holders == 0 }
   prove every link in first.queue.links { first.cells[link].holders == 0 }
+  prove last.is_sound()
+
+  spared(first, counted, first.handles(), no_cell)
+  reach.same_cells_are_reachable(first.cells, last.cells, first.handles())
 }

@@ -4,7 +4,7 @@
 // released only when it's taken off the queue, to be reused or tidied. Cells never form a cycle, so
 // all garbage hangs beneath the queue, and an empty queue means that there's none.
 
-part count_rules, heap_rules
+part count_rules, heap_rules, sharing_rules
 
 import ./hints { Hints }
 import ./item_cache { ItemCache }
@@ -147,7 +147,7 @@ pub fn CellHeap.count_garbage(edit self) -> Size {
     result == @capacity() - @free_cells() - (old self).reachable_cells()
   }
 
-  claim if was_sound { @is_only_read(old self) }
+  claim if was_sound { @is_undisturbed(old self) }
   claim @free_cells() == (old self).free_cells() and @queued_cells() == (old self).queued_cells()
 
   proof if was_sound { nothing_is_aside(self) }
@@ -209,13 +209,13 @@ pub fn CellHeap.tidy(edit self, max_steps: Int) -> Size {
   // It stops only when there's no garbage, or too little time for another cell.
   claim @queued_cells() == 0 or @steps().last + 3 > max_steps
   claim result == @free_cells() - (old self).free_cells() and @steps().last <= 3 * result
-  claim if (old self).is_sound() { @is_sound() and @is_only_tidied(old self) }
+  claim if (old self).is_sound() { @is_only_tidied(old self) }
 
   @meter.start_call()
   free_before = @free.size
   while @queue.size > 0 and @meter.last + @steps_to_dequeue() <= max_steps {
     invariant @meter.last <= 3 * (@free.size - free_before)
-    invariant if (old self).is_sound() { @is_sound() and @is_only_tidied(old self) }
+    invariant if (old self).is_sound() { @is_only_tidied(old self) }
 
     @free_one()
   }
@@ -247,6 +247,10 @@ internal fn CellHeap.share_root(edit self, root: Root) -> Root {
   proof ledger.parents_are_counted(@ledger.holds, root.link)
   @start_call(root)
   @hold(root.link)
+  proof if (old self).is_sound_with(root.link) {
+    spared(old self, self, (old self).others(no_cell), no_cell)
+  }
+
   root
 }
 
@@ -256,17 +260,22 @@ internal fn CellHeap.release_root(edit self, root: Root) {
 
   @start_call(root)
   @release(root.link)
+  proof if (old self).is_sound_with(root.link) {
+    spared(old self, self, (old self).others(root.link), no_cell)
+  }
 }
 
 // Moves a handle's hold to another cell, which may hang beneath the one that it leaves.
 internal fn CellHeap.move_root(edit self, edit root: Root, to: Link) {
   claim root.link == to
-  claim if (old self).is_sound_with(old root.link) and (old self).is_in_use(to) {
-    @has_moved_hold(old self, old root.link, to)
-  }
+  spec is_ready = (old self).is_sound_with(old root.link) and (old self).is_in_use(to)
+  claim if is_ready { @has_moved_hold(old self, old root.link, to) }
 
   @hold(to)
   @release(replace(edit root.link, to))
+  proof if is_ready {
+    spared(old self, self, (old self).others(old root.link), no_cell)
+  }
 }
 
 // How many cells can be allocated without taking more garbage apart first.
@@ -320,7 +329,7 @@ internal fn CellHeap.set_child(edit self, link: Link, side: Int, child: Link) {
 
 internal fn CellHeap.set_item(edit self, link: Link, item: Item) {
   require link < @cells.size and @cells[link].holders == 1
-  claim if (old self).is_sound() { @has_moved_hold(old self, no_cell, no_cell) }
+  claim if (old self).is_sound() { @is_sound() and @only_writes(old self, link, link) }
 
   @meter.count_step()
   @contents[link].item = item
@@ -328,7 +337,7 @@ internal fn CellHeap.set_item(edit self, link: Link, item: Item) {
 
 internal fn CellHeap.set_entry(edit self, link: Link, word: u32, contents: Contents<Item>) {
   require link < @cells.size and @cells[link].holders == 1
-  claim if (old self).is_sound() { @has_moved_hold(old self, no_cell, no_cell) }
+  claim if (old self).is_sound() { @is_sound() and @only_writes(old self, link, link) }
 
   @meter.count_step()
   @cells[link].word = word
@@ -339,13 +348,13 @@ internal fn CellHeap.set_entry(edit self, link: Link, word: u32, contents: Conte
 // the cells, so any depth will do. Shared cells are safe too, since none is its own ancestor.
 internal fn CellHeap.walk<Item: Plain, E>(edit self, root: Root, visit: fn(Item) fails E) fails E {
   spec is_ready = (old self).is_sound_with(root.link)
-  claim if is_ready { @is_only_read(old self) }
+  claim if is_ready { @is_only_walked(old self) }
 
   proof ledger.parents_are_counted(@ledger.holds, root.link)
   @start_call(root)
   var ancestors = Stack {}, link = root.link
   while link != no_cell or ancestors.size > 0 {
-    invariant if is_ready { @is_only_read(old self) and @is_walking(ancestors, link) }
+    invariant if is_ready { @is_only_walked(old self) and @is_walking(ancestors, link) }
 
     if link != no_cell {
       spec earlier = self
@@ -369,11 +378,11 @@ internal inline fn CellHeap.make_room(edit self, needed: Size) fails Full {
   claim if fails { @queue.size == 0 }
   claim if needed <= 1 { identical(self, old self) }
   claim if fails full { full.needed == needed and @is_too_full(full) }
-  claim if (old self).is_sound() { @is_sound() and @is_only_tidied(old self) }
+  claim if (old self).is_sound() { @is_only_tidied(old self) }
   claim if (old self).is_sound() { @ledger.levels == old @ledger.levels }
 
   while @spare_cells() < needed {
-    invariant if (old self).is_sound() { @is_sound() and @is_only_tidied(old self) }
+    invariant if (old self).is_sound() { @is_only_tidied(old self) }
     invariant if (old self).is_sound() { @ledger.levels == old @ledger.levels }
 
     proof free_or_reachable(self)
@@ -385,16 +394,22 @@ internal inline fn CellHeap.make_room(edit self, needed: Size) fails Full {
 // Returns a cell with one holder, which takes over the caller's holds on `children`.
 internal inline fn CellHeap.allocate(edit self, item: Item, children: [Link; 2]) -> Link {
   spec is_ready = (old self).is_sound() and (old self).are_held(children)
-  claim if is_ready { @is_sound() and result != no_cell and @is_held(result) }
   claim if is_ready {
-    @handles()
-      == added(added(added((old self).handles(), result, 1), children[0], -1), children[1], -1)
+    @has_joined(old self, children, result) and result != no_cell
+  }
+
+  claim if is_ready {
+    @keeps_cells_of(old self, result) and not (old self).is_in_use(result)
   }
 
   proof ledger.parents_are_counted(@ledger.holds, children[0])
   proof ledger.parents_are_counted(@ledger.holds, children[1])
   link = @allocate_entry(0, Contents { item }, children)
   @note_holds(link, proof_only(children))
+  proof if is_ready {
+    spared(old self, self, added((old self).others(children[0]), children[1], -1), link)
+  }
+
   link
 }
 
@@ -402,14 +417,17 @@ internal inline fn CellHeap.allocate(edit self, item: Item, children: [Link; 2])
 // they were built, so each cell notes one that was taken a little earlier, to be prefetched.
 internal inline fn CellHeap.allocate_in_chain(edit self, item: Item, children: [Link; 2]) -> Link {
   spec is_ready = (old self).is_sound() and (old self).are_held(children)
-  claim if is_ready { @is_sound() and result != no_cell and @is_held(result) }
   claim if is_ready {
-    @handles()
-      == added(added(added((old self).handles(), result, 1), children[0], -1), children[1], -1)
+    @has_joined(old self, children, result) and result != no_cell
   }
 
   link = @allocate(item, children)
+
   @cells[link].word = @chained.add(link)
+  proof if is_ready {
+    spared(old self, self, added((old self).others(children[0]), children[1], -1), link)
+  }
+
   link
 }
 
@@ -585,11 +603,12 @@ fn CellHeap.steps_to_dequeue(self) -> Int {
 }
 
 fn CellHeap.free_one(edit self) {
-  claim if (old self).is_sound() { @is_sound() and @is_only_tidied(old self) }
+  claim if (old self).is_sound() { @is_only_tidied(old self) }
   claim if (old self).is_sound() { @ledger.levels == old @ledger.levels }
 
   link = @dequeue()
   @cells[link].children[0] = @freed.add(link)
   @free.push(edit @cells, link)
   @ledger = proof_only(@ledger.with_place(link, :free))
+  proof if (old self).is_sound() { spared(old self, self, @handles(), no_cell) }
 }

@@ -20,18 +20,31 @@ pub spec fn CellHeap.reachable_cells(self) -> Int {
 // Whether the heap is sound, and this is a hold that the caller has on it.
 pub spec fn CellHeap.is_sound_with(self, top: Int) -> Bool { @is_sound() and @is_held(top) }
 
-// Whether the heap is sound, and one hold has moved since `before`. Either end may be no cell.
+// Whether the heap is sound, and one handle has moved since `before`, without disturbing what the
+// others reach. A handle that's new moves from no cell, and one that's released moves to no cell.
 pub spec fn CellHeap.has_moved_hold(self, before: CellHeap<Item>, from: Int, to: Int) -> Bool {
-  @is_sound_with(to) and @handles() == added(added(before.handles(), from, -1), to, 1)
+  @is_sound_with(to) and @others(to) == before.others(from) and @spares(before, before.others(from))
+}
+
+// The same, where two handles have been given up for one.
+pub spec fn CellHeap.has_joined(self, before: CellHeap<Item>, pair: Pair, to: Int) -> Bool {
+  others = added(before.others(pair[0]), pair[1], -1)
+  @is_sound_with(to) and @others(to) == others and @spares(before, others)
+}
+
+// Whether the heap is sound, and has the same handles, and all that they reach is as it was.
+pub spec fn CellHeap.is_undisturbed(self, before: CellHeap<Item>) -> Bool {
+  @is_sound() and @handles() == before.handles() and @spares(before, before.handles())
 }
 
 // Whether nothing has happened to the cells and their handles, except that garbage was freed.
 pub spec fn CellHeap.is_only_tidied(self, before: CellHeap<Item>) -> Bool {
-  @handles() == before.handles() and @keeps_cells_of(before, no_cell)
+  @is_undisturbed(before) and @keeps_cells_of(before, no_cell)
 }
 
 // Whether the heap is sound, and each cell has the holders, the children and the item that it had.
-pub spec fn CellHeap.is_only_read(self, before: CellHeap<Item>) -> Bool {
+// A walk overwrites words, which only a map's cells need to keep.
+pub spec fn CellHeap.is_only_walked(self, before: CellHeap<Item>) -> Bool {
   @is_sound()
     and @handles() == before.handles()
     and identical(@contents, before.contents)
@@ -43,8 +56,7 @@ pub spec fn CellHeap.is_only_read(self, before: CellHeap<Item>) -> Bool {
 
 // Whether a call has taken no cell and changed none, though it may have freed garbage.
 pub spec fn CellHeap.has_only_refused(self, before: CellHeap<Item>) -> Bool {
-  identical(@cache, before.cache)
-    and if before.is_sound() { @is_sound() and @is_only_tidied(before) } else { true }
+  identical(@cache, before.cache) and (not before.is_sound() or @is_only_tidied(before))
 }
 
 // Whether a refusal is right: too few cells are free, and all of the others are reachable.
@@ -318,7 +330,7 @@ internal proof fn path_survives_tidying<Item: Plain>(
   path: [Int],
 ) {
   require before.is_sound_with(top), before.is_path(top, path)
-  require after.is_sound(), after.is_only_tidied(before)
+  require after.is_only_tidied(before)
   claim every link in path {
     after.children_of(link) == before.children_of(link)
       and after.ledger.holds_of(link) == before.ledger.holds_of(link)
@@ -338,7 +350,7 @@ proof fn place_survives_tidying<Item: Plain>(
   at: Int,
 ) {
   require before.is_sound_with(top), before.is_path(top, path), 0 <= at < path.size
-  require after.is_sound(), after.is_only_tidied(before)
+  require after.is_only_tidied(before)
   decreases at
   claim after.is_in_use(path[at])
 
@@ -380,7 +392,7 @@ proof fn used_cells_are_reachable<Item: Plain>(heap: CellHeap<Item>, cells: [Cel
     (places[link] == :in_use) == reach.is_reachable(cells, heap.handles(), link)
   } by {
     if reach.is_reachable(cells, heap.handles(), link) {
-      reach.reachable_cells_are_counted(cells, heap.ledger, link)
+      reach.reachable_cells_are_counted(cells, heap.handles(), heap.ledger, link)
     }
 
     if places[link] == :in_use { reach.counted_cells_are_reachable(cells, heap.ledger, link) }

@@ -246,3 +246,14 @@ internal proof fn path_stays(before: Ledger, after: Ledger, top: Int, path: [Int
   unfold is_path(before.holds, before.levels, top, path)
   unfold is_path(after.holds, after.levels, top, path)
 }
+
+internal proof fn two_parents_are_counted(holds: [Pair], parent: Int, link: Int) {
+  require 0 <= parent < holds.size, 0 < link < holds.size
+  claim every other in 0..holds.size {
+    other == parent
+      or parents_of(holds, link) >= times_in(holds[parent], link) + times_in(holds[other], link)
+  }
+
+  parents_after_change(holds, parent, no_children)
+  parents_are_counted(holds.with_item_at(parent, no_children), link)
+}

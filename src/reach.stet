@@ -8,6 +8,9 @@ spec data Distance { links: Int }
 // Whether following children from some handle leads to the cell. This looks at no count of holders.
 internal spec fn is_reachable(cells: [Cell], handles: [Int], link: Int) -> Bool {
   opaque
+
+  claim if result { 0 < link < cells.size }
+
   any distance: Distance { is_within(cells, handles, link, distance.links) }
 }
 
@@ -67,32 +70,55 @@ internal spec fn dead_cells_let_go(ledger: Ledger) -> Bool {
   }
 }
 
-internal proof fn reachable_cells_are_counted(cells: [Cell], ledger: Ledger, link: Int) {
-  require live_cells_hold(cells, ledger), is_reachable(cells, ledger.handles, link)
-  claim 0 < link < cells.size and is_counted(ledger, link)
-
-  unfold is_reachable(cells, ledger.handles, link)
-  prove every distance: Distance {
-    if is_within(cells, ledger.handles, link, distance.links) {
-      0 < link < cells.size and is_counted(ledger, link)
-    }
-  } by {
-    near_cells_are_counted(cells, ledger, link, distance.links)
+// Whether the ledger has these handles, and each cell that they reach holds its children while it's
+// counted.
+internal spec fn kept_cells_hold(cells: [Cell], handles: [Int], ledger: Ledger) -> Bool {
+  ledger.has_size(cells.size) and handles.size == cells.size and every link in 1..cells.size {
+    ledger.handles[link] >= max(handles[link], 0)
+      and if is_reachable(cells, handles, link) and is_counted(ledger, link) {
+        ledger.holds[link] == cells[link].children
+      } else {
+        true
+      }
   }
 }
 
-proof fn near_cells_are_counted(cells: [Cell], ledger: Ledger, link: Int, distance: Int) {
-  require live_cells_hold(cells, ledger), is_within(cells, ledger.handles, link, distance)
+internal proof fn reachable_cells_are_counted(
+  cells: [Cell],
+  handles: [Int],
+  ledger: Ledger,
+  link: Int,
+) {
+  require kept_cells_hold(cells, handles, ledger), is_reachable(cells, handles, link)
+  claim is_counted(ledger, link)
+
+  unfold is_reachable(cells, handles, link)
+  prove every distance: Distance {
+    if is_within(cells, handles, link, distance.links) { is_counted(ledger, link) }
+  } by {
+    near_cells_are_counted(cells, handles, ledger, link, distance.links)
+  }
+}
+
+proof fn near_cells_are_counted(
+  cells: [Cell],
+  handles: [Int],
+  ledger: Ledger,
+  link: Int,
+  distance: Int,
+) {
+  require kept_cells_hold(cells, handles, ledger), is_within(cells, handles, link, distance)
   decreases max(distance, 0)
   claim is_counted(ledger, link)
 
   parents_are_counted(ledger.holds, link)
   prove every parent in 1..cells.size {
-    if distance > 0 and is_within(cells, ledger.handles, parent, distance - 1) {
-      is_counted(ledger, parent)
+    if distance > 0 and is_within(cells, handles, parent, distance - 1) {
+      is_counted(ledger, parent) and is_reachable(cells, handles, parent)
     }
   } by {
-    near_cells_are_counted(cells, ledger, parent, distance - 1)
+    near_cells_are_counted(cells, handles, ledger, parent, distance - 1)
+    reached_at(cells, handles, parent, Distance { links: distance - 1 })
   }
 }
 
@@ -142,5 +168,106 @@ proof fn nothing_is_near(cells: [Cell], handles: [Int], link: Int, distance: Int
     prove every parent in 1..cells.size { not is_within(cells, handles, parent, distance - 1) } by {
       nothing_is_near(cells, handles, parent, distance - 1)
     }
+  }
+}
+
+internal proof fn reached_from_somewhere(cells: [Cell], handles: [Int], link: Int) {
+  spec is_reached = (handles.get(link) else 0) > 0 or any parent in 1..cells.size {
+    times_in(cells[parent].children, link) > 0 and is_reachable(cells, handles, parent)
+  }
+
+  claim if is_reachable(cells, handles, link) { is_reached }
+
+  unfold is_reachable(cells, handles, link)
+  prove every distance: Distance {
+    if is_within(cells, handles, link, distance.links) { is_reached }
+  } by {
+    prove every parent in 1..cells.size {
+      if is_within(cells, handles, parent, distance.links - 1) {
+        is_reachable(cells, handles, parent)
+      }
+    } by {
+      reached_at(cells, handles, parent, Distance { links: distance.links - 1 })
+    }
+  }
+}
+
+// Which cells are reachable depends only on the children of those that are.
+internal proof fn same_cells_are_reachable(before: [Cell], after: [Cell], handles: [Int]) {
+  require keeps_reachable_links(before, after, handles)
+  claim every link in 0..before.size {
+    is_reachable(after, handles, link) == is_reachable(before, handles, link)
+  } by {
+    unfold is_reachable(before, handles, link)
+    unfold is_reachable(after, handles, link)
+    prove every distance: Distance {
+      is_within(after, handles, link, distance.links)
+        == is_within(before, handles, link, distance.links)
+    } by {
+      same_cells_are_near(before, after, handles, link, distance.links)
+    }
+  }
+}
+
+spec fn keeps_reachable_links(before: [Cell], after: [Cell], handles: [Int]) -> Bool {
+  before.size == after.size and every link in 1..before.size {
+    if is_reachable(before, handles, link) { after[link].children == before[link].children }
+  }
+}
+
+proof fn same_cells_are_near(
+  before: [Cell],
+  after: [Cell],
+  handles: [Int],
+  link: Int,
+  distance: Int,
+) {
+  require keeps_reachable_links(before, after, handles)
+  decreases max(distance, 0)
+  claim is_within(after, handles, link, distance) == is_within(before, handles, link, distance)
+
+  if distance > 0 {
+    prove every parent in 1..before.size {
+      is_near = is_within(before, handles, parent, distance - 1)
+      is_within(after, handles, parent, distance - 1) == is_near
+        and (not is_near or after[parent].children == before[parent].children)
+    } by {
+      same_cells_are_near(before, after, handles, parent, distance - 1)
+      reached_at(before, handles, parent, Distance { links: distance - 1 })
+    }
+  }
+}
+
+internal proof fn more_handles_reach_more(cells: [Cell], fewer: [Int], more: [Int], link: Int) {
+  require fewer.size == more.size, every each in 1..more.size { fewer[each] <= more[each] }
+  claim if is_reachable(cells, fewer, link) { is_reachable(cells, more, link) }
+
+  unfold is_reachable(cells, fewer, link)
+  prove every distance: Distance {
+    if is_within(cells, fewer, link, distance.links) { is_reachable(cells, more, link) }
+  } by {
+    more_handles_are_nearer(cells, fewer, more, link, distance.links)
+    reached_at(cells, more, link, distance)
+  }
+}
+
+proof fn more_handles_are_nearer(
+  cells: [Cell],
+  fewer: [Int],
+  more: [Int],
+  link: Int,
+  distance: Int,
+) {
+  require fewer.size == more.size, every each in 1..more.size { fewer[each] <= more[each] }
+  require is_within(cells, fewer, link, distance)
+  decreases max(distance, 0)
+  claim is_within(cells, more, link, distance)
+
+  prove every parent in 1..cells.size {
+    if distance > 0 and is_within(cells, fewer, parent, distance - 1) {
+      is_within(cells, more, parent, distance - 1)
+    }
+  } by {
+    more_handles_are_nearer(cells, fewer, more, parent, distance - 1)
   }
 }

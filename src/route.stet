@@ -7,7 +7,7 @@ part route_rules
 
 import ./heap {
   Cell, CellHeap, Contents, Full, Link, Root, children_are_in_use, no_cell, path_is_in_use,
-  path_survives_tidying,
+  path_survives_tidying, sole_holder_is_private, spared, spared_by_writes,
 }
 import ./hints { Position }
 import ./ledger { Pair, added, path_grows, path_stays }
@@ -20,7 +20,7 @@ internal type Route {
   pub readonly end: Link,
   position: Position = 1,
   // The last cell that it passed, and the side that it took there.
-  pub readonly parent: Link = no_cell,
+  parent: Link = no_cell,
   side: Int = 0,
   // One bit for each side that it has yet to take, with the next in the highest.
   sides: u64,
@@ -109,7 +109,10 @@ internal inline fn Route.prepare_change<Item: Plain>(
 ) fails Full {
   spec is_ready = (old self).is_sound(old heap, old root.link)
   claim if is_ready and succeeds { @is_sound(heap, root.link) }
-  claim if is_ready { heap.has_moved_hold(old heap, old root.link, root.link) }
+  claim if is_ready { heap.has_moved_hold(old heap, old root.link, root.link) } by {
+    if is_ready and fails { spared(old heap, heap, heap.others(root.link), no_cell) }
+  }
+
   claim if fails full {
     root == old root and heap.has_only_refused(old heap) and heap.is_too_full(full)
   }
@@ -118,7 +121,9 @@ internal inline fn Route.prepare_change<Item: Plain>(
   var has_room = heap.spare_cells() > max_levels
   loop {
     invariant heap.has_only_refused(old heap)
-    invariant if is_ready { @is_sound(heap, root.link) }
+    invariant if is_ready {
+      @is_sound(heap, root.link) and heap.has_moved_hold(old heap, root.link, root.link)
+    }
 
     @pass_unshared(edit heap, proof_only(root))
     if @is_over() { return heap.make_room(@new_cells(adds_cell)) }
@@ -148,6 +153,35 @@ internal inline fn Route.pass_unshared<Item: Plain>(
   }
 }
 
+// Overwrites the item of the last cell that a prepared route passed.
+internal inline fn Route.set_item<Item: Plain>(
+  self,
+  edit heap: CellHeap<Item>,
+  root: ProofOnly<Root>,
+  item: Item,
+) {
+  spec is_ready = @is_sound(old heap, root.link)
+  claim if is_ready { heap.has_moved_hold(old heap, root.link, root.link) }
+
+  heap.set_item(@parent, item)
+  proof if is_ready { spares_others(self, old heap, heap, root.link, no_cell) }
+}
+
+// The same, for all of a map's entry.
+internal inline fn Route.set_entry<Item: Plain>(
+  self,
+  edit heap: CellHeap<Item>,
+  root: ProofOnly<Root>,
+  word: u32,
+  contents: Contents<Item>,
+) {
+  spec is_ready = @is_sound(old heap, root.link)
+  claim if is_ready { heap.has_moved_hold(old heap, root.link, root.link) }
+
+  heap.set_entry(@parent, word, contents)
+  proof if is_ready { spares_others(self, old heap, heap, root.link, no_cell) }
+}
+
 // Puts a new cell at the end of a prepared route, with whatever was there on its left.
 internal inline fn Route.insert<Item: Plain>(
   edit self,
@@ -172,10 +206,14 @@ internal inline fn Route.insert<Item: Plain>(
   prove if is_ready { heap.can_hold(link, children) }
 
   heap.note_holds(link, proof_only(children))
+  prove if is_ready {
+    heap.is_sound_with(root.link) and heap.others(root.link) == before.others(old root.link)
+  }
+
+  proof if is_ready { spares_others(old self, before, heap, old root.link, link) }
 }
 
-// Puts `link` in place of the cell at the end of a prepared route, and releases that cell. The
-// caller gives up a hold on `link`.
+// Takes out the cell at the end of a prepared route, and puts its left child or no cell there.
 internal inline fn Route.replace_end<Item: Plain>(
   edit self,
   edit heap: CellHeap<Item>,
@@ -183,22 +221,25 @@ internal inline fn Route.replace_end<Item: Plain>(
   link: Link,
 ) {
   spec is_ready = (old self).is_sound(old heap, old root.link)
-    and (old heap).is_held(link)
-    and (link == no_cell
-      or (old heap).ledger.levels_of(link) < (old heap).ledger.levels_of(old @end))
-  claim if is_ready { heap.is_sound_with(root.link) }
-  claim if is_ready {
-    heap.handles()
-      == added(added(added((old heap).handles(), link, -1), old root.link, -1), root.link, 1)
-  }
+    and (link == no_cell or link == (old heap).children_of(old @end)[0])
+  claim if is_ready { heap.has_moved_hold(old heap, old root.link, root.link) }
 
   proof ends_are_in_use(self, heap, root.link)
+  proof children_are_in_use(heap, @end)
   replaced = @end
+  heap.hold(link)
   prove if is_ready and @parent != no_cell { heap.can_set_child(@parent, @side, link) }
   @attach(edit heap, edit root, link)
   prove if is_ready { heap.is_sound_with(replaced) }
 
   heap.release(replaced)
+  prove if is_ready {
+    heap.is_sound_with(root.link) and heap.others(root.link) == (old heap).others(old root.link)
+  }
+
+  proof if is_ready {
+    spares_others(old self, old heap, heap, old root.link, no_cell)
+  }
 }
 
 // Puts `link` at the end of the route. The caller gives up a hold on it, and gets the hold on the
@@ -248,29 +289,38 @@ inline fn Route.visit_end<Item: Plain>(edit self, edit heap: CellHeap<Item>) -> 
 // Copies the cell at the route's end, which is shared, and each that the route has yet to pass.
 inline fn Route.copy_rest<Item: Plain>(edit self, edit heap: CellHeap<Item>, edit root: Root) {
   spec is_ready = (old self).is_sound(old heap, old root.link) and old @end != no_cell
-  spec rest = added((old heap).handles(), old root.link, -1)
+  spec others = (old heap).others(old root.link)
   claim if is_ready {
-    @is_sound(heap, root.link) and heap.handles() == added(rest, root.link, 1)
+    @is_sound(heap, root.link) and heap.has_moved_hold(old heap, old root.link, root.link)
   }
 
   // The first shared cell loses a holder. Those beneath it are still held by their own parents.
   first_shared = @end
   @pass_copy(edit heap, edit root)
-
   heap.release(first_shared)
-  prove if is_ready { heap.handles() == added(rest, root.link, 1) }
+  prove if is_ready { heap.others(root.link) == others }
   prove if is_ready { heap.is_held(root.link) }
   prove if is_ready { heap.is_settled_except(@parent) }
   prove if is_ready { heap.is_in_use(@end) }
+  proof if is_ready {
+    spares_others(old self, old heap, heap, old root.link, @parent)
+  }
 
   while not @is_over() {
     invariant if is_ready {
-      @is_copying(heap, root.link) and heap.handles() == added(rest, root.link, 1)
+      @is_copying(heap, root.link) and heap.is_private(root.link, @parent)
     }
 
+    invariant if is_ready {
+      heap.others(root.link) == others and heap.spares(old heap, others)
+    }
+
+    spec (route, before) = (self, heap)
     @pass_copy(edit heap, edit root)
+    proof if is_ready { spares_others(route, before, heap, root.link, @parent) }
   }
 
+  spec copied = heap
   proof ends_are_in_use(self, heap, root.link)
   heap.hold(@end)
   spec unsettled = heap
@@ -281,8 +331,9 @@ inline fn Route.copy_rest<Item: Plain>(edit self, edit heap: CellHeap<Item>, edi
   }
 
   prove if is_ready { heap.handles() == added(unsettled.handles(), @end, -1) }
-  prove if is_ready { heap.handles() == added(rest, root.link, 1) }
+  prove if is_ready { heap.handles() == copied.handles() }
   prove if is_ready { heap.is_sound() }
+  proof if is_ready { spares_others(self, copied, heap, root.link, no_cell) }
 }
 
 // Puts a copy in place of the cell at the route's end, and goes on past it. The copy doesn't yet
@@ -291,6 +342,10 @@ inline fn Route.pass_copy<Item: Plain>(edit self, edit heap: CellHeap<Item>, edi
   spec is_first = (old self).is_sound(old heap, old root.link) and old @end != no_cell
   spec is_later = (old self).is_copying(old heap, old root.link) and old @end != no_cell
   claim if is_first or is_later { @is_copying(heap, root.link) }
+  claim if is_first or is_later {
+    heap.only_writes(old heap, old @parent, @parent) and not (old heap).is_in_use(@parent)
+  }
+
   claim if is_first or is_later {
     heap.ledger.levels_of(@end) < heap.ledger.levels_of(old @end)
   }

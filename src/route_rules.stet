@@ -17,8 +17,9 @@ internal spec fn Route.follows<Item: Plain>(self, heap: CellHeap<Item>, top: Int
     }
 }
 
+// Between copies, the heap is sound, and no other handle can reach the last cell that was passed.
 internal spec fn Route.is_sound<Item: Plain>(self, heap: CellHeap<Item>, top: Int) -> Bool {
-  heap.is_sound() and @follows(heap, top)
+  heap.is_sound() and @follows(heap, top) and heap.is_private(top, @parent)
 }
 
 // While a route is being lengthened, it has either come as far as `link` or has cells left to pass.
@@ -66,9 +67,11 @@ proof fn survives_tidying<Item: Plain>(
   after: CellHeap<Item>,
   top: Int,
 ) {
-  require route.is_sound(before, top), after.is_sound(), after.is_only_tidied(before)
+  require route.is_sound(before, top), after.is_only_tidied(before)
   require after.ledger.levels == before.ledger.levels
-  claim route.is_sound(after, top)
+  claim route.is_sound(after, top) and after.has_moved_hold(before, top, top)
+
+  spared(before, after, before.others(top), no_cell)
 
   if not route.passed.is_empty() {
     path_survives_tidying(before, after, top, route.passed)
@@ -82,7 +85,13 @@ proof fn can_pass<Item: Plain>(route: Route, heap: CellHeap<Item>, top: Int) {
     heap.is_path(top, route.passed + [Int(route.end)]) and heap.is_in_use(route.end)
   }
 
+  claim if is_ready and heap.cell_at(route.end).holders <= 1 { heap.is_private(top, route.end) }
+
   ends_are_in_use(route, heap, top)
+  if is_ready and heap.cell_at(route.end).holders == 1 {
+    sole_holder_is_private(heap, top, route.parent, route.end)
+  }
+
   if is_ready {
     path_grows(heap.ledger.holds, heap.ledger.levels, top, route.passed, route.end)
   }
@@ -111,4 +120,22 @@ proof fn keeps_following<Item: Plain>(
   ends_are_in_use(route, before, top)
   if not route.passed.is_empty() { path_stays(before.ledger, after.ledger, top, route.passed) }
   ends_are_in_use(route, after, top)
+}
+
+// A change that writes only to the route's last cell, and to a new one, disturbs no other handle.
+proof fn spares_others<Item: Plain>(
+  route: Route,
+  before: CellHeap<Item>,
+  after: CellHeap<Item>,
+  top: Int,
+  new: Int,
+) {
+  require before.is_balanced(), before.is_settled_except(route.parent), before.is_held(top)
+  require before.is_private(top, route.parent), new == no_cell or not before.is_in_use(new)
+  require after.only_writes(before, route.parent, new), after.has_handles(before.others(top))
+  claim after.spares(before, before.others(top))
+    and not after.is_reached_by(before.others(top), new)
+
+  spared_by_writes(before, before, before.others(top), route.parent, route.parent)
+  spared_by_writes(before, after, before.others(top), route.parent, new)
 }
