@@ -30,6 +30,9 @@ pub unique type CellArray<Item: Plain> {
 // The cell that this handle holds.
 pub spec fn CellArray.top(self) -> Int { @root.link }
 
+// How many levels its tree has.
+pub spec fn CellArray.levels(self) -> Int { u64(@size).bit_width() }
+
 // Makes an empty array, which takes no cell.
 pub fn CellArray.new(edit heap: CellHeap<Item>) -> CellArray<Item> {
   claim result.top() == no_cell
@@ -39,6 +42,7 @@ pub fn CellArray.new(edit heap: CellHeap<Item>) -> CellArray<Item> {
 }
 
 pub fn CellArray.of(edit heap: CellHeap<Item>, items: [Item]) -> CellArray<Item> fails Full {
+  claim heap.steps().last <= 6 * items.size
   claim if succeeds and (old heap).is_sound() {
     heap.has_moved_hold(old heap, no_cell, result.top())
   }
@@ -56,6 +60,7 @@ pub fn CellArray.filled_by(
   size: Size,
   item_at: fn(Int) -> Item,
 ) -> CellArray<Item> fails Full {
+  claim heap.steps().last <= 6 * size
   claim if succeeds and (old heap).is_sound() {
     heap.has_moved_hold(old heap, no_cell, result.top())
   }
@@ -92,6 +97,7 @@ pub fn CellArray.release(take self, edit heap: CellHeap<Item>) {
 
 // Returns none if the index is out of range.
 pub fn CellArray.get(self, edit heap: CellHeap<Item>, index: Int) -> Item? {
+  claim heap.steps().last <= @levels()
   claim if (old heap).is_sound_with(@top()) { heap.is_undisturbed(old heap) }
 
   heap.start_call(@root)
@@ -103,6 +109,10 @@ pub fn CellArray.get(self, edit heap: CellHeap<Item>, index: Int) -> Item? {
 
 pub fn CellArray.set(edit self, edit heap: CellHeap<Item>, index: Int, item: Item) fails Full {
   require 0 <= index < @size
+  claim if (old heap).is_sound_with((old self).top()) {
+    heap.steps().last <= 14 * (old self).levels() + 14
+  }
+
   claim if (old heap).is_sound_with((old self).top()) {
     heap.has_moved_hold(old heap, (old self).top(), @top())
   }
@@ -120,6 +130,10 @@ pub fn CellArray.set(edit self, edit heap: CellHeap<Item>, index: Int, item: Ite
 }
 
 pub fn CellArray.push(edit self, edit heap: CellHeap<Item>, item: Item) fails Full {
+  claim if (old heap).is_sound_with((old self).top()) {
+    heap.steps().last <= 14 * (old self).levels() + 14
+  }
+
   claim if (old heap).is_sound_with((old self).top()) {
     heap.has_moved_hold(old heap, (old self).top(), @top())
   }
@@ -141,6 +155,10 @@ pub fn CellArray.push(edit self, edit heap: CellHeap<Item>, item: Item) fails Fu
 // Removes the last item and returns it. It needs cells only if the array shares some.
 pub fn CellArray.pop(edit self, edit heap: CellHeap<Item>) -> Item? fails Full {
   claim if (old heap).is_sound_with((old self).top()) {
+    heap.steps().last <= 14 * (old self).levels() + 14
+  }
+
+  claim if (old heap).is_sound_with((old self).top()) {
     heap.has_moved_hold(old heap, (old self).top(), @top())
   }
 
@@ -150,6 +168,7 @@ pub fn CellArray.pop(edit self, edit heap: CellHeap<Item>) -> Item? fails Full {
 
   heap.start_call(@root)
   if @size == 0 { return none }
+  prove 1 <= u64(@size).count_ones() <= @levels() by bits
   var route = route_to_last(@root, @size)
   route.prepare_change(edit heap, edit @root)
 
@@ -172,8 +191,12 @@ pub fn CellArray.each<Item: Plain, E>(self, edit heap: CellHeap<Item>, visit: fn
 
 // Reads an item from its cell, and caches it.
 fn CellArray.read_cell(self, edit heap: CellHeap<Item>, index: Int) -> Item {
+  claim heap.spent() <= (old heap).spent() + @levels()
+
   var (sides, cells) = way_to(index, @size), link = @root.link
-  for _ in 1..cells {
+  for level in 1..cells {
+    invariant heap.spent() == (old heap).spent() + level - 1
+
     link = heap.visit(link).children[sides >> 63]
     sides = sides <<% 1
   }
@@ -187,6 +210,7 @@ fn CellArray.read_cell(self, edit heap: CellHeap<Item>, index: Int) -> Item {
 // with its own. Since these come from the size alone, a search never has to compare keys.
 fn way_to(index: Int, size: Size) -> (u64, Int) {
   require 0 <= index < size
+  claim 1 <= result.1 <= u64(size).bit_width()
 
   // The highest bit in which they differ says which cell of the right edge the index is under.
   height = u64(index ^ size).bit_width()
@@ -195,6 +219,8 @@ fn way_to(index: Int, size: Size) -> (u64, Int) {
   // Counted from 1, a place in a full tree is its way in binary, and then a 1 and some 0s.
   place = u64(index + 1)
   sides = ~(all_right >> right_turns) | ((place <<% (64 - height)) >> right_turns)
+  prove place.trailing_zeros() < height by bits
+  prove right_turns + height <= u64(size).bit_width() by bits
   (sides, right_turns + height - place.trailing_zeros())
 }
 
@@ -214,6 +240,7 @@ fn build<Item: Plain>(
 ) -> Link {
   require start <= end
   decreases end - start
+  claim heap.spent() <= (old heap).spent() + 3 * (end - start)
   claim if (old heap).is_sound() { heap.has_moved_hold(old heap, no_cell, result) }
 
   if start == end { return no_cell }

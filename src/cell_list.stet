@@ -18,6 +18,7 @@ pub fn CellList.new(edit heap: CellHeap<Item>) -> CellList<Item> {
 }
 
 pub fn CellList.of(edit heap: CellHeap<Item>, items: [Item]) -> CellList<Item> fails Full {
+  claim heap.steps().last <= 6 * items.size
   claim if fails full { full.needed == items.size and heap.is_too_full(full) }
   claim if fails { heap.has_only_refused(old heap) }
   claim if succeeds and (old heap).is_sound() {
@@ -26,7 +27,8 @@ pub fn CellList.of(edit heap: CellHeap<Item>, items: [Item]) -> CellList<Item> f
 
   var root = heap.start_structure()
   heap.make_room(items.size)
-  for item in reverse items {
+  for at, item in reverse items {
+    invariant heap.spent() <= 6 * items.size - 3 * at
     invariant if (old heap).is_sound() { heap.has_moved_hold(old heap, no_cell, root.link) }
 
     root.link = heap.allocate_in_chain(item, [no_cell, root.link])

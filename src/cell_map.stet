@@ -4,8 +4,9 @@
 // side to take at each level. That needs no rebalancing, and since no two keys have the same hash,
 // no choice of keys can make a search visit more than 65 cells.
 
-import ./heap { CellHeap, Contents, Full, Link, Root, no_cell }
+import ./heap { CellHeap, Contents, Full, Link, Root, children_are_in_use, no_cell }
 import ./item_cache { Tenant, no_tenant }
+import ./ledger { parents_are_counted }
 import ./route { Route, ends_are_in_use, max_levels }
 
 // This is 2^64 over the golden ratio, which spreads runs of keys evenly. It has to be odd, or two
@@ -27,6 +28,9 @@ pub unique type CellMap<Item: Plain> {
 
 // The cell that this handle holds.
 pub spec fn CellMap.top(self) -> Int { @root.link }
+
+// The most cells on any way down from its top.
+pub spec fn CellMap.levels(self, heap: CellHeap<Item>) -> Int { heap.ledger.height(@top()) }
 
 // Makes an empty map, which takes no cell.
 pub fn CellMap.new(edit heap: CellHeap<Item>) -> CellMap<Item> {
@@ -56,6 +60,7 @@ pub fn CellMap.release(take self, edit heap: CellHeap<Item>) {
 }
 
 pub fn CellMap.get(self, edit heap: CellHeap<Item>, key: Int) -> Item? {
+  claim if (old heap).is_sound_with(@top()) { heap.steps().last <= max(@levels(old heap), 1) }
   claim if (old heap).is_sound_with(@top()) { heap.is_undisturbed(old heap) }
 
   heap.start_call(@root)
@@ -69,6 +74,10 @@ pub fn CellMap.get(self, edit heap: CellHeap<Item>, key: Int) -> Item? {
 // Adds an entry, or replaces the item of a key that's already there.
 pub fn CellMap.put(edit self, edit heap: CellHeap<Item>, key: Int, item: Item) fails Full {
   claim if (old heap).is_sound_with((old self).top()) {
+    heap.steps().last <= 14 * (old self).levels(old heap) + 14
+  }
+
+  claim if (old heap).is_sound_with((old self).top()) {
     heap.has_moved_hold(old heap, (old self).top(), @top())
   }
 
@@ -77,6 +86,7 @@ pub fn CellMap.put(edit self, edit heap: CellHeap<Item>, key: Int, item: Item) f
   }
 
   heap.start_call(@root)
+  heap.note_exact_levels()
   hash = hash_of(key)
   heap.prefetch_search(hash, @size)
   var route = Route.past_key(@root, hash)
@@ -94,6 +104,10 @@ pub fn CellMap.put(edit self, edit heap: CellHeap<Item>, key: Int, item: Item) f
 // Removes an entry and returns its item. It needs cells only if the map shares some.
 pub fn CellMap.remove(edit self, edit heap: CellHeap<Item>, key: Int) -> Item? fails Full {
   claim if (old heap).is_sound_with((old self).top()) {
+    heap.steps().last <= 14 * (old self).levels(old heap) + 14
+  }
+
+  claim if (old heap).is_sound_with((old self).top()) {
     heap.has_moved_hold(old heap, (old self).top(), @top())
   }
 
@@ -108,6 +122,7 @@ pub fn CellMap.remove(edit self, edit heap: CellHeap<Item>, key: Int) -> Item? f
     return none
   }
 
+  heap.note_exact_levels()
   hash = hash_of(key)
   heap.prefetch_search(hash, @size)
   var route = Route.past(@root, sides: 0, cells: 0)
@@ -120,14 +135,7 @@ pub fn CellMap.remove(edit self, edit heap: CellHeap<Item>, key: Int) -> Item? f
   leaf_contents = heap.contents_of(leaf_link)
   route.prepare_change(edit heap, edit @root)
   route.replace_end(edit heap, edit @root, no_cell)
-  if leaf_link != entry {
-    // The entry's cell may have been copied, so find it again.
-    var again = Route.past_key(@root, hash)
-    again.pass_unshared(edit heap, proof_only(@root))
-    if not again.has_arrived() { panic("the entry should still be there, and unshared") }
-    again.set_entry(edit heap, proof_only(@root), leaf.word, leaf_contents)
-  }
-
+  if leaf_link != entry { overwrite(edit heap, @root, hash, leaf.word, leaf_contents) }
   heap.cache.remove(@tenant, key)
   @size -= 1
   item
@@ -161,6 +169,7 @@ fn CellMap.is_all_cached(self, heap: CellHeap<Item>) -> Bool {
 
 // Reads an item from its cell, and caches it.
 fn CellMap.read_cell(self, edit heap: CellHeap<Item>, key: Int) -> Item? {
+  heap.note_exact_levels()
   hash = hash_of(key)
   heap.prefetch_search(hash, @size)
   item = heap.contents_of(try search(edit heap, @root, hash)).item
@@ -172,10 +181,40 @@ fn hash_of(key: Int) -> u64 { u64.wrap(key) *% hash_factor }
 
 fn key_of(hash: u64) -> Int { Int.wrap(hash *% inverse_factor) }
 
+// Puts another entry in a key's cell. A change may just have copied that, so it's found again.
+inline fn overwrite<Item: Plain>(
+  edit heap: CellHeap<Item>,
+  root: Root,
+  hash: u64,
+  word: u32,
+  contents: Contents<Item>,
+) {
+  spec is_ready = (old heap).is_sound_with(root.link)
+  claim if is_ready { heap.has_moved_hold(old heap, root.link, root.link) }
+  claim if is_ready {
+    heap.spent() <= (old heap).spent() + (old heap).ledger.levels_of(root.link) + 1
+  }
+
+  var route = Route.past_key(root, hash)
+  route.pass_unshared(edit heap, proof_only(root))
+  if not route.has_arrived() { panic("the entry should still be there, and unshared") }
+  route.set_entry(edit heap, proof_only(root), word, contents)
+}
+
 // Finds a key's cell.
 inline fn search<Item: Plain>(edit heap: CellHeap<Item>, root: Root, hash: u64) -> Link? {
+  spec is_ready = (old heap).is_sound_with(root.link)
+  spec limit = (old heap).spent() + (old heap).ledger.levels_of(root.link)
+  claim if is_ready { heap.spent() <= limit }
+
+  proof parents_are_counted(heap.ledger.holds, root.link)
   var sides = hash, link = root.link
   while link != no_cell {
+    invariant if is_ready {
+      heap.is_in_use(link) and heap.spent() + heap.ledger.levels_of(link) <= limit
+    }
+
+    proof children_are_in_use(heap, link)
     cell = heap.visit(link)
     if heap.has_hash(link, hash) { return link }
     link = cell.children[sides >> 63]

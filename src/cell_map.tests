@@ -103,7 +103,7 @@ test "the deepest map that there can be is searched, copied and changed" (last_h
   }
 
   expect after.remove(edit heap, keys[0]) succeeds
-  expect heap.steps().worst < 1000
+  expect heap.steps().worst <= 14 * max_levels + 14
   _ = model.swap_remove(keys[0])
   for item, key in keys {
     expect before.get(edit heap, key) == item

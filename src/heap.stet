@@ -149,6 +149,7 @@ pub fn CellHeap.count_garbage(edit self) -> Size {
 
   claim if was_sound { @is_undisturbed(old self) }
   claim @free_cells() == (old self).free_cells() and @queued_cells() == (old self).queued_cells()
+  claim @steps().last <= 6 * result
 
   proof if was_sound { nothing_is_aside(self) }
   @meter.start_call()
@@ -160,6 +161,7 @@ pub fn CellHeap.count_garbage(edit self) -> Size {
   var rest = copy queued, beneath = Stack {}
   while rest.size > 0 {
     invariant if was_sound { @is_counting(old self, rest, beneath) and beneath.size == 0 }
+    invariant @spent() <= 3 * (queued.size - rest.size)
 
     spec (earlier, waiting) = (self, rest)
     proof if was_sound { can_let_go(old self, self, rest, beneath) }
@@ -171,6 +173,7 @@ pub fn CellHeap.count_garbage(edit self) -> Size {
 
   while @queue.size > 0 {
     invariant if was_sound { @is_counting(old self, rest, beneath) }
+    invariant @spent() <= 3 * (queued.size + beneath.size)
 
     spec (earlier, found) = (self, beneath)
     proof if was_sound { can_let_go(old self, self, rest, beneath) }
@@ -377,11 +380,15 @@ internal inline fn CellHeap.make_room(edit self, needed: Size) fails Full {
   claim fails == (@spare_cells() < needed)
   claim if fails { @queue.size == 0 }
   claim if needed <= 1 { identical(self, old self) }
+  claim @spent() <= (old self).spent() + 3 * (@free.size - old @free.size)
+  claim old @free.size <= @free.size <= max(old @free.size, needed)
   claim if fails full { full.needed == needed and @is_too_full(full) }
   claim if (old self).is_sound() { @is_only_tidied(old self) }
   claim if (old self).is_sound() { @ledger.levels == old @ledger.levels }
 
   while @spare_cells() < needed {
+    invariant @spent() <= (old self).spent() + 3 * (@free.size - old @free.size)
+    invariant old @free.size <= @free.size <= max(old @free.size, needed)
     invariant if (old self).is_sound() { @is_only_tidied(old self) }
     invariant if (old self).is_sound() { @ledger.levels == old @ledger.levels }
 
@@ -466,6 +473,7 @@ internal inline fn CellHeap.allocate_entry(
   }
 
   claim @cells[result] == Cell { holders: 1, word, children }
+  claim @spent() <= (old self).spent() + 3
 
   // Garbage goes first, so that it wears away even if no spare time is ever offered.
   link = if @queue.size > 0 {
@@ -510,6 +518,7 @@ internal inline fn CellHeap.release(edit self, link: Link) {
   }
 
   claim @ledger.holds == old @ledger.holds and @ledger.levels == old @ledger.levels
+  claim @spent() == (old self).spent() + Int(link != no_cell)
 
   if link == no_cell { return }
   proof ledger.parents_are_counted(@ledger.holds, link)
@@ -541,7 +550,7 @@ internal inline fn CellHeap.prefetch_search(self, hash: u64, map_size: Size) {
 // Takes a cell off the queue, and releases its children.
 inline fn CellHeap.dequeue(edit self) -> Link {
   spec is_ready = (old self).is_balanced() and (old self).holds_children(old @queue.top)
-  claim result == old @queue.top
+  claim result == old @queue.top and @spent() == (old self).spent_after_visiting(result)
   claim if is_ready { @has_let_go(old self, result) }
 
   claim if is_ready {
@@ -560,16 +569,35 @@ inline fn CellHeap.release_children(edit self, link: Link) {
     @has_let_go(old self, link) and @only_queues_from(old @ledger.places)
   }
 
+  claim @spent() == (old self).spent_after_visiting(link)
+
   [left, right] = @visit(link).children
   @note_holds(link, proof_only(no_children))
   @release(right)
   @release(left)
 }
 
+// Makes the ledger's levels exact, so that steps which are counted against them are too.
+internal inline fn CellHeap.note_exact_levels(edit self) {
+  claim if (old self).is_sound() { @is_sound() }
+  claim every link in 0..@ledger.levels.size {
+    @ledger.levels_of(link) == (old @ledger).height(link)
+  }
+
+  proof if @is_sound() { ledger.heights_are_layered(@ledger) }
+  @ledger = proof_only(@ledger.with_exact_levels())
+}
+
 // Notes that a cell takes over the caller's holds on `pair`, and that the caller gets the cell's.
 internal inline fn CellHeap.note_holds(edit self, link: Link, pair: ProofOnly<Pair>) {
   claim if (old self).is_balanced() and (old self).can_hold(link, pair) { @is_balanced() }
   claim @ledger == (old @ledger).with_holds(link, pair)
+  claim @handles().size == (old self).handles().size and every each in 1..@handles().size {
+    @handles()[each]
+      == (old self).handles()[each]
+        + times_in((old @ledger).holds_of(link), each)
+        - times_in(pair, each)
+  }
 
   proof if link < @ledger.holds.size { ledger.parents_after_change(@ledger.holds, link, pair) }
   @ledger = proof_only(@ledger.with_holds(link, pair))
@@ -579,6 +607,7 @@ internal inline fn CellHeap.note_holds(edit self, link: Link, pair: ProofOnly<Pa
 fn CellHeap.restore_holds(edit self, parents: Stack) {
   spec is_ready = (old self).can_restore(parents)
   claim if is_ready { @has_restored(old self, parents.links) }
+  claim @spent() <= (old self).spent() + 3 * parents.size
 
   var rest = parents
   while rest.size > 0 {
@@ -587,6 +616,7 @@ fn CellHeap.restore_holds(edit self, parents: Stack) {
     }
 
     invariant if is_ready { @has_restored(old self, parents.links[rest.links.size..]) }
+    invariant @spent() <= (old self).spent() + 3 * (parents.size - rest.size)
 
     parent = rest.pop(@cells)
     children = @visit(parent).children
@@ -603,6 +633,8 @@ fn CellHeap.steps_to_dequeue(self) -> Int {
 }
 
 fn CellHeap.free_one(edit self) {
+  claim @spent() == (old self).spent_after_visiting(old @queue.top)
+    and @free.size == old @free.size + 1
   claim if (old self).is_sound() { @is_only_tidied(old self) }
   claim if (old self).is_sound() { @ledger.levels == old @ledger.levels }
 

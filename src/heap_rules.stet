@@ -67,6 +67,14 @@ pub spec fn CellHeap.is_too_full(self, full: Full) -> Bool {
     and (not @is_sound() or full.available == @capacity() - @reachable_cells())
 }
 
+// The steps of the call that's under way.
+internal spec fn CellHeap.spent(self) -> Int { @meter.last }
+
+// What that comes to after a step for this cell, and one for each of its children.
+spec fn CellHeap.spent_after_visiting(self, link: Int) -> Int {
+  @spent() + 3 - times_in(@children_of(link), no_cell)
+}
+
 // What stays true in the middle of a call, when a cell may not yet hold its children.
 internal spec fn CellHeap.is_balanced(self) -> Bool {
   @contents.size == @cells.size > 0

@@ -157,6 +157,38 @@ internal proof fn room_keeps_layers(ledger: Ledger, link: Int, child: Int) {
   }
 }
 
+// The most cells on any way down from this one. The ledger's levels only show that the ways end.
+internal spec fn Ledger.height(self, link: Int) -> Int {
+  opaque
+
+  decreases max(@levels_of(link), 0)
+  claim result >= 0
+
+  [left, right] = @holds_of(link)
+  if not 0 <= @levels_of(left) < @levels_of(link) or not 0 <= @levels_of(right) < @levels_of(link) {
+    return 0
+  }
+
+  1 + max(@height(left), @height(right))
+}
+
+internal spec fn Ledger.with_exact_levels(self) -> Ledger {
+  Ledger { ..self, levels: range_list(0, @levels.size).map(link => @height(link)) }
+}
+
+internal proof fn heights_are_layered(ledger: Ledger) {
+  require is_layered(ledger.holds, ledger.levels)
+  claim is_layered(ledger.holds, ledger.with_exact_levels().levels)
+
+  unfold ledger.height(no_cell)
+  prove every link in 1..ledger.holds.size {
+    ledger.height(link)
+      == 1 + max(ledger.height(ledger.holds[link][0]), ledger.height(ledger.holds[link][1]))
+  } by {
+    unfold ledger.height(link)
+  }
+}
+
 internal proof fn parents_after_change(holds: [Pair], changed: Int, pair: Pair) {
   require 0 <= changed < holds.size
   claim every link in 0..holds.size {

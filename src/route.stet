@@ -49,11 +49,23 @@ internal inline fn Route.extend_to_key<Item: Plain>(
   hash: u64,
 ) -> Link? {
   spec is_ready = (old self).leads_to(old heap, root.link, root.link)
+  spec levels = (old heap).ledger.levels_of(root.link)
   claim if is_ready and result is some(link) { @leads_to(heap, root.link, link) }
+  claim if is_ready { heap.spent() <= (old heap).spent() + levels }
+  claim if is_ready and result is some(link) {
+    @length(heap) + heap.ledger.levels_of(link) <= (old self).length(heap) + levels
+  }
 
   var sides = hash, link = root.link
   while link != no_cell {
     invariant if is_ready { @leads_to(heap, root.link, link) }
+    invariant if is_ready {
+      heap.spent() + heap.ledger.levels_of(link) <= (old heap).spent() + levels
+    }
+
+    invariant if is_ready {
+      @cells_left + heap.ledger.levels_of(link) <= old @cells_left + levels
+    }
 
     proof children_are_in_use(heap, link)
     proof can_pass(self, heap, root.link)
@@ -77,12 +89,25 @@ internal inline fn Route.extend_to_leaf<Item: Plain>(
   start: Link,
 ) -> (Link, Cell) {
   spec is_ready = (old self).leads_to(old heap, root.link, start)
+  spec levels = (old heap).ledger.levels_of(start)
   claim if is_ready { @leads_to(heap, root.link, result.0) }
+  claim if is_ready {
+    heap.spent() <= (old heap).spent() + levels + 1
+      and @length(heap) <= (old self).length(heap) + levels
+  }
 
   var link = start, cell = heap.visit(start)
   while cell.children != [no_cell, no_cell] {
     invariant if is_ready {
       @leads_to(heap, root.link, link) and cell == heap.cell_at(link)
+    }
+
+    invariant if is_ready {
+      heap.spent() + heap.ledger.levels_of(link) <= (old heap).spent() + levels + 1
+    }
+
+    invariant if is_ready {
+      @cells_left + heap.ledger.levels_of(link) <= old @cells_left + levels
     }
 
     proof children_are_in_use(heap, link)
@@ -108,7 +133,13 @@ internal inline fn Route.prepare_change<Item: Plain>(
   adds_cell: Bool = false,
 ) fails Full {
   spec is_ready = (old self).is_sound(old heap, old root.link)
+  spec length = (old self).length(old heap)
   claim if is_ready and succeeds { @is_sound(heap, root.link) }
+  claim if is_ready { heap.spent() <= (old heap).spent() + 11 * length + 5 }
+  claim if is_ready {
+    heap.ledger.levels_of(root.link) <= (old heap).ledger.levels_of(old root.link)
+  }
+
   claim if is_ready { heap.has_moved_hold(old heap, old root.link, root.link) } by {
     if is_ready and fails { spared(old heap, heap, heap.others(root.link), no_cell) }
   }
@@ -119,8 +150,30 @@ internal inline fn Route.prepare_change<Item: Plain>(
 
   // With plenty of room, there's no need to go down the route twice.
   var has_room = heap.spare_cells() > max_levels
+  spec var tries = 0
   loop {
     invariant heap.has_only_refused(old heap)
+
+    // A try that finds too little room leaves no garbage, so the second is the last.
+    invariant tries == 0
+      or (tries == 1 and heap.queued_cells() == 0)
+      or (1 <= tries <= 2 and has_room)
+    invariant if is_ready {
+      heap.ledger.levels == (old heap).ledger.levels and @length(heap) <= length
+    }
+
+    invariant if is_ready {
+      (old heap).free_cells() <= heap.free_cells() <= max((old heap).free_cells(), length + 1)
+    }
+
+    invariant if is_ready {
+      heap.spent() - (old heap).spent()
+        <= length
+          - @length(heap)
+          + 3 * (heap.free_cells() - (old heap).free_cells())
+          + (if tries == 0 { 0 } else if tries == 1 { length } else { 2 * length })
+    }
+
     invariant if is_ready {
       @is_sound(heap, root.link) and heap.has_moved_hold(old heap, root.link, root.link)
     }
@@ -128,8 +181,10 @@ internal inline fn Route.prepare_change<Item: Plain>(
     @pass_unshared(edit heap, proof_only(root))
     if @is_over() { return heap.make_room(@new_cells(adds_cell)) }
     if has_room { break }
+    proof ends_are_in_use(self, heap, root.link)
     spec untidied = heap
     has_room = @make_room(edit heap, adds_cell)
+    spec tries += 1
     proof if is_ready { survives_tidying(self, untidied, heap, root.link) }
   }
 
@@ -143,9 +198,15 @@ internal inline fn Route.pass_unshared<Item: Plain>(
   root: ProofOnly<Root>,
 ) {
   spec is_ready = (old self).is_sound(old heap, root.link)
-  claim if is_ready { @is_sound(heap, root.link) }
+  spec limit = (old heap).spent() + (old self).length(old heap)
+  claim if is_ready {
+    @is_sound(heap, root.link) and heap.spent() + @length(heap) <= limit
+  }
+
+  claim heap.spent() >= (old heap).spent()
 
   while not @is_over() and not heap.is_shared(@end) {
+    invariant if is_ready { heap.spent() + @length(heap) <= limit }
     invariant if is_ready { @is_sound(heap, root.link) }
 
     proof can_pass(self, heap, root.link)
@@ -192,6 +253,7 @@ internal inline fn Route.insert<Item: Plain>(
 ) {
   spec is_ready = (old self).is_sound(old heap, old root.link)
   claim if is_ready { heap.has_moved_hold(old heap, old root.link, root.link) }
+  claim heap.spent() <= (old heap).spent() + 4
 
   proof ends_are_in_use(self, heap, root.link)
   children = [@end, no_cell]
@@ -223,6 +285,11 @@ internal inline fn Route.replace_end<Item: Plain>(
   spec is_ready = (old self).is_sound(old heap, old root.link)
     and (link == no_cell or link == (old heap).children_of(old @end)[0])
   claim if is_ready { heap.has_moved_hold(old heap, old root.link, root.link) }
+
+  claim heap.spent() <= (old heap).spent() + 3
+  claim if is_ready {
+    heap.ledger.levels_of(root.link) <= (old heap).ledger.levels_of(old root.link)
+  }
 
   proof ends_are_in_use(self, heap, root.link)
   proof children_are_in_use(heap, @end)
@@ -288,10 +355,16 @@ inline fn Route.visit_end<Item: Plain>(edit self, edit heap: CellHeap<Item>) -> 
 
 // Copies the cell at the route's end, which is shared, and each that the route has yet to pass.
 inline fn Route.copy_rest<Item: Plain>(edit self, edit heap: CellHeap<Item>, edit root: Root) {
-  spec is_ready = (old self).is_sound(old heap, old root.link) and old @end != no_cell
+  spec is_ready = (old self).is_sound(old heap, old root.link) and not (old self).is_over()
   spec others = (old heap).others(old root.link)
+  spec limit = (old heap).spent() + 6 * (old self).length(old heap) + 1
   claim if is_ready {
     @is_sound(heap, root.link) and heap.has_moved_hold(old heap, old root.link, root.link)
+  }
+
+  claim if is_ready { heap.spent() <= limit + 1 }
+  claim if is_ready {
+    heap.ledger.levels_of(root.link) <= (old heap).ledger.levels_of(old root.link)
   }
 
   // The first shared cell loses a holder. Those beneath it are still held by their own parents.
@@ -315,33 +388,53 @@ inline fn Route.copy_rest<Item: Plain>(edit self, edit heap: CellHeap<Item>, edi
       heap.others(root.link) == others and heap.spares(old heap, others)
     }
 
+    invariant if is_ready { heap.spent() + 6 * @length(heap) <= limit }
+    invariant if is_ready {
+      heap.ledger.levels_of(root.link) <= (old heap).ledger.levels_of(old root.link)
+    }
+
     spec (route, before) = (self, heap)
     @pass_copy(edit heap, edit root)
     proof if is_ready { spares_others(route, before, heap, root.link, @parent) }
   }
 
-  spec copied = heap
+  @finish_copy(edit heap, proof_only(root))
+}
+
+// Has the last copy hold the cell at the route's end.
+inline fn Route.finish_copy<Item: Plain>(self, edit heap: CellHeap<Item>, root: ProofOnly<Root>) {
+  spec is_ready = @is_copying(old heap, root.link) and (old heap).is_private(root.link, @parent)
+  claim if is_ready {
+    @is_sound(heap, root.link) and heap.has_moved_hold(old heap, root.link, root.link)
+  }
+
+  claim heap.spent() <= (old heap).spent() + 1 and heap.ledger.levels == (old heap).ledger.levels
+
   proof ends_are_in_use(self, heap, root.link)
   heap.hold(@end)
-  spec unsettled = heap
   prove if is_ready { heap.can_hold(@parent, heap.children_of(@parent)) }
   heap.note_holds(@parent, proof_only(heap.children_of(@parent)))
   proof if is_ready {
-    path_stays(unsettled.ledger, heap.ledger, root.link, @passed)
+    path_stays((old heap).ledger, heap.ledger, root.link, @passed)
   }
 
-  prove if is_ready { heap.handles() == added(unsettled.handles(), @end, -1) }
-  prove if is_ready { heap.handles() == copied.handles() }
+  prove if is_ready { heap.handles() == (old heap).handles() }
   prove if is_ready { heap.is_sound() }
-  proof if is_ready { spares_others(self, copied, heap, root.link, no_cell) }
+  proof if is_ready { spares_others(self, old heap, heap, root.link, no_cell) }
 }
 
 // Puts a copy in place of the cell at the route's end, and goes on past it. The copy doesn't yet
 // hold the next cell, which will usually be replaced too.
 inline fn Route.pass_copy<Item: Plain>(edit self, edit heap: CellHeap<Item>, edit root: Root) {
-  spec is_first = (old self).is_sound(old heap, old root.link) and old @end != no_cell
-  spec is_later = (old self).is_copying(old heap, old root.link) and old @end != no_cell
+  spec is_first = (old self).is_sound(old heap, old root.link) and not (old self).is_over()
+  spec is_later = (old self).is_copying(old heap, old root.link) and not (old self).is_over()
   claim if is_first or is_later { @is_copying(heap, root.link) }
+  claim heap.spent() <= (old heap).spent() + 6
+  claim if is_first or is_later { @length(heap) < (old self).length(old heap) }
+  claim if is_first or is_later {
+    heap.ledger.levels_of(root.link) <= (old heap).ledger.levels_of(old root.link)
+  }
+
   claim if is_first or is_later {
     heap.only_writes(old heap, old @parent, @parent) and not (old heap).is_in_use(@parent)
   }
@@ -416,9 +509,20 @@ inline fn Route.pass_copy<Item: Plain>(edit self, edit heap: CellHeap<Item>, edi
 // were shared with. So if there's too little, it returns false to have them counted again.
 fn Route.make_room<Item: Plain>(self, edit heap: CellHeap<Item>, adds_cell: Bool) -> Bool
     fails Full {
+  spec is_ready = (old heap).is_sound() and (old heap).is_in_use(@end) and @cells_left >= 0
+  spec length = @length(old heap)
   claim heap.has_only_refused(old heap)
   claim if (old heap).is_sound() { heap.ledger.levels == (old heap).ledger.levels }
   claim if fails full { heap.is_too_full(full) }
+  claim if fails or not result { heap.queued_cells() == 0 }
+  claim if (old heap).queued_cells() == 0 { fails or result }
+  claim if is_ready {
+    (old heap).free_cells() <= heap.free_cells() <= max((old heap).free_cells(), length + 1)
+  }
+
+  claim if is_ready {
+    heap.spent() <= (old heap).spent() + length + 3 * (heap.free_cells() - (old heap).free_cells())
+  }
 
   had_garbage = heap.queued_cells() > 0
   heap.make_room(@cells_needed(edit heap, adds_cell)) catch full {
@@ -430,9 +534,22 @@ fn Route.make_room<Item: Plain>(self, edit heap: CellHeap<Item>, adds_cell: Bool
 }
 
 fn Route.cells_needed<Item: Plain>(self, edit heap: CellHeap<Item>, adds_cell: Bool) -> Size {
+  spec is_ready = (old heap).is_sound() and (old heap).is_in_use(@end) and @cells_left >= 0
+  claim if is_ready {
+    result <= @length(heap) + 1 and heap.spent() <= (old heap).spent() + @length(heap)
+  }
+
   if @hash is none { return @cells_left + Int(adds_cell) }
   var rest = self, copies = 0
   while not rest.is_over() {
+    invariant if is_ready {
+      heap.is_in_use(rest.end) and rest.cells_left >= 0 and rest.hash is not none
+    }
+
+    invariant if is_ready { copies + rest.length(heap) <= @length(heap) }
+    invariant heap.spent() == (old heap).spent() + copies
+
+    proof children_are_in_use(heap, rest.end)
     rest.pass(rest.visit_end(edit heap))
     copies += 1
   }

@@ -7,6 +7,7 @@ part of route
 internal spec fn Route.follows<Item: Plain>(self, heap: CellHeap<Item>, top: Int) -> Bool {
   heap.is_held(top)
     and 0 <= @side <= 1
+    and @cells_left >= 0
     and if @passed.is_empty() {
       @parent == no_cell and @end == top
     } else {
@@ -22,6 +23,11 @@ internal spec fn Route.is_sound<Item: Plain>(self, heap: CellHeap<Item>, top: In
   heap.is_sound() and @follows(heap, top) and heap.is_private(top, @parent)
 }
 
+// A limit on the cells that it has yet to pass.
+internal spec fn Route.length<Item: Plain>(self, heap: CellHeap<Item>) -> Int {
+  if @hash is none { @cells_left } else { min(@cells_left, heap.ledger.levels_of(@end)) }
+}
+
 // While a route is being lengthened, it has either come as far as `link` or has cells left to pass.
 internal spec fn Route.leads_to<Item: Plain>(
   self,
@@ -32,7 +38,6 @@ internal spec fn Route.leads_to<Item: Plain>(
   @is_sound(heap, top)
     and heap.is_in_use(link)
     and @hash is none
-    and @cells_left >= 0
     and (@cells_left > 0 or (@end == link and @sides == 0))
 }
 

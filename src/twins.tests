@@ -124,11 +124,11 @@ pub fn Twin.expect_alike(self, edit heap: CellHeap<Int>) {
   match self {
     :list(list, plain) => {
       list.each(edit heap, item => items.push(item))
-      expect items == plain and list.size == plain.size
+      expect items == plain and list.size == plain.size and heap.steps().last == items.size
     }
     :array(array, plain) => {
       array.each(edit heap, item => items.push(item))
-      expect items == plain and array.size == plain.size
+      expect items == plain and array.size == plain.size and heap.steps().last == 2 * items.size
       for index, item in plain {
         expect array.get(edit heap, index) == item
         expect heap.steps().last <= u64(plain.size).bit_width()
@@ -137,6 +137,7 @@ pub fn Twin.expect_alike(self, edit heap: CellHeap<Int>) {
     :map(map, plain) => {
       map.each(edit heap, (_, item) => items.push(item))
       expect items.sorted() == plain.values().sorted() and map.size == plain.size
+      expect heap.steps().last == 2 * items.size
       for key in -1..=place_count { expect map.get(edit heap, key) == plain.get(key) }
     }
     :tree(tree, plain) => {
