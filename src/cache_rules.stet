@@ -69,6 +69,41 @@ internal spec fn ItemCache.can_move(self, was: Tenant, tenant: Tenant) -> Bool {
   if tenant == no_tenant { @vacant_lanes == 0 } else { @is_vacant(tenant % lane_count) }
 }
 
+// Whether a change through a handle has reached the cache, so that no stale copy is left.
+internal spec fn ItemCache.has_written(
+  self,
+  before: ItemCache<Item>,
+  was: Tenant,
+  tenant: Tenant,
+  key: Int,
+  item: Item?,
+) -> Bool {
+  not before.serves(was) or (before.can_move(was, tenant) and @has_noted(before, tenant, key, item))
+}
+
+internal spec fn ItemCache.has_removed(
+  self,
+  before: ItemCache<Item>,
+  tenant: Tenant,
+  key: Int,
+) -> Bool {
+  not before.serves(tenant) or @has_noted(before, tenant, key, none)
+}
+
+// Whether a read has given the copy if there was one, and has cached nothing but its own answer.
+internal spec fn ItemCache.has_read(
+  self,
+  before: ItemCache<Item>,
+  tenant: Tenant,
+  key: Int,
+  item: Item?,
+) -> Bool {
+  copies = before.copies_of(tenant)
+  not before.serves(tenant)
+    or (@has_noted(before, tenant, key, item)
+      and (not copies.has(key) or identical(item, copies.get(key))))
+}
+
 // Whether the tenant's lane is free for another, and no other has changed.
 internal spec fn ItemCache.has_evicted(self, before: ItemCache<Item>, tenant: Tenant) -> Bool {
   @spares_others(before, tenant) and (tenant == no_tenant or @is_vacant(tenant % lane_count))

@@ -35,13 +35,25 @@ pub spec fn CellArray.levels(self) -> Int { u64(@size).bit_width() }
 
 // Makes an empty array, which takes no cell.
 pub fn CellArray.new(edit heap: CellHeap<Item>) -> CellArray<Item> {
-  claim result.top() == no_cell
+  claim result.top() == no_cell and result.size == 0 and result.tenant == no_tenant
   claim if (old heap).is_sound() { heap.has_moved_hold(old heap, no_cell, no_cell) }
 
   CellArray { root: heap.start_structure(), size: 0 }
 }
 
 pub fn CellArray.of(edit heap: CellHeap<Item>, items: [Item]) -> CellArray<Item> fails Full {
+  claim if succeeds { result.size == items.size }
+  claim if succeeds and (old heap.cache).is_sound() {
+    (old heap.cache).can_move(no_tenant, result.tenant)
+      and heap.cache.serves(result.tenant)
+      and heap.cache.spares_others(old heap.cache, result.tenant)
+      and every index: Int {
+        if heap.cache.copies_of(result.tenant).get(index) is some(item) {
+          0 <= index < items.size and identical(item, items[index])
+        }
+      }
+  }
+
   claim heap.steps().last <= 6 * items.size
   claim if succeeds and (old heap).is_sound() {
     heap.has_moved_hold(old heap, no_cell, result.top())
@@ -60,6 +72,18 @@ pub fn CellArray.filled_by(
   size: Size,
   item_at: fn(Int) -> Item,
 ) -> CellArray<Item> fails Full {
+  claim if succeeds { result.size == size }
+  claim if succeeds and (old heap.cache).is_sound() {
+    (old heap.cache).can_move(no_tenant, result.tenant)
+      and heap.cache.serves(result.tenant)
+      and heap.cache.spares_others(old heap.cache, result.tenant)
+      and every index: Int {
+        if heap.cache.copies_of(result.tenant).get(index) is some(item) {
+          0 <= index < size and identical(item, item_at(index))
+        }
+      }
+  }
+
   claim heap.steps().last <= 6 * size
   claim if succeeds and (old heap).is_sound() {
     heap.has_moved_hold(old heap, no_cell, result.top())
@@ -79,7 +103,7 @@ pub fn CellArray.filled_by(
 // Returns a second handle on the same cells, in one step.
 pub fn CellArray.share(self, edit heap: CellHeap<Item>) -> CellArray<Item> {
   claim heap.steps().last <= 1
-  claim result.top() == @top()
+  claim result.top() == @top() and result.size == @size and result.tenant == no_tenant
   claim if (old heap).is_sound_with(@top()) { heap.has_moved_hold(old heap, no_cell, @top()) }
 
   CellArray { root: heap.share_root(@root), size: @size }
@@ -87,6 +111,7 @@ pub fn CellArray.share(self, edit heap: CellHeap<Item>) -> CellArray<Item> {
 
 // Gives the array up, in one step.
 pub fn CellArray.release(take self, edit heap: CellHeap<Item>) {
+  claim if (old heap.cache).serves(@tenant) { heap.cache.has_evicted(old heap.cache, @tenant) }
   claim heap.steps().last <= 1
   claim if (old heap).is_sound_with(@top()) { heap.has_moved_hold(old heap, @top(), no_cell) }
 
@@ -97,6 +122,13 @@ pub fn CellArray.release(take self, edit heap: CellHeap<Item>) {
 
 // Returns none if the index is out of range.
 pub fn CellArray.get(self, edit heap: CellHeap<Item>, index: Int) -> Item? {
+  claim (result is none) == not 0 <= index < @size
+  claim if result is none {
+    identical(heap.cache, old heap.cache)
+  } else {
+    heap.cache.has_read(old heap.cache, @tenant, index, result)
+  }
+
   claim heap.steps().last <= @levels()
   claim if (old heap).is_sound_with(@top()) { heap.is_undisturbed(old heap) }
 
@@ -109,6 +141,11 @@ pub fn CellArray.get(self, edit heap: CellHeap<Item>, index: Int) -> Item? {
 
 pub fn CellArray.set(edit self, edit heap: CellHeap<Item>, index: Int, item: Item) fails Full {
   require 0 <= index < @size
+  claim if succeeds {
+    heap.cache.has_written(old heap.cache, old @tenant, @tenant, index, item)
+  }
+
+  claim @size == old @size
   claim if (old heap).is_sound_with((old self).top()) {
     heap.steps().last <= 14 * (old self).levels() + 14
   }
@@ -130,6 +167,11 @@ pub fn CellArray.set(edit self, edit heap: CellHeap<Item>, index: Int, item: Ite
 }
 
 pub fn CellArray.push(edit self, edit heap: CellHeap<Item>, item: Item) fails Full {
+  claim if succeeds {
+    heap.cache.has_written(old heap.cache, old @tenant, @tenant, old @size, item)
+  }
+
+  claim @size == old @size + Int(succeeds)
   claim if (old heap).is_sound_with((old self).top()) {
     heap.steps().last <= 14 * (old self).levels() + 14
   }
@@ -154,6 +196,17 @@ pub fn CellArray.push(edit self, edit heap: CellHeap<Item>, item: Item) fails Fu
 
 // Removes the last item and returns it. It needs cells only if the array shares some.
 pub fn CellArray.pop(edit self, edit heap: CellHeap<Item>) -> Item? fails Full {
+  claim if succeeds {
+    (result is none) == (old @size == 0) and @size == max(old @size - 1, 0)
+  }
+
+  claim @tenant == old @tenant
+
+  claim if succeeds and result is not none {
+    heap.cache.has_removed(old heap.cache, @tenant, @size)
+  }
+
+  claim if succeeds and result is none { identical(heap.cache, old heap.cache) }
   claim if (old heap).is_sound_with((old self).top()) {
     heap.steps().last <= 14 * (old self).levels() + 14
   }
@@ -240,6 +293,20 @@ fn build<Item: Plain>(
 ) -> Link {
   require start <= end
   decreases end - start
+  claim if (old heap.cache).serves(tenant) {
+    heap.cache.serves(tenant)
+      and heap.cache.spares_others(old heap.cache, tenant)
+      and every index: Int {
+        if heap.cache.copies_of(tenant).get(index) is some(item) {
+          if start <= index < end {
+            identical(item, item_at(index))
+          } else {
+            identical(some(item), (old heap.cache).copies_of(tenant).get(index))
+          }
+        }
+      }
+  }
+
   claim heap.spent() <= (old heap).spent() + 3 * (end - start)
   claim if (old heap).is_sound() { heap.has_moved_hold(old heap, no_cell, result) }
 

@@ -34,7 +34,7 @@ pub spec fn CellMap.levels(self, heap: CellHeap<Item>) -> Int { heap.ledger.heig
 
 // Makes an empty map, which takes no cell.
 pub fn CellMap.new(edit heap: CellHeap<Item>) -> CellMap<Item> {
-  claim result.top() == no_cell
+  claim result.top() == no_cell and result.size == 0 and result.tenant == no_tenant
   claim if (old heap).is_sound() { heap.has_moved_hold(old heap, no_cell, no_cell) }
 
   CellMap { root: heap.start_structure(), size: 0 }
@@ -43,7 +43,7 @@ pub fn CellMap.new(edit heap: CellHeap<Item>) -> CellMap<Item> {
 // Returns a second handle on the same cells, in one step.
 pub fn CellMap.share(self, edit heap: CellHeap<Item>) -> CellMap<Item> {
   claim heap.steps().last <= 1
-  claim result.top() == @top()
+  claim result.top() == @top() and result.size == @size and result.tenant == no_tenant
   claim if (old heap).is_sound_with(@top()) { heap.has_moved_hold(old heap, no_cell, @top()) }
 
   CellMap { root: heap.share_root(@root), size: @size }
@@ -51,6 +51,7 @@ pub fn CellMap.share(self, edit heap: CellHeap<Item>) -> CellMap<Item> {
 
 // Gives the map up, in one step.
 pub fn CellMap.release(take self, edit heap: CellHeap<Item>) {
+  claim if (old heap.cache).serves(@tenant) { heap.cache.has_evicted(old heap.cache, @tenant) }
   claim heap.steps().last <= 1
   claim if (old heap).is_sound_with(@top()) { heap.has_moved_hold(old heap, @top(), no_cell) }
 
@@ -60,6 +61,12 @@ pub fn CellMap.release(take self, edit heap: CellHeap<Item>) {
 }
 
 pub fn CellMap.get(self, edit heap: CellHeap<Item>, key: Int) -> Item? {
+  claim if @size == 0 {
+    identical(heap.cache, old heap.cache)
+  } else {
+    heap.cache.has_read(old heap.cache, @tenant, key, result)
+  }
+
   claim if (old heap).is_sound_with(@top()) { heap.steps().last <= max(@levels(old heap), 1) }
   claim if (old heap).is_sound_with(@top()) { heap.is_undisturbed(old heap) }
 
@@ -73,6 +80,10 @@ pub fn CellMap.get(self, edit heap: CellHeap<Item>, key: Int) -> Item? {
 
 // Adds an entry, or replaces the item of a key that's already there.
 pub fn CellMap.put(edit self, edit heap: CellHeap<Item>, key: Int, item: Item) fails Full {
+  claim if succeeds {
+    heap.cache.has_written(old heap.cache, old @tenant, @tenant, key, item)
+  }
+
   claim if (old heap).is_sound_with((old self).top()) {
     heap.steps().last <= 14 * (old self).levels(old heap) + 14
   }
@@ -103,6 +114,11 @@ pub fn CellMap.put(edit self, edit heap: CellHeap<Item>, key: Int, item: Item) f
 
 // Removes an entry and returns its item. It needs cells only if the map shares some.
 pub fn CellMap.remove(edit self, edit heap: CellHeap<Item>, key: Int) -> Item? fails Full {
+  claim if succeeds { @size == old @size - Int(result is not none) }
+  claim @tenant == old @tenant
+  claim if succeeds and result is not none { heap.cache.has_removed(old heap.cache, @tenant, key) }
+
+  claim if succeeds and result is none { identical(heap.cache, old heap.cache) }
   claim if (old heap).is_sound_with((old self).top()) {
     heap.steps().last <= 14 * (old self).levels(old heap) + 14
   }
@@ -122,20 +138,9 @@ pub fn CellMap.remove(edit self, edit heap: CellHeap<Item>, key: Int) -> Item? f
     return none
   }
 
-  heap.note_exact_levels()
   hash = hash_of(key)
   heap.prefetch_search(hash, @size)
-  var route = Route.past(@root, sides: 0, cells: 0)
-  proof ends_are_in_use(route, heap, @root.link)
-  entry = try route.extend_to_key(edit heap, @root, hash)
-  item = heap.contents_of(entry).item
-
-  // Any leaf beneath the entry can take its place, since their hashes start alike.
-  (leaf_link, leaf) = route.extend_to_leaf(edit heap, proof_only(@root), entry)
-  leaf_contents = heap.contents_of(leaf_link)
-  route.prepare_change(edit heap, edit @root)
-  route.replace_end(edit heap, edit @root, no_cell)
-  if leaf_link != entry { overwrite(edit heap, @root, hash, leaf.word, leaf_contents) }
+  item = try take_out(edit heap, edit @root, hash)
   heap.cache.remove(@tenant, key)
   @size -= 1
   item
@@ -180,6 +185,37 @@ fn CellMap.read_cell(self, edit heap: CellHeap<Item>, key: Int) -> Item? {
 fn hash_of(key: Int) -> u64 { u64.wrap(key) *% hash_factor }
 
 fn key_of(hash: u64) -> Int { Int.wrap(hash *% inverse_factor) }
+
+// Takes a key's entry out of the cells, and returns its item.
+inline fn take_out<Item: Plain>(edit heap: CellHeap<Item>, edit root: Root, hash: u64) -> Item?
+    fails Full {
+  spec is_ready = (old heap).is_sound_with(old root.link)
+  claim if is_ready { heap.has_moved_hold(old heap, old root.link, root.link) }
+  claim if is_ready {
+    heap.spent() <= (old heap).spent() + 14 * (old heap).ledger.height(old root.link) + 14
+  }
+
+  claim if fails full {
+    root == old root and heap.has_only_refused(old heap) and heap.is_too_full(full)
+  }
+
+  heap.note_exact_levels()
+  var route = Route.past(root, sides: 0, cells: 0)
+  proof ends_are_in_use(route, heap, root.link)
+  entry = try route.extend_to_key(edit heap, root, hash)
+  item = heap.contents_of(entry).item
+
+  // Any leaf beneath the entry can take its place, since their hashes start alike.
+  (leaf_link, leaf) = route.extend_to_leaf(edit heap, proof_only(root), entry)
+  leaf_contents = heap.contents_of(leaf_link)
+  route.prepare_change(edit heap, edit root)
+  route.replace_end(edit heap, edit root, no_cell)
+
+  // Stating this halfway keeps the proof short.
+  prove if is_ready { heap.has_moved_hold(old heap, old root.link, root.link) }
+  if leaf_link != entry { overwrite(edit heap, root, hash, leaf.word, leaf_contents) }
+  item
+}
 
 // Puts another entry in a key's cell. A change may just have copied that, so it's found again.
 inline fn overwrite<Item: Plain>(

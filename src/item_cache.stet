@@ -78,9 +78,7 @@ internal fn ItemCache.size_of(self, tenant: Tenant) -> Size {
 
 // Records a write. A handle that isn't yet a tenant becomes one, if a lane is vacant.
 internal inline fn ItemCache.write(edit self, edit tenant: Tenant, key: Int, item: Item) {
-  claim if (old self).serves(old tenant) {
-    (old self).can_move(old tenant, tenant) and @has_noted(old self, tenant, key, item)
-  }
+  claim @has_written(old self, old tenant, tenant, key, item)
 
   if tenant == no_tenant { tenant = @admit() }
   @offer(tenant, key, item)
