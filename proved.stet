@@ -1,8 +1,9 @@
 // This file is only here for its proofs. A generic function is proved for the types that it's given
 // here, which are a number and a variant that holds a record, floats and an optional.
 
-import ./trickle { CellArray, CellHeap, CellList, CellMap, CellTree, Full }
-import ./src/heap { free_or_reachable, nothing_held_is_nothing_reachable }
+import ./trickle { Capacity, CellArray, CellHeap, CellList, CellMap, CellTree, Full, Side }
+import ./src/any_program { Call, Program, Start }
+import ./src/heap { free_or_reachable }
 
 pub data Pose { x: F64, y: F64, heading: F32 }
 pub type Reading = nothing | pose(Pose) | distance(u16?)
@@ -15,20 +16,26 @@ pub fn use_readings(edit heap: CellHeap<Reading>, items: [Reading], number: Int)
   make_every_call(edit heap, items, number)
 }
 
-// No cell is ever lost. Tidying frees all that's not reachable, which is every cell if none is
-// held.
-fn tidy_all<Item: Plain>(edit heap: CellHeap<Item>) {
-  claim if (old heap).is_sound() {
-    heap.free_cells() == heap.capacity() - heap.reachable_cells()
-  }
+pub fn run_on_numbers(choices: Choices, items: [Int]) -> Program<Int> { run(choices, items) }
 
-  claim if (old heap).is_sound() and every count in (old heap).handles() { count == 0 } {
-    heap.free_cells() == (old heap).capacity()
-  }
+pub fn run_on_readings(choices: Choices, items: [Reading]) -> Program<Reading> {
+  run(choices, items)
+}
 
-  _ = heap.tidy(Int.max_value())
-  proof free_or_reachable(heap)
-  proof nothing_held_is_nothing_reachable(heap)
+pub data Choices { capacity: Capacity, start: Start, call: Call, at: Size, number: Int, side: Side }
+
+// Each method of a Program is proved for any Program, so calling it once is enough.
+fn run<Item: Plain>(choices: Choices, items: [Item]) -> Program<Item> {
+  item = items[0]
+  var program = Program<Item>.new(choices.capacity, item)
+  program.start(choices.start, items, item) catch _ {}
+  program.share(choices.at)
+  program.call(choices.at, choices.call, choices.number, item, choices.side)
+  program.join(choices.at, item, choices.at) catch _ {}
+  program.release(choices.at)
+  program.look_after_heap(choices.number)
+  program.tidy_all()
+  program
 }
 
 // Once a heap is made, no call goes to the system's allocator, since that could pause the program.
@@ -47,7 +54,7 @@ fn make_every_call<Item: Plain>(edit heap: CellHeap<Item>, items: [Item], number
 
   _ = (heap.capacity(), heap.free_cells(), heap.queued_cells(), heap.steps())
   _ = heap.count_garbage()
-  tidy_all(edit heap)
+  _ = heap.tidy(number)
   heap.reset_steps()
 }
 

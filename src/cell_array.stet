@@ -24,7 +24,7 @@ const all_right = ~u64(0)
 pub unique type CellArray<Item: Plain> {
   internal root: Root,
   pub readonly size: Size,
-  tenant: Tenant = no_tenant,
+  internal tenant: Tenant = no_tenant,
 } must finish
 
 // The cell that this handle holds.

@@ -23,7 +23,7 @@ expect hash_factor *% inverse_factor == 1
 pub unique type CellMap<Item: Plain> {
   internal root: Root,
   pub readonly size: Size,
-  tenant: Tenant = no_tenant,
+  internal tenant: Tenant = no_tenant,
 } must finish
 
 // The cell that this handle holds.

@@ -7,7 +7,7 @@
 part count_rules, heap_rules, sharing_rules
 
 import ./hints { Hints }
-import ./item_cache { ItemCache }
+import ./item_cache { ItemCache, lane_count, no_tenant }
 import ./ledger { Ledger, Pair, Place, added, is_layered, no_children, parents_of, times_in }
 import ./memory { resident_list }
 import ./meter { Meter, Steps }
@@ -106,7 +106,9 @@ pub Full is Shown {
 // Give heaps of the same Item different ids. Passing a structure the wrong heap is then a panic.
 pub fn CellHeap.new(capacity: Capacity, blank: Item, id: u32 = 0) -> CellHeap<Item> {
   claim result.is_sound() and result.capacity() == capacity
-  claim every count in result.handles() { count == 0 }
+  claim result.has_no_handles()
+  claim result.cache.serves(no_tenant)
+    and every lane in 1..lane_count { result.cache.is_vacant(lane) }
 
   var cells = List.filled(capacity + 1, Cell {}), free = Stack {}
   for link in reverse 1..capacity + 1 {

@@ -8,6 +8,10 @@ pub spec fn CellHeap.is_sound(self) -> Bool { @is_balanced() and @is_settled_exc
 // How many handles hold each cell.
 pub spec fn CellHeap.handles(self) -> [Int] { @ledger.handles }
 
+pub spec fn CellHeap.has_no_handles(self) -> Bool {
+  every link in 1..@handles().size { @handles()[link] == 0 }
+}
+
 // Whether following links from some handle leads to the cell.
 pub spec fn CellHeap.is_reachable(self, link: Int) -> Bool {
   reach.is_reachable(@cells, @handles(), link)
@@ -416,9 +420,9 @@ proof fn used_cells_are_reachable<Item: Plain>(heap: CellHeap<Item>, cells: [Cel
 }
 
 pub proof fn nothing_held_is_nothing_reachable<Item: Plain>(heap: CellHeap<Item>) {
-  claim if every count in heap.handles() { count == 0 } { heap.reachable_cells() == 0 }
+  claim if heap.has_no_handles() { heap.reachable_cells() == 0 }
 
-  if every count in heap.handles() { count == 0 } {
+  if heap.has_no_handles() {
     prove every link in 0..heap.cells.size { not heap.is_reachable(link) } by {
       reach.nothing_is_reachable(heap.cells, heap.handles(), link)
     }

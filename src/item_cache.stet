@@ -13,7 +13,7 @@ const page_bits = 6
 const page_size = 1 << page_bits
 
 // Tenants are in lanes, and the first lane is kept empty, for no_tenant.
-const lane_count = 32
+internal const lane_count = 32
 
 // Its remainder by lane_count is its lane. No number is used twice, so when a tenant leaves, its
 // pages are free without being visited.

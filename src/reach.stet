@@ -150,7 +150,7 @@ internal proof fn counted_cells_are_reachable(cells: [Cell], ledger: Ledger, lin
 }
 
 internal proof fn nothing_is_reachable(cells: [Cell], handles: [Int], link: Int) {
-  require every count in handles { count == 0 }
+  require every each in 1..handles.size { handles[each] == 0 }
   claim not is_reachable(cells, handles, link)
 
   unfold is_reachable(cells, handles, link)
@@ -160,7 +160,7 @@ internal proof fn nothing_is_reachable(cells: [Cell], handles: [Int], link: Int)
 }
 
 proof fn nothing_is_near(cells: [Cell], handles: [Int], link: Int, distance: Int) {
-  require every count in handles { count == 0 }
+  require every each in 1..handles.size { handles[each] == 0 }
   decreases max(distance, 0)
   claim not is_within(cells, handles, link, distance)
 

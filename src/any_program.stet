@@ -1,0 +1,247 @@
+// A program that makes any calls in any order. Only proved.stet uses it.
+//
+// Each call's claims suppose that the heap is sound, and that its ledger has the caller's handle.
+// This shows that both are always so, and that the ledger and the cache have no other handles.
+
+import ./cell_array { CellArray }
+import ./cell_list { CellList }
+import ./cell_map { CellMap }
+import ./cell_tree { CellTree }
+import ./heap {
+  Capacity, CellHeap, Full, Link, Side, free_or_reachable, no_cell,
+  nothing_held_is_nothing_reachable,
+}
+import ./item_cache { Tenant, lane_count, no_tenant }
+import ./ledger { added }
+
+pub type Handle<Item: Plain> =
+  | list(CellList<Item>)
+  | array(CellArray<Item>)
+  | map(CellMap<Item>)
+  | tree(CellTree<Item>)
+
+pub type Program<Item: Plain> { pub readonly heap: CellHeap<Item>, handles: List<Handle<Item>> }
+  claim @heap.is_sound() and @heap.cache.serves(no_tenant)
+  claim every handle in @handles {
+    0 <= handle.top() <= @heap.capacity() and @heap.cache.serves(handle.tenant())
+  }
+  claim every link in 1..@heap.handles().size {
+    @heap.handles()[link] == @handles.count(handle => handle.top() == link)
+  }
+  claim every lane in 1..lane_count {
+    @handles.count(handle => handle.tenant() % lane_count == lane)
+      == Int(not @heap.cache.is_vacant(lane))
+  }
+
+pub fn Program.new(capacity: Capacity, blank: Item) -> Program<Item> {
+  Program { heap: CellHeap<Item>.new(capacity, blank), handles: [] }
+}
+
+pub type Start = list | array | map | tree | list_of | array_of | leaf
+
+// Each call is the nearest that the handle's kind has.
+pub type Call = read | walk | add | overwrite | remove
+
+pub fn Program.start(edit self, start: Start, items: [Item], item: Item) fails Full {
+  handle = Handle<Item>.new(edit @heap, start, items, item)
+  @handles.push(take handle)
+}
+
+pub fn Program.share(edit self, at: Size) {
+  require at < @handles.size
+
+  proof is_held(self, at)
+  handle = @handles[at].share(edit @heap)
+  @handles.push(take handle)
+}
+
+pub fn Program.release(edit self, at: Size) {
+  require at < @handles.size
+
+  proof is_held(self, at)
+  @handles.swap_remove(at).release(edit @heap)
+}
+
+pub fn Program.call(edit self, at: Size, call: Call, key: Int, item: Item, side: Side) {
+  require at < @handles.size
+
+  proof is_held(self, at)
+  var handle = @handles.swap_remove(at)
+  handle.call(edit @heap, call, key, item, side) catch _ {}
+  @handles.push(take handle)
+}
+
+pub fn Program.join(edit self, left_at: Size, item: Item, right_at: Size) fails Full {
+  require left_at < @handles.size, right_at < @handles.size - 1
+
+  proof is_held(self, left_at)
+  left = @handles.swap_remove(left_at)
+  proof count_range(@handles, handle => handle.top() == @handles[right_at].top())
+  right = @handles.swap_remove(right_at)
+  spec tops = [Link(left.top()), Link(right.top())]
+  spec others = added(@heap.others(tops[0]), tops[1], -1)
+  prove every link in 1..others.size {
+    others[link] == @handles.count(handle => handle.top() == link)
+  }
+
+  prove @heap.are_held(tops)
+  left_tree = left.into_tree()
+  right_tree = right.into_tree()
+  prove every lane in 1..lane_count {
+    @handles.count(handle => handle.tenant() % lane_count == lane)
+      == Int(not @heap.cache.is_vacant(lane))
+  }
+
+  tree = CellTree<Item>.node(edit @heap, take left_tree, item, take right_tree)
+  prove @heap.others(tree.top()) == others
+  @handles.push(:tree(take tree))
+}
+
+pub fn Program.look_after_heap(edit self, max_steps: Int) {
+  _ = @heap.count_garbage()
+  _ = @heap.tidy(max_steps)
+  @heap.reset_steps()
+}
+
+// No cell is ever lost. All that no handle reaches can be freed, which is every cell if there's
+// none.
+pub fn Program.tidy_all(edit self) {
+  claim @heap.free_cells() == @heap.capacity() - @heap.reachable_cells()
+  claim if @handles.is_empty() { @heap.free_cells() == (old @heap).capacity() }
+
+  _ = @heap.tidy(Int.max_value())
+  proof free_or_reachable(@heap)
+  proof nothing_held_is_nothing_reachable(@heap)
+}
+
+proof fn is_held<Item: Plain>(program: Program<Item>, at: Int) {
+  require 0 <= at < program.handles.size
+  claim program.heap.is_sound_with(program.handles[at].top())
+
+  count_range(program.handles, handle => handle.top() == program.handles[at].top())
+}
+
+spec fn Handle.top(self) -> Int {
+  match self {
+    :list(list) => list.top()
+    :array(array) => array.top()
+    :map(map) => map.top()
+    :tree(tree) => tree.top()
+  }
+}
+
+spec fn Handle.tenant(self) -> Tenant {
+  match self {
+    :array(array) => array.tenant
+    :map(map) => map.tenant
+    :list(_) | :tree(_) => no_tenant
+  }
+}
+
+// Whether a handle has gone from one top and tenant to another, and the other handles are still
+// counted.
+spec fn has_moved<Item: Plain>(
+  before: CellHeap<Item>,
+  after: CellHeap<Item>,
+  from: Int,
+  to: Int,
+  was: Tenant,
+  tenant: Tenant,
+) -> Bool {
+  after.is_sound_with(to)
+    and after.others(to) == before.others(from)
+    and after.cache.serves(tenant)
+    and after.cache.spares_others(before.cache, tenant)
+    and (tenant == was or before.cache.can_move(was, tenant))
+}
+
+fn Handle.new(edit heap: CellHeap<Item>, start: Start, items: [Item], item: Item) -> Handle<Item>
+    fails Full {
+  spec is_ready = (old heap).is_sound() and (old heap.cache).serves(no_tenant)
+  claim if is_ready and succeeds {
+    has_moved(old heap, heap, no_cell, result.top(), no_tenant, result.tenant())
+  }
+
+  claim if fails { heap.has_only_refused(old heap) }
+
+  match start {
+    :list => :list(CellList<Item>.new(edit heap))
+    :array => :array(CellArray<Item>.new(edit heap))
+    :map => :map(CellMap<Item>.new(edit heap))
+    :tree => :tree(CellTree<Item>.new(edit heap))
+    :list_of => :list(CellList<Item>.of(edit heap, items))
+    :array_of => :array(CellArray<Item>.of(edit heap, items))
+    :leaf => :tree(CellTree<Item>.leaf(edit heap, item))
+  }
+}
+
+fn Handle.share(self, edit heap: CellHeap<Item>) -> Handle<Item> {
+  claim result.top() == @top()
+    and result.tenant() == no_tenant
+    and identical(heap.cache, old heap.cache)
+  claim if (old heap).is_sound_with(@top()) { heap.has_moved_hold(old heap, no_cell, @top()) }
+
+  match self {
+    :list(list) => :list(list.share(edit heap))
+    :array(array) => :array(array.share(edit heap))
+    :map(map) => :map(map.share(edit heap))
+    :tree(tree) => :tree(tree.share(edit heap))
+  }
+}
+
+fn Handle.release(take self, edit heap: CellHeap<Item>) {
+  claim if (old heap).is_sound_with(@top()) { heap.has_moved_hold(old heap, @top(), no_cell) }
+  claim if (old heap.cache).serves(@tenant()) { heap.cache.has_evicted(old heap.cache, @tenant()) }
+
+  match take self {
+    :list(list) => list.release(edit heap)
+    :array(array) => array.release(edit heap)
+    :map(map) => map.release(edit heap)
+    :tree(tree) => tree.release(edit heap)
+  }
+}
+
+fn Handle.call(edit self, edit heap: CellHeap<Item>, call: Call, key: Int, item: Item, side: Side)
+    fails Full {
+  spec top = (old self).top()
+  spec tenant = (old self).tenant()
+  claim if (old heap).is_sound_with(top) and (old heap.cache).serves(tenant) {
+    has_moved(old heap, heap, top, @top(), tenant, @tenant())
+  }
+
+  match edit self {
+    :list(list) => match call {
+      :read => _ = list.first(edit heap)
+      :walk => list.each(edit heap, _ => {})
+      :add | :overwrite => list.push_front(edit heap, item)
+      :remove => _ = list.pop_front(edit heap)
+    }
+    :array(array) => match call {
+      :read => _ = array.get(edit heap, key)
+      :walk => array.each(edit heap, _ => {})
+      :add => array.push(edit heap, item)
+      :overwrite => array.set(edit heap, key, item)
+      :remove => _ = array.pop(edit heap)
+    }
+    :map(map) => match call {
+      :read => _ = map.get(edit heap, key)
+      :walk => map.each(edit heap, (_, _) => {})
+      :add | :overwrite => map.put(edit heap, key, item)
+      :remove => _ = map.remove(edit heap, key)
+    }
+    :tree(tree) => match call {
+      :read => _ = tree.item(edit heap)
+      :walk => tree.each(edit heap, _ => {})
+      :add | :overwrite | :remove => tree.descend(edit heap, side)
+    }
+  }
+}
+
+fn Handle.into_tree(take self) -> CellTree<Item> {
+  claim result.top() == @top() and @tenant() == no_tenant
+
+  match take self {
+    :tree(tree) => tree
+    :list(_) | :array(_) | :map(_) => panic("only trees can be joined")
+  }
+}
