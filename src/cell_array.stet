@@ -150,6 +150,10 @@ pub fn CellArray.set(edit self, edit heap: CellHeap<Item>, index: Int, item: Ite
     heap.steps().last <= 14 * (old self).levels() + 14
   }
 
+  claim if (old heap).is_sound_with((old self).top()) and fails full {
+    full.needed <= (old self).levels() + 1
+  }
+
   claim if (old heap).is_sound_with((old self).top()) {
     heap.has_moved_hold(old heap, (old self).top(), @top())
   }
@@ -176,6 +180,10 @@ pub fn CellArray.push(edit self, edit heap: CellHeap<Item>, item: Item) fails Fu
     heap.steps().last <= 14 * (old self).levels() + 14
   }
 
+  claim if (old heap).is_sound_with((old self).top()) and fails full {
+    full.needed <= (old self).levels() + 1
+  }
+
   claim if (old heap).is_sound_with((old self).top()) {
     heap.has_moved_hold(old heap, (old self).top(), @top())
   }
@@ -185,6 +193,7 @@ pub fn CellArray.push(edit self, edit heap: CellHeap<Item>, item: Item) fails Fu
   }
 
   heap.start_call(@root)
+  prove u64(@size + 1).count_ones() <= @levels() + 1 by bits
   var route = route_to_last(@root, @size + 1)
   route.prepare_change(edit heap, edit @root, adds_cell: true)
 
@@ -209,6 +218,10 @@ pub fn CellArray.pop(edit self, edit heap: CellHeap<Item>) -> Item? fails Full {
   claim if succeeds and result is none { identical(heap.cache, old heap.cache) }
   claim if (old heap).is_sound_with((old self).top()) {
     heap.steps().last <= 14 * (old self).levels() + 14
+  }
+
+  claim if (old heap).is_sound_with((old self).top()) and fails full {
+    full.needed <= (old self).levels() + 1
   }
 
   claim if (old heap).is_sound_with((old self).top()) {

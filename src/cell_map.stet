@@ -88,6 +88,10 @@ pub fn CellMap.put(edit self, edit heap: CellHeap<Item>, key: Int, item: Item) f
     heap.steps().last <= 14 * (old self).levels(old heap) + 14
   }
 
+  claim if (old heap).is_sound_with((old self).top()) and fails full {
+    full.needed <= (old self).levels(old heap) + 1
+  }
+
   claim if (old heap).is_sound_with((old self).top()) {
     heap.has_moved_hold(old heap, (old self).top(), @top())
   }
@@ -121,6 +125,10 @@ pub fn CellMap.remove(edit self, edit heap: CellHeap<Item>, key: Int) -> Item? f
   claim if succeeds and result is none { identical(heap.cache, old heap.cache) }
   claim if (old heap).is_sound_with((old self).top()) {
     heap.steps().last <= 14 * (old self).levels(old heap) + 14
+  }
+
+  claim if (old heap).is_sound_with((old self).top()) and fails full {
+    full.needed <= (old self).levels(old heap) + 1
   }
 
   claim if (old heap).is_sound_with((old self).top()) {
@@ -194,6 +202,8 @@ inline fn take_out<Item: Plain>(edit heap: CellHeap<Item>, edit root: Root, hash
   claim if is_ready {
     heap.spent() <= (old heap).spent() + 14 * (old heap).ledger.height(old root.link) + 14
   }
+
+  claim if is_ready and fails full { full.needed <= (old heap).ledger.height(old root.link) + 1 }
 
   claim if fails full {
     root == old root and heap.has_only_refused(old heap) and heap.is_too_full(full)

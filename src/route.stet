@@ -136,6 +136,7 @@ internal inline fn Route.prepare_change<Item: Plain>(
   spec length = (old self).length(old heap)
   claim if is_ready and succeeds { @is_sound(heap, root.link) }
   claim if is_ready { heap.spent() <= (old heap).spent() + 11 * length + 5 }
+  claim if is_ready and fails full { full.needed <= length + 1 }
   claim if is_ready {
     heap.ledger.levels_of(root.link) <= (old heap).ledger.levels_of(old root.link)
   }
@@ -515,6 +516,7 @@ fn Route.make_room<Item: Plain>(self, edit heap: CellHeap<Item>, adds_cell: Bool
   claim if (old heap).is_sound() { heap.ledger.levels == (old heap).ledger.levels }
   claim if fails full { heap.is_too_full(full) }
   claim if fails or not result { heap.queued_cells() == 0 }
+  claim if is_ready and fails full { full.needed <= length + 1 }
   claim if (old heap).queued_cells() == 0 { fails or result }
   claim if is_ready {
     (old heap).free_cells() <= heap.free_cells() <= max((old heap).free_cells(), length + 1)
