@@ -162,7 +162,7 @@ fn Handle.new(edit heap: CellHeap<Item>, start: Start, items: [Item], item: Item
     has_moved(old heap, heap, no_cell, result.top(), no_tenant, result.tenant())
   }
 
-  claim if fails { heap.has_only_refused(old heap) }
+  claim if fails { heap.has_taken_nothing(old heap) }
 
   match start {
     :list => :list(CellList<Item>.new(edit heap))

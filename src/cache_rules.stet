@@ -69,6 +69,11 @@ internal spec fn ItemCache.can_move(self, was: Tenant, tenant: Tenant) -> Bool {
   if tenant == no_tenant { @vacant_lanes == 0 } else { @is_vacant(tenant % lane_count) }
 }
 
+internal spec fn ItemCache.has_admitted(self, before: ItemCache<Item>, tenant: Tenant) -> Bool {
+  not before.is_sound()
+    or (before.can_move(no_tenant, tenant) and @serves(tenant) and @spares_others(before, tenant))
+}
+
 // Whether a change through a handle has reached the cache, so that no stale copy is left.
 internal spec fn ItemCache.has_written(
   self,

@@ -42,25 +42,25 @@ pub fn CellArray.new(edit heap: CellHeap<Item>) -> CellArray<Item> {
 }
 
 pub fn CellArray.of(edit heap: CellHeap<Item>, items: [Item]) -> CellArray<Item> fails Full {
-  claim if succeeds { result.size == items.size }
-  claim if succeeds and (old heap.cache).is_sound() {
-    (old heap.cache).can_move(no_tenant, result.tenant)
-      and heap.cache.serves(result.tenant)
-      and heap.cache.spares_others(old heap.cache, result.tenant)
-      and every index: Int {
-        if heap.cache.copies_of(result.tenant).get(index) is some(item) {
-          0 <= index < items.size and identical(item, items[index])
-        }
-      }
+  claim heap.steps().last <= 6 * items.size
+  claim if fails full {
+    full.needed == items.size and heap.has_refused(old heap, full)
   }
 
-  claim heap.steps().last <= 6 * items.size
   claim if succeeds and (old heap).is_sound() {
     heap.has_moved_hold(old heap, no_cell, result.top())
   }
 
-  claim if fails full {
-    full.needed == items.size and heap.has_only_refused(old heap) and heap.is_too_full(full)
+  claim if succeeds {
+    result.size == items.size and heap.cache.has_admitted(old heap.cache, result.tenant)
+  }
+
+  claim if succeeds and (old heap.cache).is_sound() {
+    every index: Int {
+      if heap.cache.copies_of(result.tenant).get(index) is some(item) {
+        0 <= index < items.size and identical(item, items[index])
+      }
+    }
   }
 
   CellArray<Item>.filled_by(edit heap, items.size, index => items[index])
@@ -72,25 +72,22 @@ pub fn CellArray.filled_by(
   size: Size,
   item_at: fn(Int) -> Item,
 ) -> CellArray<Item> fails Full {
-  claim if succeeds { result.size == size }
-  claim if succeeds and (old heap.cache).is_sound() {
-    (old heap.cache).can_move(no_tenant, result.tenant)
-      and heap.cache.serves(result.tenant)
-      and heap.cache.spares_others(old heap.cache, result.tenant)
-      and every index: Int {
-        if heap.cache.copies_of(result.tenant).get(index) is some(item) {
-          0 <= index < size and identical(item, item_at(index))
-        }
-      }
-  }
-
   claim heap.steps().last <= 6 * size
+  claim if fails full { full.needed == size and heap.has_refused(old heap, full) }
   claim if succeeds and (old heap).is_sound() {
     heap.has_moved_hold(old heap, no_cell, result.top())
   }
 
-  claim if fails full {
-    full.needed == size and heap.has_only_refused(old heap) and heap.is_too_full(full)
+  claim if succeeds {
+    result.size == size and heap.cache.has_admitted(old heap.cache, result.tenant)
+  }
+
+  claim if succeeds and (old heap.cache).is_sound() {
+    every index: Int {
+      if heap.cache.copies_of(result.tenant).get(index) is some(item) {
+        0 <= index < size and identical(item, item_at(index))
+      }
+    }
   }
 
   var root = heap.start_structure()
@@ -141,25 +138,19 @@ pub fn CellArray.get(self, edit heap: CellHeap<Item>, index: Int) -> Item? {
 
 pub fn CellArray.set(edit self, edit heap: CellHeap<Item>, index: Int, item: Item) fails Full {
   require 0 <= index < @size
-  claim if succeeds {
-    heap.cache.has_written(old heap.cache, old @tenant, @tenant, index, item)
+
+  spec is_ready = (old heap).is_sound_with((old self).top())
+  spec levels = (old self).levels()
+  claim if is_ready { heap.has_moved_hold(old heap, (old self).top(), @top()) }
+  claim if is_ready { heap.steps().last <= 14 * levels + 14 }
+  claim if is_ready and fails full { full.needed <= levels + 1 }
+  claim if fails full {
+    identical(self, old self) and heap.has_refused(old heap, full)
   }
 
   claim @size == old @size
-  claim if (old heap).is_sound_with((old self).top()) {
-    heap.steps().last <= 14 * (old self).levels() + 14
-  }
-
-  claim if (old heap).is_sound_with((old self).top()) and fails full {
-    full.needed <= (old self).levels() + 1
-  }
-
-  claim if (old heap).is_sound_with((old self).top()) {
-    heap.has_moved_hold(old heap, (old self).top(), @top())
-  }
-
-  claim if fails full {
-    identical(self, old self) and heap.has_only_refused(old heap) and heap.is_too_full(full)
+  claim if succeeds {
+    heap.cache.has_written(old heap.cache, old @tenant, @tenant, index, item)
   }
 
   heap.start_call(@root)
@@ -171,25 +162,18 @@ pub fn CellArray.set(edit self, edit heap: CellHeap<Item>, index: Int, item: Ite
 }
 
 pub fn CellArray.push(edit self, edit heap: CellHeap<Item>, item: Item) fails Full {
-  claim if succeeds {
-    heap.cache.has_written(old heap.cache, old @tenant, @tenant, old @size, item)
+  spec is_ready = (old heap).is_sound_with((old self).top())
+  spec levels = (old self).levels()
+  claim if is_ready { heap.has_moved_hold(old heap, (old self).top(), @top()) }
+  claim if is_ready { heap.steps().last <= 14 * levels + 14 }
+  claim if is_ready and fails full { full.needed <= levels + 1 }
+  claim if fails full {
+    identical(self, old self) and heap.has_refused(old heap, full)
   }
 
   claim @size == old @size + Int(succeeds)
-  claim if (old heap).is_sound_with((old self).top()) {
-    heap.steps().last <= 14 * (old self).levels() + 14
-  }
-
-  claim if (old heap).is_sound_with((old self).top()) and fails full {
-    full.needed <= (old self).levels() + 1
-  }
-
-  claim if (old heap).is_sound_with((old self).top()) {
-    heap.has_moved_hold(old heap, (old self).top(), @top())
-  }
-
-  claim if fails full {
-    identical(self, old self) and heap.has_only_refused(old heap) and heap.is_too_full(full)
+  claim if succeeds {
+    heap.cache.has_written(old heap.cache, old @tenant, @tenant, old @size, item)
   }
 
   heap.start_call(@root)
@@ -205,32 +189,22 @@ pub fn CellArray.push(edit self, edit heap: CellHeap<Item>, item: Item) fails Fu
 
 // Removes the last item and returns it. It needs cells only if the array shares some.
 pub fn CellArray.pop(edit self, edit heap: CellHeap<Item>) -> Item? fails Full {
+  spec is_ready = (old heap).is_sound_with((old self).top())
+  spec levels = (old self).levels()
+  claim if is_ready { heap.has_moved_hold(old heap, (old self).top(), @top()) }
+  claim if is_ready { heap.steps().last <= 14 * levels + 14 }
+  claim if is_ready and fails full { full.needed <= levels + 1 }
+  claim if fails full {
+    identical(self, old self) and heap.has_refused(old heap, full)
+  }
+
   claim if succeeds {
     (result is none) == (old @size == 0) and @size == max(old @size - 1, 0)
   }
 
   claim @tenant == old @tenant
-
-  claim if succeeds and result is not none {
-    heap.cache.has_removed(old heap.cache, @tenant, @size)
-  }
-
-  claim if succeeds and result is none { identical(heap.cache, old heap.cache) }
-  claim if (old heap).is_sound_with((old self).top()) {
-    heap.steps().last <= 14 * (old self).levels() + 14
-  }
-
-  claim if (old heap).is_sound_with((old self).top()) and fails full {
-    full.needed <= (old self).levels() + 1
-  }
-
-  claim if (old heap).is_sound_with((old self).top()) {
-    heap.has_moved_hold(old heap, (old self).top(), @top())
-  }
-
-  claim if fails full {
-    identical(self, old self) and heap.has_only_refused(old heap) and heap.is_too_full(full)
-  }
+  claim if @size == old @size { identical(heap.cache, old heap.cache) }
+  claim if @size < old @size { heap.cache.has_removed(old heap.cache, @tenant, @size) }
 
   heap.start_call(@root)
   if @size == 0 { return none }
@@ -240,7 +214,6 @@ pub fn CellArray.pop(edit self, edit heap: CellHeap<Item>) -> Item? fails Full {
 
   last = heap.visit(route.end)
   item = heap.contents_of(route.end).item
-
   route.replace_end(edit heap, edit @root, last.children[0])
   @size -= 1
   heap.cache.remove(@tenant, @size)

@@ -19,8 +19,10 @@ pub fn CellList.new(edit heap: CellHeap<Item>) -> CellList<Item> {
 
 pub fn CellList.of(edit heap: CellHeap<Item>, items: [Item]) -> CellList<Item> fails Full {
   claim heap.steps().last <= 6 * items.size
-  claim if fails full { full.needed == items.size and heap.is_too_full(full) }
-  claim if fails { heap.has_only_refused(old heap) }
+  claim if fails full {
+    full.needed == items.size and heap.has_refused(old heap, full)
+  }
+
   claim if succeeds and (old heap).is_sound() {
     heap.has_moved_hold(old heap, no_cell, result.top())
   }
@@ -67,7 +69,7 @@ pub fn CellList.push_front(edit self, edit heap: CellHeap<Item>, item: Item) fai
   claim heap.steps().last <= 3
   claim fails == ((old heap).free_cells() == 0 and (old heap).queued_cells() == 0)
   claim if fails {
-    identical(self, old self) and heap.has_only_refused(old heap)
+    identical(self, old self) and heap.has_taken_nothing(old heap)
   }
 
   claim if (old heap).is_sound_with((old self).top()) {

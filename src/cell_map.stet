@@ -80,24 +80,17 @@ pub fn CellMap.get(self, edit heap: CellHeap<Item>, key: Int) -> Item? {
 
 // Adds an entry, or replaces the item of a key that's already there.
 pub fn CellMap.put(edit self, edit heap: CellHeap<Item>, key: Int, item: Item) fails Full {
+  spec is_ready = (old heap).is_sound_with((old self).top())
+  spec levels = (old self).levels(old heap)
+  claim if is_ready { heap.has_moved_hold(old heap, (old self).top(), @top()) }
+  claim if is_ready { heap.steps().last <= 14 * levels + 14 }
+  claim if is_ready and fails full { full.needed <= levels + 1 }
+  claim if fails full {
+    identical(self, old self) and heap.has_refused(old heap, full)
+  }
+
   claim if succeeds {
     heap.cache.has_written(old heap.cache, old @tenant, @tenant, key, item)
-  }
-
-  claim if (old heap).is_sound_with((old self).top()) {
-    heap.steps().last <= 14 * (old self).levels(old heap) + 14
-  }
-
-  claim if (old heap).is_sound_with((old self).top()) and fails full {
-    full.needed <= (old self).levels(old heap) + 1
-  }
-
-  claim if (old heap).is_sound_with((old self).top()) {
-    heap.has_moved_hold(old heap, (old self).top(), @top())
-  }
-
-  claim if fails full {
-    identical(self, old self) and heap.has_only_refused(old heap) and heap.is_too_full(full)
   }
 
   heap.start_call(@root)
@@ -118,26 +111,19 @@ pub fn CellMap.put(edit self, edit heap: CellHeap<Item>, key: Int, item: Item) f
 
 // Removes an entry and returns its item. It needs cells only if the map shares some.
 pub fn CellMap.remove(edit self, edit heap: CellHeap<Item>, key: Int) -> Item? fails Full {
+  spec is_ready = (old heap).is_sound_with((old self).top())
+  spec levels = (old self).levels(old heap)
+  claim if is_ready { heap.has_moved_hold(old heap, (old self).top(), @top()) }
+  claim if is_ready { heap.steps().last <= 14 * levels + 14 }
+  claim if is_ready and fails full { full.needed <= levels + 1 }
+  claim if fails full {
+    identical(self, old self) and heap.has_refused(old heap, full)
+  }
+
   claim if succeeds { @size == old @size - Int(result is not none) }
   claim @tenant == old @tenant
-  claim if succeeds and result is not none { heap.cache.has_removed(old heap.cache, @tenant, key) }
-
-  claim if succeeds and result is none { identical(heap.cache, old heap.cache) }
-  claim if (old heap).is_sound_with((old self).top()) {
-    heap.steps().last <= 14 * (old self).levels(old heap) + 14
-  }
-
-  claim if (old heap).is_sound_with((old self).top()) and fails full {
-    full.needed <= (old self).levels(old heap) + 1
-  }
-
-  claim if (old heap).is_sound_with((old self).top()) {
-    heap.has_moved_hold(old heap, (old self).top(), @top())
-  }
-
-  claim if fails full {
-    identical(self, old self) and heap.has_only_refused(old heap) and heap.is_too_full(full)
-  }
+  claim if @size == old @size { identical(heap.cache, old heap.cache) }
+  claim if @size < old @size { heap.cache.has_removed(old heap.cache, @tenant, key) }
 
   heap.start_call(@root)
   if @size == 0 { return none }
@@ -205,9 +191,7 @@ inline fn take_out<Item: Plain>(edit heap: CellHeap<Item>, edit root: Root, hash
 
   claim if is_ready and fails full { full.needed <= (old heap).ledger.height(old root.link) + 1 }
 
-  claim if fails full {
-    root == old root and heap.has_only_refused(old heap) and heap.is_too_full(full)
-  }
+  claim if fails full { root == old root and heap.has_refused(old heap, full) }
 
   heap.note_exact_levels()
   var route = Route.past(root, sides: 0, cells: 0)

@@ -20,7 +20,7 @@ pub fn CellTree.new(edit heap: CellHeap<Item>) -> CellTree<Item> {
 pub fn CellTree.leaf(edit heap: CellHeap<Item>, item: Item) -> CellTree<Item> fails Full {
   claim heap.steps().last <= 3
   claim fails == ((old heap).free_cells() == 0 and (old heap).queued_cells() == 0)
-  claim if fails { heap.has_only_refused(old heap) }
+  claim if fails { heap.has_taken_nothing(old heap) }
   claim if succeeds and (old heap).is_sound() {
     heap.has_moved_hold(old heap, no_cell, result.top())
   }
@@ -44,7 +44,7 @@ pub fn CellTree.node(
   spec tops = [old left.root.link, old right.root.link]
   spec is_ready = (old heap).is_sound() and (old heap).are_held(tops)
   claim if is_ready and fails { heap.has_joined(old heap, tops, no_cell) }
-  claim if fails and tops == [no_cell, no_cell] { heap.has_only_refused(old heap) }
+  claim if fails and tops == [no_cell, no_cell] { heap.has_taken_nothing(old heap) }
   claim if is_ready and succeeds { heap.has_joined(old heap, tops, result.top()) }
 
   CellTree { root: left_root } = take left

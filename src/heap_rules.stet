@@ -59,7 +59,7 @@ pub spec fn CellHeap.is_only_walked(self, before: CellHeap<Item>) -> Bool {
 }
 
 // Whether a call has taken no cell and changed none, though it may have freed garbage.
-pub spec fn CellHeap.has_only_refused(self, before: CellHeap<Item>) -> Bool {
+pub spec fn CellHeap.has_taken_nothing(self, before: CellHeap<Item>) -> Bool {
   identical(@cache, before.cache) and (not before.is_sound() or @is_only_tidied(before))
 }
 
@@ -69,6 +69,10 @@ pub spec fn CellHeap.is_too_full(self, full: Full) -> Bool {
     and full.available == @free.size
     and full.available < full.needed
     and (not @is_sound() or full.available == @capacity() - @reachable_cells())
+}
+
+pub spec fn CellHeap.has_refused(self, before: CellHeap<Item>, full: Full) -> Bool {
+  @has_taken_nothing(before) and @is_too_full(full)
 }
 
 // The steps of the call that's under way.

@@ -145,15 +145,13 @@ internal inline fn Route.prepare_change<Item: Plain>(
     if is_ready and fails { spared(old heap, heap, heap.others(root.link), no_cell) }
   }
 
-  claim if fails full {
-    root == old root and heap.has_only_refused(old heap) and heap.is_too_full(full)
-  }
+  claim if fails full { root == old root and heap.has_refused(old heap, full) }
 
   // With plenty of room, there's no need to go down the route twice.
   var has_room = heap.spare_cells() > max_levels
   spec var tries = 0
   loop {
-    invariant heap.has_only_refused(old heap)
+    invariant heap.has_taken_nothing(old heap)
 
     // A try that finds too little room leaves no garbage, so the second is the last.
     invariant tries == 0
@@ -512,7 +510,7 @@ fn Route.make_room<Item: Plain>(self, edit heap: CellHeap<Item>, adds_cell: Bool
     fails Full {
   spec is_ready = (old heap).is_sound() and (old heap).is_in_use(@end) and @cells_left >= 0
   spec length = @length(old heap)
-  claim heap.has_only_refused(old heap)
+  claim heap.has_taken_nothing(old heap)
   claim if (old heap).is_sound() { heap.ledger.levels == (old heap).ledger.levels }
   claim if fails full { heap.is_too_full(full) }
   claim if fails or not result { heap.queued_cells() == 0 }
