@@ -130,6 +130,7 @@ fn request_list_cell<Item: Plain>(edit heap: CellHeap<Item>, edit list: CellList
   // A request is refused only when every cell is reachable.
   claim if fails and (old heap).is_sound() { (old heap).reachable_cells() == (old heap).capacity() }
 
+  // It fails with none free and none queued, and then the rest are reachable.
   proof free_or_reachable(heap)
   list.push_front(edit heap, item)
 }
@@ -143,6 +144,5 @@ fn request_tree_cell<Item: Plain>(
   claim terminates
   claim if fails and (old heap).is_sound() { (old heap).reachable_cells() == (old heap).capacity() }
 
-  proof free_or_reachable(heap)
   CellTree<Item>.node(edit heap, take left, item, take right)
 }

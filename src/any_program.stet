@@ -50,7 +50,6 @@ pub fn Program.start(edit self, start: Start, items: [Item], item: Item) fails F
 pub fn Program.share(edit self, at: Size) {
   require at < @handles.size
 
-  proof is_held(self, at)
   handle = @handles[at].share(edit @heap)
   @handles.push(take handle)
 }
@@ -117,8 +116,6 @@ pub fn Program.tidy_all(edit self) {
 proof fn is_held<Item: Plain>(program: Program<Item>, at: Int) {
   require 0 <= at < program.handles.size
   claim program.heap.is_sound_with(program.handles[at].top())
-
-  count_range(program.handles, handle => handle.top() == program.handles[at].top())
 }
 
 spec fn Handle.top(self) -> Int {

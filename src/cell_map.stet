@@ -237,7 +237,6 @@ inline fn search<Item: Plain>(edit heap: CellHeap<Item>, root: Root, hash: u64) 
   spec limit = (old heap).spent() + (old heap).ledger.levels_of(root.link)
   claim if is_ready { heap.spent() <= limit }
 
-  proof parents_are_counted(heap.ledger.holds, root.link)
   var sides = hash, link = root.link
   while link != no_cell {
     invariant if is_ready {

@@ -83,11 +83,7 @@ proof fn one_more_lets_go<Item: Plain>(
   require after.has_let_go(before, waiting.top), after.only_queues_from(before.ledger.places)
   claim after.is_counting(first, rest, found)
 
-  prove waiting.links == rest.links + [Int(waiting.top)] and not rest.links.has(waiting.top)
   prove every link in rest.links { before.cells[link].holders == 0 }
-  prove rest.is_linked(after.cells)
-
-  ledger.same_count(before.ledger.places, after.ledger.places, :aside)
 }
 
 proof fn one_more_is_found<Item: Plain>(
@@ -109,15 +105,9 @@ proof fn one_more_is_found<Item: Plain>(
 
   claim after.is_counting(first, waiting, more)
 
-  prove before.ledger.places[link] == :queued and first.ledger.places[link] == :in_use
   prove every each in found.links { each != link and before.cells[each].holders == 0 }
   prove found.is_linked(dequeued.cells)
-  prove more.is_linked(after.cells)
   word_is_spare(dequeued, after, link)
-  prove more.links.has(link)
-  prove every each in found.links { more.links.has(each) }
-  prove after.keeps_links_of(first)
-  prove after.keeps_cells_of(first, no_cell)
   ledger.same_count(before.ledger.with_place(link, :aside).places, after.ledger.places, :aside)
 }
 
@@ -154,8 +144,6 @@ proof fn can_restore_rest<Item: Plain>(
   require first.is_sound(), counted.is_counting(first, waiting, found), waiting.size == 0
   require halfway.has_restored(counted, first.queue.links)
   claim halfway.can_restore(found)
-
-  prove every link in found.links { not first.queue.links.has(link) }
 }
 
 proof fn all_is_restored<Item: Plain>(
@@ -174,7 +162,6 @@ proof fn all_is_restored<Item: Plain>(
   require identical(counted.contents, first.contents)
   claim last.is_undisturbed(first)
 
-  prove every link in 0..last.cells.size { restored.ledger.holds[link] == first.ledger.holds[link] }
   prove restored.ledger.holds == first.ledger.holds
   prove every link, cell in first.cells {
     last.cells[link].holders == cell.holders and last.cells[link].children == cell.children

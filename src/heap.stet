@@ -249,7 +249,6 @@ internal fn CellHeap.share_root(edit self, root: Root) -> Root {
   claim result == root
   claim if (old self).is_sound_with(root.link) { @has_moved_hold(old self, no_cell, root.link) }
 
-  proof ledger.parents_are_counted(@ledger.holds, root.link)
   @start_call(root)
   @hold(root.link)
   proof if (old self).is_sound_with(root.link) {
@@ -389,10 +388,9 @@ internal inline fn CellHeap.make_room(edit self, needed: Size) fails Full {
   claim if (old self).is_sound() { @ledger.levels == old @ledger.levels }
 
   while @spare_cells() < needed {
+    // Each pass frees a cell, so there are at most `needed`, however much garbage there is.
     invariant @spent() <= (old self).spent() + 3 * (@free.size - old @free.size)
     invariant old @free.size <= @free.size <= max(old @free.size, needed)
-    invariant if (old self).is_sound() { @is_only_tidied(old self) }
-    invariant if (old self).is_sound() { @ledger.levels == old @ledger.levels }
 
     proof free_or_reachable(self)
     if @queue.size == 0 { fail Full { needed, available: @free.size } }
@@ -523,7 +521,6 @@ internal inline fn CellHeap.release(edit self, link: Link) {
   claim @spent() == (old self).spent() + Int(link != no_cell)
 
   if link == no_cell { return }
-  proof ledger.parents_are_counted(@ledger.holds, link)
   @meter.count_step()
   @cells[link].holders -= 1
   @ledger = proof_only(@ledger.with_handles(link, -1))

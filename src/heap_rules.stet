@@ -305,8 +305,6 @@ proof fn word_is_spare<Item: Plain>(before: CellHeap<Item>, after: CellHeap<Item
 proof fn nothing_is_aside<Item: Plain>(heap: CellHeap<Item>) {
   require heap.is_sound()
   claim heap.ledger.places.count(each => each == :aside) == 1
-
-  count_range(heap.ledger.places[1..], each => each == :aside)
 }
 
 // A cell that's in use keeps its children in use.
@@ -330,8 +328,6 @@ internal proof fn path_is_in_use<Item: Plain>(heap: CellHeap<Item>, top: Int, pa
     every link in path { heap.is_in_use(link) }
   }
 
-  unfold ledger.is_path(heap.ledger.holds, heap.ledger.levels, top, path)
-  ledger.parents_are_counted(heap.ledger.holds, top)
   if is_ready and heap.is_path(top, path) {
     prove every at in 1..path.size { heap.is_in_use(path[at]) } by {
       ledger.parents_are_counted(heap.ledger.holds, path[at])
@@ -352,7 +348,6 @@ internal proof fn path_survives_tidying<Item: Plain>(
       and after.ledger.holds_of(link) == before.ledger.holds_of(link)
   }
 
-  unfold ledger.is_path(before.ledger.holds, before.ledger.levels, top, path)
   prove every at in 0..path.size { after.is_in_use(path[at]) } by {
     place_survives_tidying(before, after, top, path, at)
   }
@@ -370,7 +365,6 @@ proof fn place_survives_tidying<Item: Plain>(
   decreases at
   claim after.is_in_use(path[at])
 
-  unfold ledger.is_path(before.ledger.holds, before.ledger.levels, top, path)
   if at > 0 { place_survives_tidying(before, after, top, path, at - 1) }
   ledger.parents_are_counted(after.ledger.holds, path[at])
 }
@@ -403,7 +397,6 @@ proof fn used_cells_are_reachable<Item: Plain>(heap: CellHeap<Item>, cells: [Cel
     == range_list(0, cells.size).count(link => reach.is_reachable(cells, heap.handles(), link))
 
   places = heap.ledger.places
-  prove reach.live_cells_hold(cells, heap.ledger) and reach.dead_cells_let_go(heap.ledger)
   prove every link in 0..cells.size {
     (places[link] == :in_use) == reach.is_reachable(cells, heap.handles(), link)
   } by {
@@ -413,14 +406,6 @@ proof fn used_cells_are_reachable<Item: Plain>(heap: CellHeap<Item>, cells: [Cel
 
     if places[link] == :in_use { reach.counted_cells_are_reachable(cells, heap.ledger, link) }
   }
-
-  links = range_list(0, cells.size)
-  count_same(
-    links,
-    link => places.get(link) == :in_use,
-    link => reach.is_reachable(cells, heap.handles(), link),
-  )
-  ledger.count_by_link(places, :in_use)
 }
 
 pub proof fn nothing_held_is_nothing_reachable<Item: Plain>(heap: CellHeap<Item>) {

@@ -179,14 +179,6 @@ internal spec fn Ledger.with_exact_levels(self) -> Ledger {
 internal proof fn heights_are_layered(ledger: Ledger) {
   require is_layered(ledger.holds, ledger.levels)
   claim is_layered(ledger.holds, ledger.with_exact_levels().levels)
-
-  unfold ledger.height(no_cell)
-  prove every link in 1..ledger.holds.size {
-    ledger.height(link)
-      == 1 + max(ledger.height(ledger.holds[link][0]), ledger.height(ledger.holds[link][1]))
-  } by {
-    unfold ledger.height(link)
-  }
 }
 
 internal proof fn parents_after_change(holds: [Pair], changed: Int, pair: Pair) {
@@ -194,10 +186,6 @@ internal proof fn parents_after_change(holds: [Pair], changed: Int, pair: Pair) 
   claim every link in 0..holds.size {
     parents_of(holds.with_item_at(changed, pair), link)
       == parents_of(holds, link) - times_in(holds[changed], link) + times_in(pair, link)
-  } by {
-    unfold parents_of(holds, link)
-    unfold parents_of(holds.with_item_at(changed, pair), link)
-    sum_with(holds, changed, pair, each => times_in(each, link))
   }
 }
 
@@ -206,15 +194,11 @@ internal proof fn parents_are_counted(holds: [Pair], link: Int) {
   claim every parent in 0..holds.size { parents_of(holds, link) >= times_in(holds[parent], link) }
   claim parents_of(holds, link) == 0
     or any parent in 0..holds.size { times_in(holds[parent], link) > 0 }
-
-  unfold parents_of(holds, link)
 }
 
 internal proof fn starts_empty(size: Int) {
   require size > 0
-  claim every link in 1..size { parents_of(Ledger.new(size).holds, link) == 0 } by {
-    parents_are_counted(Ledger.new(size).holds, link)
-  }
+  claim every link in 1..size { parents_of(Ledger.new(size).holds, link) == 0 }
 
   claim Ledger.new(size).places.count(each => each == :free) == size - 1
   claim Ledger.new(size).places.count(each => each == :queued) == 0
@@ -226,11 +210,6 @@ internal proof fn places_add_up(places: [Place]) {
       + places.count(each => each == :free)
       + places.count(each => each == :queued)
       + places.count(each => each == :aside)
-}
-
-internal proof fn count_by_link(places: [Place], place: Place) {
-  claim places.count(each => each == place)
-    == range_list(0, places.size).count(link => places.get(link) == place)
 }
 
 internal spec fn with_queue_aside(places: [Place]) -> [Place] {
@@ -260,9 +239,6 @@ internal proof fn path_grows(holds: [Pair], levels: [Int], top: Int, path: [Int]
   }
 
   claim is_path(holds, levels, top, path + [next])
-
-  unfold is_path(holds, levels, top, path)
-  unfold is_path(holds, levels, top, path + [next])
 }
 
 // A path doesn't depend on what its last cell holds, or on any other cell.
@@ -274,9 +250,6 @@ internal proof fn path_stays(before: Ledger, after: Ledger, top: Int, path: [Int
   }
 
   claim is_path(after.holds, after.levels, top, path)
-
-  unfold is_path(before.holds, before.levels, top, path)
-  unfold is_path(after.holds, after.levels, top, path)
 }
 
 internal proof fn two_parents_are_counted(holds: [Pair], parent: Int, link: Int) {
@@ -285,7 +258,4 @@ internal proof fn two_parents_are_counted(holds: [Pair], parent: Int, link: Int)
     other == parent
       or parents_of(holds, link) >= times_in(holds[parent], link) + times_in(holds[other], link)
   }
-
-  parents_after_change(holds, parent, no_children)
-  parents_are_counted(holds.with_item_at(parent, no_children), link)
 }

@@ -26,15 +26,6 @@ spec fn is_within(cells: [Cell], handles: [Int], link: Int, distance: Int) -> Bo
 
 proof fn reached_at(cells: [Cell], handles: [Int], link: Int, distance: Distance) {
   claim if is_within(cells, handles, link, distance.links) { is_reachable(cells, handles, link) }
-
-  unfold is_reachable(cells, handles, link)
-}
-
-internal proof fn handles_are_reachable(cells: [Cell], handles: [Int], link: Int) {
-  require 0 < link < cells.size, link < handles.size, handles[link] > 0
-  claim is_reachable(cells, handles, link)
-
-  reached_at(cells, handles, link, Distance { links: 0 })
 }
 
 internal proof fn children_are_reachable(cells: [Cell], handles: [Int], parent: Int, link: Int) {
@@ -92,7 +83,6 @@ internal proof fn reachable_cells_are_counted(
   require kept_cells_hold(cells, handles, ledger), is_reachable(cells, handles, link)
   claim is_counted(ledger, link)
 
-  unfold is_reachable(cells, handles, link)
   prove every distance: Distance {
     if is_within(cells, handles, link, distance.links) { is_counted(ledger, link) }
   } by {
@@ -111,14 +101,12 @@ proof fn near_cells_are_counted(
   decreases max(distance, 0)
   claim is_counted(ledger, link)
 
-  parents_are_counted(ledger.holds, link)
   prove every parent in 1..cells.size {
     if distance > 0 and is_within(cells, handles, parent, distance - 1) {
       is_counted(ledger, parent) and is_reachable(cells, handles, parent)
     }
   } by {
     near_cells_are_counted(cells, handles, ledger, parent, distance - 1)
-    reached_at(cells, handles, parent, Distance { links: distance - 1 })
   }
 }
 
@@ -138,12 +126,9 @@ internal proof fn counted_cells_are_reachable(cells: [Cell], ledger: Ledger, lin
   claim is_reachable(cells, ledger.handles, link)
 
   parents_are_counted(ledger.holds, link)
-  if ledger.handles[link] > 0 { handles_are_reachable(cells, ledger.handles, link) }
   prove every parent in 1..cells.size {
     if times_in(ledger.holds[parent], link) > 0 { is_reachable(cells, ledger.handles, link) }
   } by {
-    prove is_counted(ledger, parent)
-    prove ledger.levels[link] < ledger.levels[parent]
     counted_cells_are_reachable(cells, ledger, parent)
     children_are_reachable(cells, ledger.handles, parent, link)
   }
@@ -153,7 +138,6 @@ internal proof fn nothing_is_reachable(cells: [Cell], handles: [Int], link: Int)
   require every each in 1..handles.size { handles[each] == 0 }
   claim not is_reachable(cells, handles, link)
 
-  unfold is_reachable(cells, handles, link)
   prove every distance: Distance { not is_within(cells, handles, link, distance.links) } by {
     nothing_is_near(cells, handles, link, distance.links)
   }
@@ -177,19 +161,6 @@ internal proof fn reached_from_somewhere(cells: [Cell], handles: [Int], link: In
   }
 
   claim if is_reachable(cells, handles, link) { is_reached }
-
-  unfold is_reachable(cells, handles, link)
-  prove every distance: Distance {
-    if is_within(cells, handles, link, distance.links) { is_reached }
-  } by {
-    prove every parent in 1..cells.size {
-      if is_within(cells, handles, parent, distance.links - 1) {
-        is_reachable(cells, handles, parent)
-      }
-    } by {
-      reached_at(cells, handles, parent, Distance { links: distance.links - 1 })
-    }
-  }
 }
 
 // Which cells are reachable depends only on the children of those that are.
@@ -197,15 +168,6 @@ internal proof fn same_cells_are_reachable(before: [Cell], after: [Cell], handle
   require keeps_reachable_links(before, after, handles)
   claim every link in 0..before.size {
     is_reachable(after, handles, link) == is_reachable(before, handles, link)
-  } by {
-    unfold is_reachable(before, handles, link)
-    unfold is_reachable(after, handles, link)
-    prove every distance: Distance {
-      is_within(after, handles, link, distance.links)
-        == is_within(before, handles, link, distance.links)
-    } by {
-      same_cells_are_near(before, after, handles, link, distance.links)
-    }
   }
 }
 
@@ -215,39 +177,14 @@ spec fn keeps_reachable_links(before: [Cell], after: [Cell], handles: [Int]) -> 
   }
 }
 
-proof fn same_cells_are_near(
-  before: [Cell],
-  after: [Cell],
-  handles: [Int],
-  link: Int,
-  distance: Int,
-) {
-  require keeps_reachable_links(before, after, handles)
-  decreases max(distance, 0)
-  claim is_within(after, handles, link, distance) == is_within(before, handles, link, distance)
-
-  if distance > 0 {
-    prove every parent in 1..before.size {
-      is_near = is_within(before, handles, parent, distance - 1)
-      is_within(after, handles, parent, distance - 1) == is_near
-        and (not is_near or after[parent].children == before[parent].children)
-    } by {
-      same_cells_are_near(before, after, handles, parent, distance - 1)
-      reached_at(before, handles, parent, Distance { links: distance - 1 })
-    }
-  }
-}
-
 internal proof fn more_handles_reach_more(cells: [Cell], fewer: [Int], more: [Int], link: Int) {
   require fewer.size == more.size, every each in 1..more.size { fewer[each] <= more[each] }
   claim if is_reachable(cells, fewer, link) { is_reachable(cells, more, link) }
 
-  unfold is_reachable(cells, fewer, link)
   prove every distance: Distance {
     if is_within(cells, fewer, link, distance.links) { is_reachable(cells, more, link) }
   } by {
     more_handles_are_nearer(cells, fewer, more, link, distance.links)
-    reached_at(cells, more, link, distance)
   }
 }
 

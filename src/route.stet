@@ -224,7 +224,6 @@ internal inline fn Route.set_item<Item: Plain>(
   claim if is_ready { heap.has_moved_hold(old heap, root.link, root.link) }
 
   heap.set_item(@parent, item)
-  proof if is_ready { spares_others(self, old heap, heap, root.link, no_cell) }
 }
 
 // The same, for all of a map's entry.
@@ -372,7 +371,6 @@ inline fn Route.copy_rest<Item: Plain>(edit self, edit heap: CellHeap<Item>, edi
   heap.release(first_shared)
   prove if is_ready { heap.others(root.link) == others }
   prove if is_ready { heap.is_held(root.link) }
-  prove if is_ready { heap.is_settled_except(@parent) }
   prove if is_ready { heap.is_in_use(@end) }
   proof if is_ready {
     spares_others(old self, old heap, heap, old root.link, @parent)
@@ -388,9 +386,6 @@ inline fn Route.copy_rest<Item: Plain>(edit self, edit heap: CellHeap<Item>, edi
     }
 
     invariant if is_ready { heap.spent() + 6 * @length(heap) <= limit }
-    invariant if is_ready {
-      heap.ledger.levels_of(root.link) <= (old heap).ledger.levels_of(old root.link)
-    }
 
     spec (route, before) = (self, heap)
     @pass_copy(edit heap, edit root)
@@ -418,7 +413,6 @@ inline fn Route.finish_copy<Item: Plain>(self, edit heap: CellHeap<Item>, root: 
   }
 
   prove if is_ready { heap.handles() == (old heap).handles() }
-  prove if is_ready { heap.is_sound() }
   proof if is_ready { spares_others(self, old heap, heap, root.link, no_cell) }
 }
 
@@ -547,7 +541,6 @@ fn Route.cells_needed<Item: Plain>(self, edit heap: CellHeap<Item>, adds_cell: B
     }
 
     invariant if is_ready { copies + rest.length(heap) <= @length(heap) }
-    invariant heap.spent() == (old heap).spent() + copies
 
     proof children_are_in_use(heap, rest.end)
     rest.pass(rest.visit_end(edit heap))

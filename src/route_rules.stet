@@ -96,10 +96,6 @@ proof fn can_pass<Item: Plain>(route: Route, heap: CellHeap<Item>, top: Int) {
   if is_ready and heap.cell_at(route.end).holders == 1 {
     sole_holder_is_private(heap, top, route.parent, route.end)
   }
-
-  if is_ready {
-    path_grows(heap.ledger.holds, heap.ledger.levels, top, route.passed, route.end)
-  }
 }
 
 // A route goes on following its cells while any others change.

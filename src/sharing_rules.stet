@@ -60,7 +60,6 @@ internal proof fn spared_by_writes<Item: Plain>(
     if before.is_reached_by(handles, link) { after.cells[link].holders > 0 }
   }
 
-  prove reach.kept_cells_hold(before.cells, handles, after.ledger)
   prove every link in 0..before.cells.size {
     if before.is_reached_by(handles, link) { after.cells[link].holders > 0 }
   } by {
