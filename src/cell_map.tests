@@ -114,3 +114,24 @@ test "the deepest map that there can be is searched, copied and changed" (last_h
   after.release(edit heap)
   expect_nothing_lost(edit heap)
 }
+
+// A change that finds plenty of room doesn't count the cells that it needs, and no claim says that
+// it's right about that.
+test "a change to the deepest map is refused exactly when it has too few cells" {
+  spare = each(0..max_levels + 3)
+  keys = worst_keys(0)
+  var heap = CellHeap<Int>.new(64 + spare, 0)
+  before = map_of(edit heap, keys[..63] + [keys[64]])
+  var after = before.share(edit heap)
+
+  // The missing key goes beneath all 64 cells, which have to be copied.
+  if spare < 65 {
+    expect after.put(edit heap, keys[63], -1) fails Full { needed: 65, available: spare }
+  } else {
+    expect after.put(edit heap, keys[63], -1) succeeds
+  }
+
+  before.release(edit heap)
+  after.release(edit heap)
+  expect_nothing_lost(edit heap)
+}
