@@ -3,6 +3,9 @@
 // A cell that loses its last holder joins the queue, and goes on holding its children. They're
 // released only when it's taken off the queue, to be reused or tidied. Cells never form a cycle, so
 // all garbage hangs beneath the queue, and an empty queue means that there's none.
+//
+// heap_rules.stet defines the words that the claims use. To read the code without its proofs, run
+// `stet doc src/heap.stet --code`.
 
 part count_rules, heap_rules, sharing_rules
 
@@ -42,7 +45,12 @@ internal data Contents<Item: Plain> { item: Item, word: u32 = 0 }
 internal data Root { heap_id: u32, link: Link }
 
 // A stack that's linked through the cells' words, so it needs no memory of its own.
-type Stack { top: Link = no_cell, size: u32 = 0, links: ProofOnly<List<Int>> = proof_only([]) }
+type Stack {
+  top: Link = no_cell,
+  size: u32 = 0,
+  // Its cells, from the bottom up.
+  links: ProofOnly<List<Int>> = proof_only([]),
+}
 
 fn Stack.push(edit self, edit cells: [Cell], link: Link) {
   cells[link].word = @top
@@ -429,7 +437,6 @@ internal inline fn CellHeap.allocate_in_chain(edit self, item: Item, children: [
   }
 
   link = @allocate(item, children)
-
   @cells[link].word = @chained.add(link)
   proof if is_ready {
     spared(old self, self, added((old self).others(children[0]), children[1], -1), link)

@@ -33,6 +33,7 @@ internal type ItemCache<Item: Plain> {
   lanes: [Lane; lane_count],
   // A bit for each lane.
   vacant_lanes: u32 = ~u32(1),
+  // The items that each lane has cached, by key.
   copies: ProofOnly<List<SpecMap<Int, Item>>>,
 }
 

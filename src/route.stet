@@ -27,6 +27,7 @@ internal type Route {
   cells_left: Int,
   // It stops early, once it has passed the map's cell that has this hash.
   hash: u64? = none,
+  // The cells that it has passed, from the top down.
   passed: ProofOnly<List<Int>> = proof_only([]),
 }
 
@@ -457,6 +458,7 @@ inline fn Route.pass_copy<Item: Plain>(edit self, edit heap: CellHeap<Item>, edi
     heap.is_settled(@end) and heap.ledger.holds_of(@end) == cell.children
   }
 
+  // Allocating may take garbage apart, but never the route's cells, which all have holders.
   heap.hold(cell.children[1 - side])
   prove if is_ready { heap.can_allocate(cell.children) }
   duplicate = heap.allocate_entry(cell.word, heap.contents_of(@end), cell.children)
@@ -476,6 +478,9 @@ inline fn Route.pass_copy<Item: Plain>(edit self, edit heap: CellHeap<Item>, edi
   }
 
   prove if is_ready and @parent != no_cell { heap.can_set_child(@parent, @side, duplicate) }
+
+  // The previous copy gets the hold that it lacked, which leaves this one as the only unsettled
+  // cell.
   spec unattached = heap
   spec original = @end
   @attach(edit heap, edit root, duplicate)
@@ -492,6 +497,7 @@ inline fn Route.pass_copy<Item: Plain>(edit self, edit heap: CellHeap<Item>, edi
     path_grows(heap.ledger.holds, heap.ledger.levels, root.link, @passed, duplicate)
   }
 
+  // The original may be in the queue by now, but even there it holds the next cell.
   prove if is_ready { heap.ledger.holds_of(original) == cell.children }
   proof ledger.parents_are_counted(heap.ledger.holds, cell.children[side])
   prove if is_ready { heap.is_in_use(cell.children[side]) }
