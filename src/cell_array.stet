@@ -223,6 +223,7 @@ pub fn CellArray.pop(edit self, edit heap: CellHeap<Item>) -> Item? fails Full {
 // Passes each item to `visit`, from first to last, and stops if that fails.
 pub fn CellArray.each<Item: Plain, E>(self, edit heap: CellHeap<Item>, visit: fn(Item) fails E)
     fails E {
+  claim identical(heap.cache, old heap.cache)
   claim if (old heap).is_sound_with(@top()) { heap.is_only_walked(old heap) }
 
   heap.walk(@root, visit)

@@ -143,6 +143,7 @@ pub fn CellMap.remove(edit self, edit heap: CellHeap<Item>, key: Int) -> Item? f
 // Passes each key and item to `visit`, in no particular order, and stops if that fails.
 pub fn CellMap.each<Item: Plain, E>(self, edit heap: CellHeap<Item>, visit: fn(Int, Item) fails E)
     fails E {
+  claim identical(heap.cache, old heap.cache)
   claim if (old heap).is_sound_with(@top()) { heap.is_undisturbed(old heap) }
 
   // The heap's own walk would overwrite the hashes.

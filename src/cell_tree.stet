@@ -40,6 +40,8 @@ pub fn CellTree.node(
   claim heap.steps().last <= 3
   claim fails == ((old heap).free_cells() == 0 and (old heap).queued_cells() == 0)
 
+  claim identical(heap.cache, old heap.cache)
+
   // The two holds go to the new cell, or else are given up.
   spec tops = [old left.root.link, old right.root.link]
   spec is_ready = (old heap).is_sound() and (old heap).are_held(tops)

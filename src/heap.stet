@@ -158,6 +158,7 @@ pub fn CellHeap.count_garbage(edit self) -> Size {
   }
 
   claim if was_sound { @is_undisturbed(old self) }
+  claim identical(@cache, old @cache)
   claim @free_cells() == (old self).free_cells() and @queued_cells() == (old self).queued_cells()
   claim @steps().last <= 6 * result
 
@@ -213,7 +214,11 @@ pub fn CellHeap.count_garbage(edit self) -> Size {
 
 pub fn CellHeap.steps(self) -> Steps { @meter.steps() }
 
-pub fn CellHeap.reset_steps(edit self) { @meter = Meter.new() }
+pub fn CellHeap.reset_steps(edit self) {
+  claim identical(self, CellHeap { ..old self, meter: @meter })
+
+  @meter = Meter.new()
+}
 
 // Offers spare time, in which garbage is taken apart. Returns how many cells were freed.
 pub fn CellHeap.tidy(edit self, max_steps: Int) -> Size {
@@ -222,6 +227,7 @@ pub fn CellHeap.tidy(edit self, max_steps: Int) -> Size {
   // It stops only when there's no garbage, or too little time for another cell.
   claim @queued_cells() == 0 or @steps().last + 3 > max_steps
   claim result == @free_cells() - (old self).free_cells() and @steps().last <= 3 * result
+  claim identical(@cache, old @cache)
   claim if (old self).is_sound() { @is_only_tidied(old self) }
 
   @meter.start_call()
