@@ -42,6 +42,14 @@ pub type Start = list | array | map | tree | list_of | array_of | leaf
 // Each call is the nearest that the handle's kind has.
 pub type Call = read | walk | add | overwrite | remove
 
+// A walk whose function fails leaves `each` by another way, which has to be proved too.
+type Stopped {}
+
+fn count_down(edit items_left: Int) fails Stopped {
+  if items_left <= 0 { fail Stopped {} }
+  items_left -= 1
+}
+
 pub fn Program.start(edit self, start: Start, items: [Item], item: Item) fails Full {
   handle = Handle<Item>.new(edit @heap, start, items, item)
   @handles.push(take handle)
@@ -199,36 +207,37 @@ fn Handle.release(take self, edit heap: CellHeap<Item>) {
 }
 
 fn Handle.call(edit self, edit heap: CellHeap<Item>, call: Call, key: Int, item: Item, side: Side)
-    fails Full {
+    fails Full | Stopped {
   spec top = (old self).top()
   spec tenant = (old self).tenant()
   claim if (old heap).is_sound_with(top) and (old heap.cache).serves(tenant) {
     has_moved(old heap, heap, top, @top(), tenant, @tenant())
   }
 
+  var items_left = key
   match edit self {
     :list(list) => match call {
       :read => _ = list.first(edit heap)
-      :walk => list.each(edit heap, _ => {})
+      :walk => list.each(edit heap, _ => count_down(edit items_left))
       :add | :overwrite => list.push_front(edit heap, item)
       :remove => _ = list.pop_front(edit heap)
     }
     :array(array) => match call {
       :read => _ = array.get(edit heap, key)
-      :walk => array.each(edit heap, _ => {})
+      :walk => array.each(edit heap, _ => count_down(edit items_left))
       :add => array.push(edit heap, item)
       :overwrite => array.set(edit heap, key, item)
       :remove => _ = array.pop(edit heap)
     }
     :map(map) => match call {
       :read => _ = map.get(edit heap, key)
-      :walk => map.each(edit heap, (_, _) => {})
+      :walk => map.each(edit heap, (_, _) => count_down(edit items_left))
       :add | :overwrite => map.put(edit heap, key, item)
       :remove => _ = map.remove(edit heap, key)
     }
     :tree(tree) => match call {
       :read => _ = tree.item(edit heap)
-      :walk => tree.each(edit heap, _ => {})
+      :walk => tree.each(edit heap, _ => count_down(edit items_left))
       :add | :overwrite | :remove => tree.descend(edit heap, side)
     }
   }

@@ -16,6 +16,7 @@ type Action =
   | share(Slot, Slot)
   | write(Slot, Small, Int)
   | remove(Slot, Small)
+  | walk_to(Slot, Small)
   | tidy(Small)
 
 type World { heap: CellHeap<Int>, slots: List<Twin> }
@@ -42,6 +43,7 @@ fn World.act(edit self, action: Action) fails Full {
     :share(source, slot) => @store(slot, @slots[source].share(edit @heap))
     :write(slot, place, item) => @slots[slot].write(edit @heap, place, item)
     :remove(slot, place) => @slots[slot].remove(edit @heap, place)
+    :walk_to(slot, place) => @slots[slot].walk_to(edit @heap, place)
     :tidy(offered) => {
       _ = @heap.tidy(offered)
       expect @heap.steps().last <= offered
@@ -130,11 +132,12 @@ test "the rules hold after every action" (capacity: Small, actions: List<Action>
 fn random_action(edit rng: random.Rng) -> Action {
   slot = rng.below(slot_count)
   number = rng.below(place_count)
-  match rng.below(16) {
+  match rng.below(17) {
     0 | 1 => :build(slot, Kind.all[rng.below(Kind.all.size)], number)
     2 | 3 => :share(rng.below(slot_count), slot)
     4 => :tidy(number)
     5..=7 => :remove(slot, number)
+    8 => :walk_to(slot, number)
     else => :write(slot, number, rng.below(1000))
   }
 }

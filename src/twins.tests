@@ -5,6 +5,7 @@ import ./cell_list { CellList }
 import ./cell_map { CellMap }
 import ./cell_tree { CellTree }
 import ./heap { CellHeap, Full, Link }
+import ./helpers { Found }
 
 // A model's places, which are a map's keys, are below this.
 pub const place_count = 24
@@ -116,6 +117,37 @@ pub fn Twin.remove(edit self, edit heap: CellHeap<Int>, place: Int) fails Full {
       expect heap.steps().last <= 3
       plain = plain.subtree(is_left)
     }
+  }
+}
+
+// Stops a walk at the item in this place, if there is one.
+pub fn Twin.walk_to(self, edit heap: CellHeap<Int>, place: Int) {
+  var passed = 0, was_stopped = false
+  @each(edit heap, () => {
+    passed += 1
+    if passed > place { fail Found { item: place } }
+  }) catch _ {
+    was_stopped = true
+  }
+
+  expect passed == min(place + 1, @size()) and was_stopped == (place < @size())
+}
+
+fn Twin.size(self) -> Size {
+  match self {
+    :list(_, plain) => plain.size
+    :array(_, plain) => plain.size
+    :map(_, plain) => plain.size
+    :tree(_, plain) => plain.items().size
+  }
+}
+
+fn Twin.each(self, edit heap: CellHeap<Int>, visit: fn() fails Found) fails Found {
+  match self {
+    :list(list, _) => list.each(edit heap, _ => visit())
+    :array(array, _) => array.each(edit heap, _ => visit())
+    :map(map, _) => map.each(edit heap, (_, _) => visit())
+    :tree(tree, _) => tree.each(edit heap, _ => visit())
   }
 }
 
