@@ -1,29 +1,130 @@
+// Mistakes that the compiler can't refuse.
+
+import runtime
 import sim
 import tasks
-import trickle { CellArray, CellHeap, CellList, CellTree }
+import trickle { CellArray, CellHeap, CellList, CellMap, CellTree, Full }
 
-type Mistake = release_in_other_heap | join_across_heaps | set_past_end
+type Mistake = set_before_start | set_past_end | descend_empty_tree
 
 fn make(mistake: Mistake) {
-  var ours = CellHeap<Int>.new(4, 0), theirs = CellHeap<Int>.new(4, 0, id: 1)
+  var heap = CellHeap<Int>.new(4, 0)
+  var array = CellArray<Int>.of(edit heap, [1, 2]), tree = CellTree<Int>.new(edit heap)
   match mistake {
-    :release_in_other_heap => CellList<Int>.new(edit ours).release(edit theirs)
-    :join_across_heaps => {
-      left = CellTree<Int>.new(edit ours)
-      right = CellTree<Int>.new(edit theirs)
-      tree = CellTree<Int>.node(edit ours, take left, 0, take right)
-      tree.release(edit ours)
-    }
-    :set_past_end => {
-      var array = CellArray<Int>.of(edit ours, [1, 2])
-      array.set(edit ours, 2, 0) catch _ {}
-      array.release(edit ours)
-    }
+    :set_before_start => array.set(edit heap, -1, 0) catch _ {}
+    :set_past_end => array.set(edit heap, 2, 0) catch _ {}
+    :descend_empty_tree => tree.descend(edit heap, :left)
   }
+
+  array.release(edit heap)
+  tree.release(edit heap)
 }
 
 test "a mistake that could damage a heap is a panic" {
   sim.allow_panics(1)
   mistake = each(Mistake.all)
   expect tasks.isolated(() => make(mistake)) fails tasks.StopReport { reason: :panic, .. }
+}
+
+type Call =
+  | list_share
+  | list_release
+  | list_each
+  | list_first
+  | list_push_front
+  | list_pop_front
+  | array_share
+  | array_release
+  | array_each
+  | array_get
+  | array_set
+  | array_push
+  | array_pop
+  | map_share
+  | map_release
+  | map_each
+  | map_get
+  | map_put
+  | map_remove
+  | tree_share
+  | tree_release
+  | tree_each
+  | tree_item
+  | tree_descend
+  | tree_on_left
+  | tree_on_right
+
+type Structures {
+  list: CellList<Int>,
+  array: CellArray<Int>,
+  map: CellMap<Int>,
+  tree: CellTree<Int>,
+}
+
+fn no_room() -> never { panic("the heap should have had room") }
+
+// Each has one item.
+fn Structures.new(edit heap: CellHeap<Int>) -> Structures {
+  list = CellList<Int>.of(edit heap, [1]) catch _ { no_room() }
+  array = CellArray<Int>.of(edit heap, [1]) catch _ { no_room() }
+  tree = CellTree<Int>.leaf(edit heap, 1) catch _ { no_room() }
+  var map = CellMap<Int>.new(edit heap)
+  map.put(edit heap, 0, 1) catch _ { no_room() }
+  Structures { list, array, map, tree }
+}
+
+// Passes `heap` to one call, and `own` to any other that the structures need.
+fn Structures.call(edit self, edit own: CellHeap<Int>, edit heap: CellHeap<Int>, call: Call)
+    fails Full {
+  match call {
+    :list_share => @list.share(edit heap).release(edit own)
+    :list_release => @list.share(edit own).release(edit heap)
+    :list_each => @list.each(edit heap, _ => {})
+    :list_first => _ = @list.first(edit heap)
+    :list_push_front => @list.push_front(edit heap, 2)
+    :list_pop_front => _ = @list.pop_front(edit heap)
+    :array_share => @array.share(edit heap).release(edit own)
+    :array_release => @array.share(edit own).release(edit heap)
+    :array_each => @array.each(edit heap, _ => {})
+    :array_get => _ = @array.get(edit heap, 0)
+    :array_set => @array.set(edit heap, 0, 2)
+    :array_push => @array.push(edit heap, 2)
+    :array_pop => _ = @array.pop(edit heap)
+    :map_share => @map.share(edit heap).release(edit own)
+    :map_release => @map.share(edit own).release(edit heap)
+    :map_each => @map.each(edit heap, (_, _) => {})
+    :map_get => _ = @map.get(edit heap, 0)
+    :map_put => @map.put(edit heap, 1, 2)
+    :map_remove => _ = @map.remove(edit heap, 0)
+    :tree_share => @tree.share(edit heap).release(edit own)
+    :tree_release => @tree.share(edit own).release(edit heap)
+    :tree_each => @tree.each(edit heap, _ => {})
+    :tree_item => _ = @tree.item(edit heap)
+    :tree_descend => @tree.descend(edit heap, :left)
+    :tree_on_left | :tree_on_right => {
+      var left = @tree.share(edit own), right = CellTree<Int>.new(edit heap)
+      if call == :tree_on_right { swap(edit left, edit right) }
+      CellTree<Int>.node(edit heap, take left, 2, take right).release(edit heap)
+    }
+  }
+}
+
+// The two heaps have the same cells, so a call that ignores their ids goes through. It panics even
+// then, since what's damaged can't be released.
+fn call_with_wrong_heap(call: Call) {
+  var ours = CellHeap<Int>.new(8, 0), theirs = CellHeap<Int>.new(8, 0, id: 1)
+  var mine = Structures.new(edit ours), yours = Structures.new(edit theirs)
+  mine.call(edit ours, edit theirs, call) catch _ { no_room() }
+  panic("the call went through")
+}
+
+test "each call panics if it's given another heap" {
+  sim.allow_panics(1)
+  call = each(Call.all)
+  expect tasks.isolated(() => call_with_wrong_heap(call)) fails tasks.StopReport {
+    reason: :panic,
+    ..,
+  }
+
+  expect runtime.last_stop()?.message == "a structure was used with a heap that isn't its own"
 }
