@@ -112,7 +112,8 @@ pub fn CellTree.descend(edit self, edit heap: CellHeap<Item>, side: Side) {
   heap.move_root(edit @root, child)
 }
 
-// Passes each item to `visit`, from left to right, and stops if that fails.
+// Passes each item to `visit`, from left to right, and stops if that fails. A subtree that's in
+// several places is walked in each, so n cells can take as long as 2^n items.
 pub fn CellTree.each<Item: Plain, E>(self, edit heap: CellHeap<Item>, visit: fn(Item) fails E)
     fails E {
   claim if (old heap).is_sound_with(@top()) { heap.is_only_walked(old heap) }

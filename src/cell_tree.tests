@@ -53,7 +53,7 @@ test "descending keeps only the subtree" {
   expect_nothing_lost(edit heap)
 }
 
-test "one subtree can be on both sides" {
+test "one subtree can be on both sides, and a walk pays for it twice" {
   var heap = CellHeap<Int>.new(3, 0)
   var tree = CellTree<Int>.leaf(edit heap, 1)
   for item in [2, 3] {
@@ -61,7 +61,7 @@ test "one subtree can be on both sides" {
     tree = CellTree<Int>.node(edit heap, take tree, item, take twin)
   }
 
-  expect items(tree, edit heap) == [1, 2, 1, 3, 1, 2, 1]
+  expect items(tree, edit heap) == [1, 2, 1, 3, 1, 2, 1] and heap.steps().last == 2 * 7
   tree.release(edit heap)
   expect_nothing_lost(edit heap)
 }
