@@ -95,3 +95,15 @@ test "an array that doesn't fit takes nothing, and asks for no items" {
   array.release(edit heap)
   panic("the array shouldn't fit")
 }
+
+test "an array asks for each item once, in order" {
+  size = each(0..20)
+  var heap = CellHeap<Int>.new(size, 0), asked = List<Int>()
+  array = CellArray<Int>.filled_by(edit heap, size, index => {
+    asked.push(index)
+    0
+  })
+
+  array.release(edit heap)
+  expect asked == List.filled_by(size, index => index)
+}
