@@ -107,3 +107,27 @@ test "an array asks for each item once, in order" {
   array.release(edit heap)
   expect asked == List.filled_by(size, index => index)
 }
+
+// The sides that lead to an index, found a level at a time as the array's shape is described.
+fn plain_way_to(index: Int, size: Size) -> List<Int> {
+  var sides = List<Int>(), start = 0, end = size
+  loop {
+    var left_and_top = 1
+    while 2 * left_and_top <= end - start { left_and_top *= 2 }
+    top = start + left_and_top - 1
+    if index == top { return sides }
+    sides.push(Int(index > top))
+    if index > top { start = top + 1 } else { end = top }
+  }
+}
+
+// No test can build the largest arrays, so this is all that checks their ways.
+test "the way to an index is the plain one, in an array of any size" (one: u32, other: u32) {
+  // An index that has the size's highest bits is far down the right edge.
+  size = max(Int(one), 1)
+  low_bits = (1 << each(0..=32)) - 1
+  index = min(size ^ (Int(other) & low_bits), size - 1)
+  (sides, cells) = way_to(index, size)
+  found = List.filled_by(cells - 1, level => Int((sides >> (63 - level)) & 1))
+  expect found == plain_way_to(index, size)
+}
