@@ -1,6 +1,7 @@
 # Notes
 
 ## Open questions
+- **Should a heap notice another heap's structure without being given an id?** SPEC.md speaks of one heap. Here ids are the caller's to choose, and are 0 by default. With two such heaps, a structure that's passed the wrong one reads and frees the other's cells with no panic, which breaks rules 4 and 5. A random id would catch that, but every user would have to grant the package `Random`, and it now needs nothing from the system. Making `id:` required would break existing callers, and still allow equal ones.
 - **What is a step?** SPEC.md doesn't say. Here it's one visit to one cell, or one answer from the cache. Prefetching and keeping the cache up to date aren't counted, and add at most a fixed amount of work to each step and each call.
 - **Does the garbage that's "still waiting" include what hangs beneath the queue?** Versions share cells, so that number can't be known without a walk. The heap gives both: the length of the queue at once, and the exact total by a walk that a program has to ask for.
 
