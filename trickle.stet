@@ -3,6 +3,7 @@
 
 pub module
 
+import ./src/answer
 import ./src/cell_array
 import ./src/cell_list
 import ./src/cell_map
@@ -20,3 +21,6 @@ pub type CellList<Item: Plain> = cell_list.CellList<Item>
 pub type CellMap<Item: Plain> = cell_map.CellMap<Item>
 pub type CellTree<Item: Plain> = cell_tree.CellTree<Item>
 pub type Side = heap.Side
+
+pub type ListCursor<Item: Plain> = cell_list.ListCursor<Item>
+pub type Answer<Item: Plain> = answer.Answer<Item>

@@ -1,5 +1,8 @@
 // Immutable linked lists. A cell's right child is the rest of its list.
 
+part list_cursor
+
+import ./answer { Answer }
 import ./heap { CellHeap, Full, Root, children_are_in_use, no_cell }
 
 // A handle on a list, which has to be released. A change moves this handle to a new version, and
