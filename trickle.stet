@@ -22,5 +22,6 @@ pub type CellMap<Item: Plain> = cell_map.CellMap<Item>
 pub type CellTree<Item: Plain> = cell_tree.CellTree<Item>
 pub type Side = heap.Side
 
+pub type ArrayCursor<Item: Plain> = cell_array.ArrayCursor<Item>
 pub type ListCursor<Item: Plain> = cell_list.ListCursor<Item>
 pub type Answer<Item: Plain> = answer.Answer<Item>

@@ -13,6 +13,10 @@
 //                                   / \   / \
 //                                  0   2 4   6
 
+part array_cursor
+
+import ./answer { Answer }
+import ./bookmark { Bookmark }
 import ./heap { CellHeap, Contents, Full, Link, Root, fewer_are_spared, no_cell }
 import ./item_cache { Tenant, no_tenant }
 import ./route { Route }

@@ -1,0 +1,48 @@
+// A cursor on an array.
+
+part of cell_array
+
+// A place in an array, which has to be released. It gives the array as it was at opening.
+pub unique type ArrayCursor<Item: Plain> { internal bookmark: Bookmark } must finish
+
+// The cell that this cursor holds.
+pub spec fn ArrayCursor.top(self) -> Int { @bookmark.root.link }
+
+// Opens a cursor at the first item, in one step.
+pub fn CellArray.cursor(self, edit heap: CellHeap<Item>) -> ArrayCursor<Item> {
+  claim heap.steps().last <= 1
+  claim result.top() == @top()
+  claim if (old heap).is_sound_with(@top()) { heap.has_moved_hold(old heap, no_cell, @top()) }
+
+  ArrayCursor { bookmark: Bookmark.open(edit heap, @root) }
+}
+
+// Returns a second cursor at the same place, in one step.
+pub fn ArrayCursor.share(self, edit heap: CellHeap<Item>) -> ArrayCursor<Item> {
+  claim heap.steps().last <= 1
+  claim result.top() == @top()
+  claim if (old heap).is_sound_with(@top()) { heap.has_moved_hold(old heap, no_cell, @top()) }
+
+  ArrayCursor { bookmark: @bookmark.share(edit heap) }
+}
+
+// Gives the cursor up, in one step.
+pub fn ArrayCursor.release(take self, edit heap: CellHeap<Item>) {
+  claim heap.steps().last <= 1
+  claim if (old heap).is_sound_with(@top()) { heap.has_moved_hold(old heap, @top(), no_cell) }
+
+  ArrayCursor { bookmark } = take self
+  heap.release_root(bookmark.root)
+}
+
+// Gives the next item. The cursor holds the whole array until it answers `finished`.
+pub fn ArrayCursor.next(edit self, edit heap: CellHeap<Item>) -> Answer<Item> {
+  claim heap.steps().last <= 66
+  claim @top() == if result is :finished { no_cell } else { (old self).top() }
+  claim if (old heap).is_sound_with((old self).top()) {
+    heap.has_moved_hold(old heap, (old self).top(), @top())
+  }
+
+  link = @bookmark.advance(edit heap) else return :finished
+  :item(heap.contents_of(link).item)
+}
