@@ -24,4 +24,6 @@ pub type Side = heap.Side
 
 pub type ArrayCursor<Item: Plain> = cell_array.ArrayCursor<Item>
 pub type ListCursor<Item: Plain> = cell_list.ListCursor<Item>
+pub type MapCursor<Item: Plain> = cell_map.MapCursor<Item>
 pub type Answer<Item: Plain> = answer.Answer<Item>
+pub type MapAnswer<Item: Plain> = answer.MapAnswer<Item>

@@ -1,3 +1,5 @@
 // What a cursor says when it's asked for an item. These aren't optionals, since an item may be one.
 
 pub type Answer<Item: Plain> = item(Item) | finished
+
+pub type MapAnswer<Item: Plain> = entry(Int, Item) | finished

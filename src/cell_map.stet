@@ -4,6 +4,10 @@
 // side to take at each level. That needs no rebalancing, and since no two keys have the same hash,
 // no choice of keys can make a search visit more than 65 cells.
 
+part map_cursor
+
+import ./answer { MapAnswer }
+import ./bookmark { Bookmark }
 import ./heap { CellHeap, Contents, Full, Link, Root, children_are_in_use, no_cell }
 import ./item_cache { Tenant, no_tenant }
 import ./ledger { parents_are_counted }

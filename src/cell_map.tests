@@ -135,3 +135,18 @@ test "a change to the deepest map is refused exactly when it has too few cells" 
   after.release(edit heap)
   expect_nothing_lost(edit heap)
 }
+
+test "a cursor goes down the deepest map in a full heap, in one ask" (last_hash: u64) {
+  var heap = CellHeap<Int>.new(65, 0), walked = List<(Int, Int)>()
+  map = map_of(edit heap, worst_keys(each(0, last_hash, ~u64(0))))
+  map.each(edit heap, (key, item) => walked.push((key, item)))
+  var cursor = map.cursor(edit heap)
+  map.release(edit heap)
+  for (key, item) in walked {
+    expect cursor.next(edit heap) == :entry(key, item) and heap.steps().last <= 66
+  }
+
+  expect cursor.next(edit heap) == :finished
+  expect_nothing_lost(edit heap)
+  cursor.release(edit heap)
+}
