@@ -25,5 +25,7 @@ pub type Side = heap.Side
 pub type ArrayCursor<Item: Plain> = cell_array.ArrayCursor<Item>
 pub type ListCursor<Item: Plain> = cell_list.ListCursor<Item>
 pub type MapCursor<Item: Plain> = cell_map.MapCursor<Item>
+pub type TreeCursor<Item: Plain> = cell_tree.TreeCursor<Item>
 pub type Answer<Item: Plain> = answer.Answer<Item>
 pub type MapAnswer<Item: Plain> = answer.MapAnswer<Item>
+pub type TreeAnswer<Item: Plain> = answer.TreeAnswer<Item>

@@ -1,6 +1,9 @@
 // Immutable binary trees of any shape.
 
-import ./heap { CellHeap, Full, Root, Side, children_are_in_use, no_cell, spared }
+part tree_cursor
+
+import ./answer { TreeAnswer }
+import ./heap { CellHeap, Full, Link, Root, Side, children_are_in_use, no_cell, spared }
 import ./ledger { added }
 
 // A handle on a tree, which has to be released or made part of a larger tree.

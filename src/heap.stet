@@ -38,7 +38,8 @@ internal data Cell {
   children: [Link; 2] = [no_cell, no_cell],
 }
 
-// The rest of a cell. In a map, `word` is the low half of the key's hash.
+// The rest of a cell. In a map, `word` is the low half of the key's hash, and in a cell that a
+// tree's cursor has borrowed, it's the cell to come back to.
 internal data Contents<Item: Plain> { item: Item, word: u32 = 0 }
 
 // What a structure's handle holds: its top cell, and which heap that's in.
@@ -413,7 +414,12 @@ internal inline fn CellHeap.make_room(edit self, needed: Size) fails Full {
 }
 
 // Returns a cell with one holder, which takes over the caller's holds on `children`.
-internal inline fn CellHeap.allocate(edit self, item: Item, children: [Link; 2]) -> Link {
+internal inline fn CellHeap.allocate(
+  edit self,
+  item: Item,
+  children: [Link; 2],
+  word: u32 = 0,
+) -> Link {
   spec is_ready = (old self).is_sound() and (old self).are_held(children)
   claim if is_ready {
     @has_joined(old self, children, result) and result != no_cell
@@ -425,7 +431,7 @@ internal inline fn CellHeap.allocate(edit self, item: Item, children: [Link; 2])
 
   proof ledger.parents_are_counted(@ledger.holds, children[0])
   proof ledger.parents_are_counted(@ledger.holds, children[1])
-  link = @allocate_entry(0, Contents { item }, children)
+  link = @allocate_entry(0, Contents { item, word }, children)
   @note_holds(link, proof_only(children))
   proof if is_ready {
     spared(old self, self, added((old self).others(children[0]), children[1], -1), link)
