@@ -1,4 +1,4 @@
-import ./heap { CellHeap }
+import ./heap { CellHeap, Link, no_cell }
 
 // A test that holds a structure can't just fail, so it calls this where it expects room.
 pub fn no_room() -> never { panic("the heap should have had room") }
@@ -6,6 +6,18 @@ pub fn no_room() -> never { panic("the heap should have had room") }
 pub fn expect_nothing_lost(edit heap: CellHeap<Int>) {
   _ = heap.tidy(Int.max_value())
   expect heap.free_cells() == heap.capacity()
+}
+
+// Follows links from these cells, without looking at any count.
+pub fn cells_under(edit heap: CellHeap<Int>, tops: [Link]) -> Set<Link> {
+  var seen = Set<Link>(), waiting = copy tops
+  while waiting.pop() is some(link) {
+    if link == no_cell or seen.has(link) { continue }
+    seen.add(link)
+    waiting.extend(heap.visit(link).children)
+  }
+
+  seen
 }
 
 pub data Found { item: Int }

@@ -1,9 +1,10 @@
-// Keeps structures of every kind in one small heap, and checks the rules after each action. What's
-// reachable is found by following links from the handles, without looking at any count.
+// Keeps structures and cursors of every kind in one small heap, and checks the rules after each
+// action. What's reachable is found by following links from them, without looking at any count.
 
 import random
-import ./heap { Cell, CellHeap, Contents, Full, Link, no_cell }
-import ./helpers { expect_nothing_lost, no_room }
+import ./heap { Cell, CellHeap, Contents, Full, Link }
+import ./helpers { cells_under, expect_nothing_lost, no_room }
+import ./twin_cursors { TwinCursor }
 import ./twins { Kind, Twin, place_count }
 
 const slot_count = 4
@@ -18,8 +19,11 @@ type Action =
   | remove(Slot, Small)
   | walk_to(Slot, Small)
   | tidy(Small)
+  | open_cursor(Slot, Slot)
+  | share_cursor(Slot, Slot)
+  | ask(Slot)
 
-type World { heap: CellHeap<Int>, slots: List<Twin> }
+type World { heap: CellHeap<Int>, slots: List<Twin>, cursors: List<TwinCursor> }
 
 fn World.new(capacity: Int) -> World {
   var heap = CellHeap<Int>.new(capacity, 0), slots = List<Twin>()
@@ -27,12 +31,15 @@ fn World.new(capacity: Int) -> World {
     slots.push(Twin.new(edit heap, kind, []) catch _ { no_room() })
   }
 
-  World { heap, slots }
+  var cursors = List<TwinCursor>()
+  for twin in slots { cursors.push(TwinCursor.open(edit heap, twin)) }
+  World { heap, slots, cursors }
 }
 
 fn World.finish(take self) {
   var heap = take @heap
   for twin in take @slots { twin.release(edit heap) }
+  for cursor in take @cursors { cursor.release(edit heap) }
   expect_nothing_lost(edit heap)
 }
 
@@ -48,6 +55,9 @@ fn World.act(edit self, action: Action) fails Full {
       _ = @heap.tidy(offered)
       expect @heap.steps().last <= offered
     }
+    :open_cursor(source, slot) => @store_cursor(slot, TwinCursor.open(edit @heap, @slots[source]))
+    :share_cursor(source, slot) => @store_cursor(slot, @cursors[source].share(edit @heap))
+    :ask(slot) => @cursors[slot].ask(edit @heap)
   }
 }
 
@@ -55,16 +65,14 @@ fn World.store(edit self, slot: Slot, take twin: Twin) {
   replace(edit @slots[slot], take twin).release(edit @heap)
 }
 
-fn World.count_reachable(edit self) -> Int {
-  var seen = Set<Link>(), waiting = List<Link>()
-  for slot in 0..slot_count { waiting.push(@slots[slot].top()) }
-  while waiting.pop() is some(link) {
-    if link == no_cell or seen.has(link) { continue }
-    seen.add(link)
-    waiting.extend(@heap.visit(link).children)
-  }
+fn World.store_cursor(edit self, slot: Slot, take cursor: TwinCursor) {
+  replace(edit @cursors[slot], take cursor).release(edit @heap)
+}
 
-  seen.size
+fn World.count_reachable(edit self) -> Int {
+  var tops = List<Link>()
+  for slot in 0..slot_count { tops.extend([@slots[slot].top(), @cursors[slot].top()]) }
+  cells_under(edit @heap, tops).size
 }
 
 fn World.snapshot(edit self) -> List<(Cell, Contents<Int>)> {
@@ -118,7 +126,10 @@ fn check_rules(capacity: Int, actions: [Action]) -> Int {
     garbage = capacity - world.heap.free_cells() - world.count_reachable()
     expect world.heap.count_garbage() == garbage
     expect min(garbage, 1) <= world.heap.queued_cells() <= garbage
-    for slot in 0..slot_count { world.slots[slot].expect_alike(edit world.heap) }
+    for slot in 0..slot_count {
+      world.slots[slot].expect_alike(edit world.heap)
+      world.cursors[slot].expect_right_cells(edit world.heap)
+    }
   }
 
   world.finish()
@@ -151,5 +162,27 @@ test "the rules hold through long runs in a crowded heap" {
   }
 
   // Of 20,000 actions, plenty have to be refused and plenty accepted, or this shows little.
+  expect 1000 < refused < 10_000
+}
+
+// Most are asks, so that cursors often reach their ends before they're replaced.
+fn random_action_with_cursors(edit rng: random.Rng) -> Action {
+  slot = rng.below(slot_count)
+  match rng.below(40) {
+    0 | 1 => :open_cursor(rng.below(slot_count), slot)
+    2 => :share_cursor(rng.below(slot_count), slot)
+    3..=18 => random_action(edit rng)
+    else => :ask(slot)
+  }
+}
+
+test "the rules hold through long runs with cursors" {
+  set_time_limit(120s)
+  var refused = 0
+  for capacity in 10..60 {
+    var rng = random.new(u64(capacity))
+    refused += check_rules(capacity, List.filled_by(600, _ => random_action_with_cursors(edit rng)))
+  }
+
   expect 1000 < refused < 10_000
 }
