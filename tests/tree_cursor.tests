@@ -135,3 +135,60 @@ test "an item that's none is neither `not_yet` nor the end of a tree" {
   cursor.release(edit heap)
   tree.release(edit heap)
 }
+
+// Each pair adds a cell, and chooses its two sides from the trees that were made before it.
+type Shape = List<(u8, u8)> where it.size <= 12
+
+// Returns the last tree that was made, and how many levels it has.
+fn tree_of(edit heap: CellHeap<Int>, shape: Shape) -> (CellTree<Int>, Int) {
+  var trees = List<CellTree<Int>>(), levels: List<Int> = [0]
+  trees.push(CellTree<Int>.new(edit heap))
+  for item, (left_choice, right_choice) in shape {
+    (left_at, right_at) = (item - left_choice % trees.size, item - right_choice % trees.size)
+    left = trees[left_at].share(edit heap)
+    right = trees[right_at].share(edit heap)
+    trees.push(CellTree<Int>.node(edit heap, take left, item, take right) catch _ { no_room() })
+    levels.push(1 + max(levels[left_at], levels[right_at]))
+  }
+
+  last = trees[shape.size].share(edit heap)
+  for tree in take trees { tree.release(edit heap) }
+  (take last, levels[shape.size])
+}
+
+test "a cursor goes through any tree, in a heap that gives it a cell only when it's refused" (
+  shape: Shape,
+) {
+  var heap = CellHeap<Int>.new(2 * shape.size, 0), walked = List<Int>()
+  (tree, levels) = tree_of(edit heap, shape)
+  tree.each(edit heap, item => walked.push(item))
+  var cursor = tree.cursor(edit heap), filler = CellList<Int>.new(edit heap)
+  tree.release(edit heap)
+  loop {
+    filler.push_front(edit heap, 0) catch _ { break }
+  }
+
+  var given = List<Int>(), not_yets = 0, lent = 0, steps = 0
+  loop {
+    answer = cursor.next(edit heap) catch full {
+      expect full == Full { needed: 1, available: 0 } and heap.steps().last == 1
+      expect filler.pop_front(edit heap) == 0
+      lent += 1
+      continue
+    }
+
+    expect heap.steps().last <= 4
+    steps += heap.steps().last
+    match answer {
+      :item(item) => given.push(item)
+      :not_yet => not_yets += 1
+      :finished => break
+    }
+  }
+
+  expect given == walked and not_yets <= walked.size and steps <= 8 * walked.size + 1
+  expect lent < max(levels, 1)
+  filler.release(edit heap)
+  expect_nothing_lost(edit heap)
+  cursor.release(edit heap)
+}
