@@ -1,7 +1,8 @@
 #!/usr/bin/env python3
 """The compiler refuses a program that could lose a cell, or give up one that it doesn't hold.
 
-The proofs suppose that each handle is released exactly once. Only its type makes users do that.
+The proofs suppose that each handle and cursor is released exactly once. Only its type makes users
+do that.
 """
 
 import os
@@ -15,10 +16,14 @@ PROGRAM = """import trickle {{ CellHeap, {kind} }}
 
 fn main() {{
   var heap = CellHeap<Int>.new(4, 0)
-  var ours = {kind}<Int>.new(edit heap)
   {lines}
 }}
 """
+
+# The lines that make `ours`.
+STRUCTURE = ["var ours = {kind}<Int>.new(edit heap)"]
+CURSOR = ["structure = {kind}<Int>.new(edit heap)", "var ours = structure.cursor(edit heap)",
+          "structure.release(edit heap)"]
 
 RELEASE = "ours.release(edit heap)"
 
@@ -28,12 +33,14 @@ RELEASE_TWICE = [RELEASE, RELEASE], "use-after-move"
 COPY_HANDLE = ["other = copy ours", "other.release(edit heap)", RELEASE], "unmet-trait"
 COPY_HEAP = ["var other = copy heap", "ours.release(edit other)"], "unmet-trait"
 SET_SIZE = ["ours.size = 1", RELEASE], "private-field"
+NEVER_RELEASE = [], "not-finished"
+ASK_AFTER_RELEASE = [RELEASE, "_ = ours.next(edit heap)"], "use-after-move"
 
 
-def errors_of(folder, kind, lines):
+def errors_of(folder, kind, start, lines):
     path = f"{folder}/misuse.stet"
     with open(path, "w") as file:
-        file.write(PROGRAM.format(kind=kind, lines="\n  ".join(lines)))
+        file.write(PROGRAM.format(kind=kind, lines="\n  ".join(start + lines).format(kind=kind)))
     check = subprocess.run(["stet", "check", path], capture_output=True, text=True)
     errors = set(re.findall(r": error: ([\w-]+):", check.stdout + check.stderr))
     assert (check.returncode == 0) == (not errors), check
@@ -44,8 +51,11 @@ def errors_of(folder, kind, lines):
 os.makedirs("tmp", exist_ok=True)
 with tempfile.TemporaryDirectory(dir="tmp") as folder:
     for kind in KINDS:
-        assert errors_of(folder, kind, [RELEASE]) == set(), kind
-        mistakes = [FORGET, RELEASE_TWICE, COPY_HANDLE, COPY_HEAP]
-        for lines, error in mistakes + ([] if kind == "CellTree" else [SET_SIZE]):
-            errors = errors_of(folder, kind, lines)
-            assert errors == {error}, (kind, lines, errors)
+        of_structure = [FORGET, RELEASE_TWICE, COPY_HANDLE, COPY_HEAP]
+        of_structure += [] if kind == "CellTree" else [SET_SIZE]
+        of_cursor = [FORGET, NEVER_RELEASE, RELEASE_TWICE, COPY_HANDLE, ASK_AFTER_RELEASE]
+        for start, mistakes in [(STRUCTURE, of_structure), (CURSOR, of_cursor)]:
+            assert errors_of(folder, kind, start, [RELEASE]) == set(), (kind, start)
+            for lines, error in mistakes:
+                errors = errors_of(folder, kind, start, lines)
+                assert errors == {error}, (kind, start, lines, errors)

@@ -3,7 +3,10 @@
 import runtime
 import sim
 import tasks
-import trickle { CellArray, CellHeap, CellList, CellMap, CellTree, Full }
+import trickle {
+  ArrayCursor, CellArray, CellHeap, CellList, CellMap, CellTree, Full, ListCursor, MapCursor,
+  TreeCursor,
+}
 
 type Mistake = set_before_start | set_past_end | descend_empty_tree
 
@@ -29,12 +32,14 @@ test "a mistake that could damage a heap is a panic" {
 type Call =
   | list_share
   | list_release
+  | list_cursor
   | list_each
   | list_first
   | list_push_front
   | list_pop_front
   | array_share
   | array_release
+  | array_cursor
   | array_each
   | array_get
   | array_set
@@ -42,12 +47,14 @@ type Call =
   | array_pop
   | map_share
   | map_release
+  | map_cursor
   | map_each
   | map_get
   | map_put
   | map_remove
   | tree_share
   | tree_release
+  | tree_cursor
   | tree_each
   | tree_item
   | tree_descend
@@ -79,12 +86,14 @@ fn Structures.call(edit self, edit own: CellHeap<Int>, edit heap: CellHeap<Int>,
   match call {
     :list_share => @list.share(edit heap).release(edit own)
     :list_release => @list.share(edit own).release(edit heap)
+    :list_cursor => @list.cursor(edit heap).release(edit own)
     :list_each => @list.each(edit heap, _ => {})
     :list_first => _ = @list.first(edit heap)
     :list_push_front => @list.push_front(edit heap, 2)
     :list_pop_front => _ = @list.pop_front(edit heap)
     :array_share => @array.share(edit heap).release(edit own)
     :array_release => @array.share(edit own).release(edit heap)
+    :array_cursor => @array.cursor(edit heap).release(edit own)
     :array_each => @array.each(edit heap, _ => {})
     :array_get => _ = @array.get(edit heap, 0)
     :array_set => @array.set(edit heap, 0, 2)
@@ -92,12 +101,14 @@ fn Structures.call(edit self, edit own: CellHeap<Int>, edit heap: CellHeap<Int>,
     :array_pop => _ = @array.pop(edit heap)
     :map_share => @map.share(edit heap).release(edit own)
     :map_release => @map.share(edit own).release(edit heap)
+    :map_cursor => @map.cursor(edit heap).release(edit own)
     :map_each => @map.each(edit heap, (_, _) => {})
     :map_get => _ = @map.get(edit heap, 0)
     :map_put => @map.put(edit heap, 1, 2)
     :map_remove => _ = @map.remove(edit heap, 0)
     :tree_share => @tree.share(edit heap).release(edit own)
     :tree_release => @tree.share(edit own).release(edit heap)
+    :tree_cursor => @tree.cursor(edit heap).release(edit own)
     :tree_each => @tree.each(edit heap, _ => {})
     :tree_item => _ = @tree.item(edit heap)
     :tree_descend => @tree.descend(edit heap, :left)
@@ -118,13 +129,80 @@ fn call_with_wrong_heap(call: Call) {
   panic("the call went through")
 }
 
-test "each call panics if it's given another heap" {
+fn expect_wrong_heap(call: fn()) {
   sim.allow_panics(1)
+  expect tasks.isolated(() => call()) fails tasks.StopReport { reason: :panic, .. }
+  expect runtime.last_stop()?.message == "a structure was used with a heap that isn't its own"
+}
+
+test "each call panics if it's given another heap" {
   call = each(Call.all)
-  expect tasks.isolated(() => call_with_wrong_heap(call)) fails tasks.StopReport {
-    reason: :panic,
-    ..,
+  expect_wrong_heap(() => call_with_wrong_heap(call))
+}
+
+type CursorCall =
+  | list_share
+  | list_release
+  | list_next
+  | array_share
+  | array_release
+  | array_next
+  | map_share
+  | map_release
+  | map_next
+  | tree_share
+  | tree_release
+  | tree_next
+
+type Cursors {
+  list: ListCursor<Int>,
+  array: ArrayCursor<Int>,
+  map: MapCursor<Int>,
+  tree: TreeCursor<Int>,
+}
+
+fn Cursors.new(edit heap: CellHeap<Int>, structures: Structures) -> Cursors {
+  Cursors {
+    list: structures.list.cursor(edit heap),
+    array: structures.array.cursor(edit heap),
+    map: structures.map.cursor(edit heap),
+    tree: structures.tree.cursor(edit heap),
+  }
+}
+
+fn Cursors.call(edit self, edit own: CellHeap<Int>, edit heap: CellHeap<Int>, call: CursorCall)
+    fails Full {
+  match call {
+    :list_share => @list.share(edit heap).release(edit own)
+    :list_release => @list.share(edit own).release(edit heap)
+    :list_next => _ = @list.next(edit heap)
+    :array_share => @array.share(edit heap).release(edit own)
+    :array_release => @array.share(edit own).release(edit heap)
+    :array_next => _ = @array.next(edit heap)
+    :map_share => @map.share(edit heap).release(edit own)
+    :map_release => @map.share(edit own).release(edit heap)
+    :map_next => _ = @map.next(edit heap)
+    :tree_share => @tree.share(edit heap).release(edit own)
+    :tree_release => @tree.share(edit own).release(edit heap)
+    :tree_next => _ = @tree.next(edit heap)
+  }
+}
+
+// After two asks, a cursor is finished.
+fn call_cursor_with_wrong_heap(call: CursorCall, asks: Int) {
+  var ours = CellHeap<Int>.new(8, 0), theirs = CellHeap<Int>.new(8, 0, id: 1)
+  var mine = Structures.new(edit ours), yours = Structures.new(edit theirs)
+  var cursors = Cursors.new(edit ours, mine)
+  for _ in 0..asks {
+    _ = (cursors.list.next(edit ours), cursors.array.next(edit ours), cursors.map.next(edit ours))
+    _ = cursors.tree.next(edit ours) catch _ { no_room() }
   }
 
-  expect runtime.last_stop()?.message == "a structure was used with a heap that isn't its own"
+  cursors.call(edit ours, edit theirs, call) catch _ { no_room() }
+  panic("the call went through")
+}
+
+test "each call on a cursor panics if it's given another heap, even once it's finished" {
+  (call, asks) = (each(CursorCall.all), each(0..=2))
+  expect_wrong_heap(() => call_cursor_with_wrong_heap(call, asks))
 }
