@@ -30,6 +30,10 @@ type Call =
   | build
   | walk
   | count_garbage
+  | open_and_share_cursors
+  | ask_list_and_tree
+  | ask_array_and_map
+  | go_through
 
 type Structures {
   list: CellList<Int>,
@@ -98,7 +102,47 @@ fn make(call: Call, edit heap: CellHeap<Int>, ours: Structures, edit shared: Str
       ours.tree.each(edit heap, _ => {})
     }
     :count_garbage => _ = heap.count_garbage()
+    :open_and_share_cursors => open_and_share_cursors(edit heap, ours)
+    :ask_list_and_tree => ask_list_and_tree(edit heap, ours, asks: 2)
+    :ask_array_and_map => ask_array_and_map(edit heap, ours, asks: 1)
+    :go_through => {
+      ask_list_and_tree(edit heap, ours, asks: 2 * size)
+      ask_array_and_map(edit heap, ours, asks: 2 * size)
+    }
   }
+}
+
+fn open_and_share_cursors(edit heap: CellHeap<Int>, ours: Structures) {
+  list = ours.list.cursor(edit heap)
+  array = ours.array.cursor(edit heap)
+  map = ours.map.cursor(edit heap)
+  tree = ours.tree.cursor(edit heap)
+  list.share(edit heap).release(edit heap)
+  array.share(edit heap).release(edit heap)
+  map.share(edit heap).release(edit heap)
+  tree.share(edit heap).release(edit heap)
+  list.release(edit heap)
+  array.release(edit heap)
+  map.release(edit heap)
+  tree.release(edit heap)
+}
+
+fn ask_list_and_tree(edit heap: CellHeap<Int>, ours: Structures, asks: Int) {
+  var list = ours.list.cursor(edit heap), tree = ours.tree.cursor(edit heap)
+  for _ in 0..asks {
+    _ = list.next(edit heap)
+    _ = tree.next(edit heap) catch _ { continue }
+  }
+
+  list.release(edit heap)
+  tree.release(edit heap)
+}
+
+fn ask_array_and_map(edit heap: CellHeap<Int>, ours: Structures, asks: Int) {
+  var array = ours.array.cursor(edit heap), map = ours.map.cursor(edit heap)
+  for _ in 0..asks { _ = (array.next(edit heap), map.next(edit heap)) }
+  array.release(edit heap)
+  map.release(edit heap)
 }
 
 // Each has `size` cells, and the tree is as deep as it can be.
