@@ -1,7 +1,7 @@
 // Times each kind of call on large structures. The argument is how many items they have.
 
 import clock { FineClock }
-import trickle { CellArray, CellHeap, CellList, CellMap, Full }
+import trickle { CellArray, CellHeap, CellList, CellMap, CellTree, Full }
 
 const default_size = 1_000_000
 
@@ -27,6 +27,8 @@ fn main() -> u8 {
   time_map(edit heap, edit map, size) catch _ { panic("the map should fit") }
   map.release(edit heap)
 
+  time_tree_cursor(size)
+
   if heap.free_cells() != heap.capacity() { panic("cells were lost") }
   0
 }
@@ -46,6 +48,15 @@ fn time_list(edit heap: CellHeap<Int>, edit list: CellList<Int>, size: Size) fai
   })
 
   time("list push, garbage", edit heap, size, (edit cells, i) => list.push_front(edit cells, i))
+
+  var cursor = list.cursor(edit heap)
+  time("list cursor", edit heap, size, (edit cells, i) => {
+    if cursor.next(edit cells) != :item(size - 1 - i) { wrong_answer() }
+  }) catch _ {
+    panic("an ask needs no cell")
+  }
+
+  cursor.release(edit heap)
   time(
     "list pop",
     edit heap,
@@ -68,6 +79,15 @@ fn time_array(edit heap: CellHeap<Int>, edit array: CellArray<Int>, size: Size) 
     size,
     (edit cells, i) => verify(array.get(edit cells, scattered(i, size)), 7),
   )
+
+  var cursor = array.cursor(edit heap)
+  time("array cursor", edit heap, size, (edit cells, _) => {
+    if cursor.next(edit cells) != :item(7) { wrong_answer() }
+  }) catch _ {
+    panic("an ask needs no cell")
+  }
+
+  cursor.release(edit heap)
   time("array set, shared", edit heap, size, (edit cells, i) => {
     before = array.share(edit cells)
     array.set(edit cells, scattered(i, size), 8) catch _ { panic("the copies should fit") }
@@ -83,6 +103,15 @@ fn time_map(edit heap: CellHeap<Int>, edit map: CellMap<Int>, size: Size) fails 
     size,
     (edit cells, i) => verify(map.get(edit cells, scattered(i, size)), 7),
   )
+
+  var cursor = map.cursor(edit heap)
+  time("map cursor", edit heap, size, (edit cells, _) => {
+    if cursor.next(edit cells) is not :entry(_, 7) { wrong_answer() }
+  }) catch _ {
+    panic("an ask needs no cell")
+  }
+
+  cursor.release(edit heap)
   time("map put, shared", edit heap, size, (edit cells, i) => {
     before = map.share(edit cells)
     map.put(edit cells, scattered(i, size), 8) catch _ { panic("the copies should fit") }
@@ -96,6 +125,30 @@ fn time_map(edit heap: CellHeap<Int>, edit map: CellMap<Int>, size: Size) fails 
   time("freeing that map at once", edit heap, 1, (edit cells, _) => {
     _ = cells.tidy(Int.max_value())
   })
+}
+
+// The tree has only left sides, so its cursor borrows nearly as many cells again.
+fn time_tree_cursor(size: Size) {
+  levels = (size + 1) / 2
+  var heap = CellHeap<Int>.new(size, 0)
+  var tree = CellTree<Int>.new(edit heap)
+  for item in 0..levels {
+    empty = CellTree<Int>.new(edit heap)
+    tree = CellTree<Int>.node(edit heap, take tree, item, take empty) catch _ {
+      panic("the tree should fit")
+    }
+  }
+
+  var cursor = tree.cursor(edit heap)
+  tree.release(edit heap)
+  time("deep tree cursor", edit heap, 2 * levels - 1, (edit cells, i) => {
+    answer = cursor.next(edit cells)
+    if answer != if i < levels - 1 { :not_yet } else { :item(i - levels + 1) } { wrong_answer() }
+  }) catch _ {
+    panic("the marks should fit")
+  }
+
+  cursor.release(edit heap)
 }
 
 fn time(
@@ -116,5 +169,7 @@ fn time(
 fn scattered(i: Int, size: Size) -> Int { i * 1_640_531_527 % size }
 
 fn verify(found: Int?, expected: Int) {
-  if found != expected { panic("a structure gave the wrong item") }
+  if found != expected { wrong_answer() }
 }
+
+fn wrong_answer() -> never { panic("a structure gave the wrong item") }
