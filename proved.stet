@@ -30,6 +30,7 @@ fn run<Item: Plain>(choices: Choices, items: [Item]) -> Program<Item> {
   var program = Program<Item>.new(choices.capacity, item)
   program.start(choices.start, items, item) catch _ {}
   program.share(choices.at)
+  program.open_cursor(choices.at)
   program.call(choices.at, choices.call, choices.number, item, choices.side)
   program.join(choices.at, item, choices.at) catch _ {}
   program.release(choices.at)
@@ -50,6 +51,7 @@ fn make_every_call<Item: Plain>(edit heap: CellHeap<Item>, items: [Item], number
   use_array(edit heap, edit array, items, item) catch _ {}
   use_map(edit heap, edit map, number, item) catch _ {}
   use_tree(edit heap, edit tree, item) catch _ {}
+  use_cursors(edit heap, list, array, map, tree)
   release_one_of_each(edit heap, take list, take array, take map, take tree)
 
   _ = (heap.capacity(), heap.free_cells(), heap.queued_cells(), heap.steps())
@@ -106,6 +108,36 @@ fn use_tree<Item: Plain>(edit heap: CellHeap<Item>, edit tree: CellTree<Item>, i
   tree.each(edit heap, _ => {})
   _ = tree.item(edit heap)
   if not tree.is_empty() { tree.descend(edit heap, :left) }
+}
+
+fn use_cursors<Item: Plain>(
+  edit heap: CellHeap<Item>,
+  list: CellList<Item>,
+  array: CellArray<Item>,
+  map: CellMap<Item>,
+  tree: CellTree<Item>,
+) {
+  claim terminates
+
+  var on_list = list.cursor(edit heap)
+  _ = on_list.next(edit heap)
+  on_list.share(edit heap).release(edit heap)
+  on_list.release(edit heap)
+
+  var on_array = array.cursor(edit heap)
+  _ = on_array.next(edit heap)
+  on_array.share(edit heap).release(edit heap)
+  on_array.release(edit heap)
+
+  var on_map = map.cursor(edit heap)
+  _ = on_map.next(edit heap)
+  on_map.share(edit heap).release(edit heap)
+  on_map.release(edit heap)
+
+  var on_tree = tree.cursor(edit heap)
+  _ = on_tree.next(edit heap) catch _ { :not_yet }
+  on_tree.share(edit heap).release(edit heap)
+  on_tree.release(edit heap)
 }
 
 fn release_one_of_each<Item: Plain>(

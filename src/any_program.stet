@@ -3,10 +3,10 @@
 // Each call's claims suppose that the heap is sound, and that its ledger has the caller's handle.
 // This shows that both are always so, and that the ledger and the cache have no other handles.
 
-import ./cell_array { CellArray }
-import ./cell_list { CellList }
-import ./cell_map { CellMap }
-import ./cell_tree { CellTree }
+import ./cell_array { ArrayCursor, CellArray }
+import ./cell_list { CellList, ListCursor }
+import ./cell_map { CellMap, MapCursor }
+import ./cell_tree { CellTree, TreeCursor }
 import ./heap {
   Capacity, CellHeap, Full, Link, Side, free_or_reachable, no_cell,
   nothing_held_is_nothing_reachable,
@@ -19,6 +19,13 @@ pub type Handle<Item: Plain> =
   | array(CellArray<Item>)
   | map(CellMap<Item>)
   | tree(CellTree<Item>)
+  | cursor(Cursor<Item>)
+
+pub type Cursor<Item: Plain> =
+  | list(ListCursor<Item>)
+  | array(ArrayCursor<Item>)
+  | map(MapCursor<Item>)
+  | tree(TreeCursor<Item>)
 
 pub type Program<Item: Plain> { pub readonly heap: CellHeap<Item>, handles: List<Handle<Item>> }
   claim @heap.is_sound() and @heap.cache.serves(no_tenant)
@@ -60,6 +67,13 @@ pub fn Program.share(edit self, at: Size) {
 
   handle = @handles[at].share(edit @heap)
   @handles.push(take handle)
+}
+
+pub fn Program.open_cursor(edit self, at: Size) {
+  require at < @handles.size
+
+  cursor = @handles[at].open_cursor(edit @heap)
+  @handles.push(:cursor(take cursor))
 }
 
 pub fn Program.release(edit self, at: Size) {
@@ -132,6 +146,7 @@ spec fn Handle.top(self) -> Int {
     :array(array) => array.top()
     :map(map) => map.top()
     :tree(tree) => tree.top()
+    :cursor(cursor) => cursor.top()
   }
 }
 
@@ -139,7 +154,7 @@ spec fn Handle.tenant(self) -> Tenant {
   match self {
     :array(array) => array.tenant
     :map(map) => map.tenant
-    :list(_) | :tree(_) => no_tenant
+    :list(_) | :tree(_) | :cursor(_) => no_tenant
   }
 }
 
@@ -191,6 +206,20 @@ fn Handle.share(self, edit heap: CellHeap<Item>) -> Handle<Item> {
     :array(array) => :array(array.share(edit heap))
     :map(map) => :map(map.share(edit heap))
     :tree(tree) => :tree(tree.share(edit heap))
+    :cursor(cursor) => :cursor(cursor.share(edit heap))
+  }
+}
+
+fn Handle.open_cursor(self, edit heap: CellHeap<Item>) -> Cursor<Item> {
+  claim result.top() == @top() and identical(heap.cache, old heap.cache)
+  claim if (old heap).is_sound_with(@top()) { heap.has_moved_hold(old heap, no_cell, @top()) }
+
+  match self {
+    :list(list) => :list(list.cursor(edit heap))
+    :array(array) => :array(array.cursor(edit heap))
+    :map(map) => :map(map.cursor(edit heap))
+    :tree(tree) => :tree(tree.cursor(edit heap))
+    :cursor(cursor) => cursor.share(edit heap)
   }
 }
 
@@ -203,6 +232,7 @@ fn Handle.release(take self, edit heap: CellHeap<Item>) {
     :array(array) => array.release(edit heap)
     :map(map) => map.release(edit heap)
     :tree(tree) => tree.release(edit heap)
+    :cursor(cursor) => cursor.release(edit heap)
   }
 }
 
@@ -240,6 +270,7 @@ fn Handle.call(edit self, edit heap: CellHeap<Item>, call: Call, key: Int, item:
       :walk => tree.each(edit heap, _ => count_down(edit items_left))
       :add | :overwrite | :remove => tree.descend(edit heap, side)
     }
+    :cursor(cursor) => cursor.ask(edit heap)
   }
 }
 
@@ -248,6 +279,54 @@ fn Handle.into_tree(take self) -> CellTree<Item> {
 
   match take self {
     :tree(tree) => tree
-    :list(_) | :array(_) | :map(_) => panic("only trees can be joined")
+    :list(_) | :array(_) | :map(_) | :cursor(_) => panic("only trees can be joined")
+  }
+}
+
+spec fn Cursor.top(self) -> Int {
+  match self {
+    :list(list) => list.top()
+    :array(array) => array.top()
+    :map(map) => map.top()
+    :tree(tree) => tree.top()
+  }
+}
+
+// A cursor takes no place in the cache, and changes nothing there.
+fn Cursor.share(self, edit heap: CellHeap<Item>) -> Cursor<Item> {
+  claim result.top() == @top() and identical(heap.cache, old heap.cache)
+  claim if (old heap).is_sound_with(@top()) { heap.has_moved_hold(old heap, no_cell, @top()) }
+
+  match self {
+    :list(list) => :list(list.share(edit heap))
+    :array(array) => :array(array.share(edit heap))
+    :map(map) => :map(map.share(edit heap))
+    :tree(tree) => :tree(tree.share(edit heap))
+  }
+}
+
+fn Cursor.release(take self, edit heap: CellHeap<Item>) {
+  claim identical(heap.cache, old heap.cache)
+  claim if (old heap).is_sound_with(@top()) { heap.has_moved_hold(old heap, @top(), no_cell) }
+
+  match take self {
+    :list(list) => list.release(edit heap)
+    :array(array) => array.release(edit heap)
+    :map(map) => map.release(edit heap)
+    :tree(tree) => tree.release(edit heap)
+  }
+}
+
+fn Cursor.ask(edit self, edit heap: CellHeap<Item>) fails Full {
+  claim identical(heap.cache, old heap.cache)
+  claim if (old heap).is_sound_with((old self).top()) {
+    heap.has_moved_hold(old heap, (old self).top(), @top())
+  }
+
+  match edit self {
+    :list(list) => _ = list.next(edit heap)
+    :array(array) => _ = array.next(edit heap)
+    :map(map) => _ = map.next(edit heap)
+    :tree(tree) => _ = tree.next(edit heap)
   }
 }
