@@ -1,14 +1,16 @@
 // A program that makes any calls in any order. Only proved.stet uses it.
 //
 // Each call's claims suppose that the heap is sound, and that its ledger has the caller's handle.
-// This shows that both are always so, and that the ledger and the cache have no other handles.
+// This shows that both are always so, and that the ledger and the cache have no other handles. An
+// ask's claims also suppose that the heap still has the cursor's cells, which is always so too.
 
+import ./bookmark { bookmark_stays }
 import ./cell_array { ArrayCursor, CellArray }
 import ./cell_list { CellList, ListCursor }
 import ./cell_map { CellMap, MapCursor }
-import ./cell_tree { CellTree, TreeCursor }
+import ./cell_tree { CellTree, TreeCursor, tree_cursor_stays }
 import ./heap {
-  Capacity, CellHeap, Full, Link, Side, free_or_reachable, no_cell,
+  Capacity, CellHeap, Full, Link, Side, free_or_reachable, is_among, no_cell,
   nothing_held_is_nothing_reachable,
 }
 import ./item_cache { Tenant, lane_count, no_tenant }
@@ -39,6 +41,7 @@ pub type Program<Item: Plain> { pub readonly heap: CellHeap<Item>, handles: List
     @handles.count(handle => handle.tenant() % lane_count == lane)
       == Int(not @heap.cache.is_vacant(lane))
   }
+  claim every handle in @handles { handle.is_in(@heap) }
 
 pub fn Program.new(capacity: Capacity, blank: Item) -> Program<Item> {
   Program { heap: CellHeap<Item>.new(capacity, blank), handles: [] }
@@ -58,29 +61,43 @@ fn count_down(edit items_left: Int) fails Stopped {
 }
 
 pub fn Program.start(edit self, start: Start, items: [Item], item: Item) fails Full {
-  handle = Handle<Item>.new(edit @heap, start, items, item)
+  spec before = @heap
+  handle = Handle<Item>.new(edit @heap, start, items, item) catch full {
+    proof cursors_stay(@handles, before, @heap, before.handles())
+    fail full
+  }
+
+  proof cursors_stay(@handles, before, @heap, before.others(no_cell))
   @handles.push(take handle)
 }
 
 pub fn Program.share(edit self, at: Size) {
   require at < @handles.size
 
+  proof is_held(self, at)
+  spec before = @heap
   handle = @handles[at].share(edit @heap)
+  proof cursors_stay(@handles, before, @heap, before.others(no_cell))
   @handles.push(take handle)
 }
 
 pub fn Program.open_cursor(edit self, at: Size) {
   require at < @handles.size
 
-  cursor = @handles[at].open_cursor(edit @heap)
-  @handles.push(:cursor(take cursor))
+  proof is_held(self, at)
+  spec before = @heap
+  handle = @handles[at].open_cursor(edit @heap)
+  proof cursors_stay(@handles, before, @heap, before.others(no_cell))
+  @handles.push(take handle)
 }
 
 pub fn Program.release(edit self, at: Size) {
   require at < @handles.size
 
   proof is_held(self, at)
+  spec (before, top) = (@heap, @handles[at].top())
   @handles.swap_remove(at).release(edit @heap)
+  proof cursors_stay(@handles, before, @heap, before.others(top))
 }
 
 pub fn Program.call(edit self, at: Size, call: Call, key: Int, item: Item, side: Side) {
@@ -88,7 +105,9 @@ pub fn Program.call(edit self, at: Size, call: Call, key: Int, item: Item, side:
 
   proof is_held(self, at)
   var handle = @handles.swap_remove(at)
+  spec (before, top) = (@heap, handle.top())
   handle.call(edit @heap, call, key, item, side) catch _ {}
+  proof cursors_stay(@handles, before, @heap, before.others(top))
   @handles.push(take handle)
 }
 
@@ -113,15 +132,23 @@ pub fn Program.join(edit self, left_at: Size, item: Item, right_at: Size) fails 
       == Int(not @heap.cache.is_vacant(lane))
   }
 
-  tree = CellTree<Item>.node(edit @heap, take left_tree, item, take right_tree)
+  spec before = @heap
+  tree = CellTree<Item>.node(edit @heap, take left_tree, item, take right_tree) catch full {
+    proof cursors_stay(@handles, before, @heap, others)
+    fail full
+  }
+
+  proof cursors_stay(@handles, before, @heap, others)
   prove @heap.others(tree.top()) == others
   @handles.push(:tree(take tree))
 }
 
 pub fn Program.look_after_heap(edit self, max_steps: Int) {
+  spec before = @heap
   _ = @heap.count_garbage()
   _ = @heap.tidy(max_steps)
   @heap.reset_steps()
+  proof cursors_stay(@handles, before, @heap, before.handles())
 }
 
 // No cell is ever lost. All that no handle reaches can be freed, which is every cell if there's
@@ -131,6 +158,7 @@ pub fn Program.tidy_all(edit self) {
   claim if @handles.is_empty() { @heap.free_cells() == (old @heap).capacity() }
 
   _ = @heap.tidy(Int.max_value())
+  proof cursors_stay(@handles, old @heap, @heap, (old @heap).handles())
   proof free_or_reachable(@heap)
   proof nothing_held_is_nothing_reachable(@heap)
 }
@@ -138,6 +166,55 @@ pub fn Program.tidy_all(edit self) {
 proof fn is_held<Item: Plain>(program: Program<Item>, at: Int) {
   require 0 <= at < program.handles.size
   claim program.heap.is_sound_with(program.handles[at].top())
+}
+
+// A call that keeps all that the other handles reach keeps each cursor among them.
+proof fn cursors_stay<Item: Plain>(
+  handles: [Handle<Item>],
+  before: CellHeap<Item>,
+  after: CellHeap<Item>,
+  counts: [Int],
+) {
+  require before.is_sound(), before.has_handles(counts), after.keeps_items(before, counts)
+  require every handle in handles { 0 <= handle.top() < counts.size and handle.is_in(before) }
+  require every link in 1..counts.size {
+    counts[link] == handles.count(handle => handle.top() == link)
+  }
+
+  claim every handle in handles { handle.is_in(after) }
+
+  prove every at in 0..handles.size { handles[at].is_in(after) } by {
+    count_range(handles, handle => handle.top() == handles[at].top())
+    cursor_stays(handles[at], before, after, counts)
+  }
+}
+
+proof fn cursor_stays<Item: Plain>(
+  handle: Handle<Item>,
+  before: CellHeap<Item>,
+  after: CellHeap<Item>,
+  counts: [Int],
+) {
+  require before.is_sound(), before.has_handles(counts), after.keeps_items(before, counts)
+  require handle.is_in(before), is_among(counts, handle.top())
+  claim handle.is_in(after)
+
+  match handle {
+    :cursor(:array(array)) => bookmark_stays(array.bookmark, before, after, counts)
+    :cursor(:map(map)) => bookmark_stays(map.bookmark, before, after, counts)
+    :cursor(:tree(tree)) => tree_cursor_stays(tree, before, after, counts)
+    else => {}
+  }
+}
+
+// Only a cursor relies on more than its top cell.
+spec fn Handle.is_in(self, heap: CellHeap<Item>) -> Bool {
+  opaque
+
+  claim result or self is :cursor(_)
+
+  :cursor(cursor) = self else return true
+  cursor.is_in(heap)
 }
 
 spec fn Handle.top(self) -> Int {
@@ -170,6 +247,7 @@ spec fn has_moved<Item: Plain>(
 ) -> Bool {
   after.is_sound_with(to)
     and after.others(to) == before.others(from)
+    and after.keeps_items(before, before.others(from))
     and after.cache.serves(tenant)
     and after.cache.spares_others(before.cache, tenant)
     and (tenant == was or before.cache.can_move(was, tenant))
@@ -182,6 +260,7 @@ fn Handle.new(edit heap: CellHeap<Item>, start: Start, items: [Item], item: Item
     has_moved(old heap, heap, no_cell, result.top(), no_tenant, result.tenant())
   }
 
+  claim if succeeds { result.is_in(heap) }
   claim if fails { heap.has_taken_nothing(old heap) }
 
   match start {
@@ -200,6 +279,7 @@ fn Handle.share(self, edit heap: CellHeap<Item>) -> Handle<Item> {
     and result.tenant() == no_tenant
     and identical(heap.cache, old heap.cache)
   claim if (old heap).is_sound_with(@top()) { heap.has_moved_hold(old heap, no_cell, @top()) }
+  claim if @is_in(old heap) { result.is_in(heap) }
 
   match self {
     :list(list) => :list(list.share(edit heap))
@@ -210,16 +290,19 @@ fn Handle.share(self, edit heap: CellHeap<Item>) -> Handle<Item> {
   }
 }
 
-fn Handle.open_cursor(self, edit heap: CellHeap<Item>) -> Cursor<Item> {
-  claim result.top() == @top() and identical(heap.cache, old heap.cache)
+fn Handle.open_cursor(self, edit heap: CellHeap<Item>) -> Handle<Item> {
+  claim result.top() == @top()
+    and result.tenant() == no_tenant
+    and identical(heap.cache, old heap.cache)
   claim if (old heap).is_sound_with(@top()) { heap.has_moved_hold(old heap, no_cell, @top()) }
+  claim if (old heap).is_sound_with(@top()) and @is_in(old heap) { result.is_in(heap) }
 
   match self {
-    :list(list) => :list(list.cursor(edit heap))
-    :array(array) => :array(array.cursor(edit heap))
-    :map(map) => :map(map.cursor(edit heap))
-    :tree(tree) => :tree(tree.cursor(edit heap))
-    :cursor(cursor) => cursor.share(edit heap)
+    :list(list) => :cursor(:list(list.cursor(edit heap)))
+    :array(array) => :cursor(:array(array.cursor(edit heap)))
+    :map(map) => :cursor(:map(map.cursor(edit heap)))
+    :tree(tree) => :cursor(:tree(tree.cursor(edit heap)))
+    :cursor(_) => @share(edit heap)
   }
 }
 
@@ -243,6 +326,8 @@ fn Handle.call(edit self, edit heap: CellHeap<Item>, call: Call, key: Int, item:
   claim if (old heap).is_sound_with(top) and (old heap.cache).serves(tenant) {
     has_moved(old heap, heap, top, @top(), tenant, @tenant())
   }
+
+  claim if (old heap).is_sound_with(top) and (old self).is_in(old heap) { @is_in(heap) }
 
   var items_left = key
   match edit self {
@@ -292,10 +377,20 @@ spec fn Cursor.top(self) -> Int {
   }
 }
 
+spec fn Cursor.is_in(self, heap: CellHeap<Item>) -> Bool {
+  match self {
+    :list(_) => true
+    :array(array) => array.is_in(heap)
+    :map(map) => map.is_in(heap)
+    :tree(tree) => tree.is_in(heap)
+  }
+}
+
 // A cursor takes no place in the cache, and changes nothing there.
 fn Cursor.share(self, edit heap: CellHeap<Item>) -> Cursor<Item> {
   claim result.top() == @top() and identical(heap.cache, old heap.cache)
   claim if (old heap).is_sound_with(@top()) { heap.has_moved_hold(old heap, no_cell, @top()) }
+  claim if @is_in(old heap) { result.is_in(heap) }
 
   match self {
     :list(list) => :list(list.share(edit heap))
@@ -321,6 +416,10 @@ fn Cursor.ask(edit self, edit heap: CellHeap<Item>) fails Full {
   claim identical(heap.cache, old heap.cache)
   claim if (old heap).is_sound_with((old self).top()) {
     heap.has_moved_hold(old heap, (old self).top(), @top())
+  }
+
+  claim if (old heap).is_sound_with((old self).top()) and (old self).is_in(old heap) {
+    @is_in(heap)
   }
 
   match edit self {

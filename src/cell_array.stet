@@ -17,7 +17,7 @@ part array_cursor
 
 import ./answer { Answer }
 import ./bookmark { Bookmark }
-import ./heap { CellHeap, Contents, Full, Link, Root, fewer_are_spared, no_cell }
+import ./heap { CellHeap, Contents, Full, Link, Rest, Root, fewer_are_spared, no_cell }
 import ./item_cache { Tenant, no_tenant }
 import ./route { Route }
 

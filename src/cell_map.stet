@@ -8,7 +8,7 @@ part map_cursor
 
 import ./answer { MapAnswer }
 import ./bookmark { Bookmark }
-import ./heap { CellHeap, Contents, Full, Link, Root, children_are_in_use, no_cell }
+import ./heap { CellHeap, Contents, Full, Link, Rest, Root, children_are_in_use, no_cell }
 import ./item_cache { Tenant, no_tenant }
 import ./ledger { parents_are_counted }
 import ./route { Route, ends_are_in_use, max_levels }

@@ -1,9 +1,13 @@
 // Immutable binary trees of any shape.
 
-part tree_cursor
+part mark_rules, tree_cursor
 
 import ./answer { TreeAnswer }
-import ./heap { CellHeap, Full, Link, Root, Side, children_are_in_use, no_cell, spared }
+import ./heap {
+  CellHeap, Full, Link, Rest, Root, Side, Version, children_are_in_use, comes_up, goes_down,
+  is_among, is_kept, no_cell, reached_cells_are_kept, spared, starts_at_top, used_cells_are_kept,
+  version_stays,
+}
 import ./ledger { added }
 
 // A handle on a tree, which has to be released or made part of a larger tree.

@@ -7,7 +7,7 @@
 // heap_rules.stet defines the words that the claims use. To read the code without its proofs, run
 // `stet doc src/heap.stet --code`.
 
-part count_rules, heap_rules, sharing_rules
+part count_rules, heap_rules, order_rules, sharing_rules
 
 import ./hints { Hints }
 import ./item_cache { ItemCache, lane_count, no_tenant }

@@ -172,6 +172,56 @@ internal spec fn Ledger.height(self, link: Int) -> Int {
   1 + max(@height(left), @height(right))
 }
 
+// The cells from this one down, from left to right. One that's in several places is there for each.
+internal spec fn Ledger.order(self, link: Int) -> [Int] {
+  opaque
+
+  decreases max(@levels_of(link), 0)
+  claim if link == no_cell { result == [] }
+
+  if link == no_cell { return [] }
+  [left, right] = @holds_of(link)
+  if not 0 <= @levels_of(left) < @levels_of(link) or not 0 <= @levels_of(right) < @levels_of(link) {
+    return []
+  }
+
+  @order(left) + [link] + @order(right)
+}
+
+// Each of these cells, from the last to the first, followed by those on its right.
+internal spec fn Ledger.order_after(self, ancestors: [Link]) -> [Int] {
+  last = ancestors.last() else return []
+  [Int(last)] + @order(@holds_of(last)[1]) + @order_after(ancestors[..ancestors.size - 1])
+}
+
+// With no cycle, the levels never cut an order short.
+internal proof fn order_unfolds(ledger: Ledger, link: Int) {
+  spec (left, right) = (ledger.holds_of(link)[0], ledger.holds_of(link)[1])
+
+  require is_layered(ledger.holds, ledger.levels)
+
+  claim ledger.order(link)
+    == if 0 < link < ledger.holds.size {
+      ledger.order(left) + [link] + ledger.order(right)
+    } else {
+      []
+    }
+}
+
+internal proof fn order_has_children(ledger: Ledger, top: Int, link: Int) {
+  require is_layered(ledger.holds, ledger.levels), ledger.order(top).has(link)
+  decreases ledger.levels_of(top)
+  claim 0 < link < ledger.holds.size
+  claim every child in ledger.holds_of(link) { child == no_cell or ledger.order(top).has(child) }
+
+  [left, right] = ledger.holds_of(top)
+  order_unfolds(ledger, top)
+  order_unfolds(ledger, left)
+  order_unfolds(ledger, right)
+  if ledger.order(left).has(link) { order_has_children(ledger, left, link) }
+  if ledger.order(right).has(link) { order_has_children(ledger, right, link) }
+}
+
 internal spec fn Ledger.with_exact_levels(self) -> Ledger {
   Ledger { ..self, levels: range_list(0, @levels.size).map(link => @height(link)) }
 }

@@ -44,6 +44,12 @@ pub fn ListCursor.next(edit self, edit heap: CellHeap<Item>) -> Answer<Item> {
     heap.has_moved_hold(old heap, (old self).top(), @top())
   }
 
+  // It gives the item of the cell that it held, and moves to the next cell.
+  claim if result is :item(item) {
+    identical(item, (old heap).contents_of(old @root.link).item)
+      and @top() == (old heap).children_of((old self).top())[1]
+  }
+
   heap.start_call(@root)
   if @root.link == no_cell { return :finished }
   cell = heap.visit(@root.link)

@@ -3,18 +3,25 @@
 part of cell_map
 
 // A place in a map, which has to be released. It gives the map as it was at opening.
-pub unique type MapCursor<Item: Plain> { internal bookmark: Bookmark } must finish
+pub unique type MapCursor<Item: Plain> { internal bookmark: Bookmark<Item> } must finish
 
 // The cell that this cursor holds.
 pub spec fn MapCursor.top(self) -> Int { @bookmark.root.link }
+
+internal spec fn MapCursor.rest(self) -> Rest<Item> { @bookmark.rest() }
+
+internal spec fn MapCursor.is_in(self, heap: CellHeap<Item>) -> Bool { @bookmark.is_in(heap) }
 
 // Opens a cursor at the first entry, in one step.
 pub fn CellMap.cursor(self, edit heap: CellHeap<Item>) -> MapCursor<Item> {
   claim heap.steps().last <= 1
   claim result.top() == @top()
   claim if (old heap).is_sound_with(@top()) { heap.has_moved_hold(old heap, no_cell, @top()) }
+  claim if (old heap).is_sound_with(@top()) {
+    result.is_in(heap) and identical(result.rest(), (old heap).all_under(@top()))
+  }
 
-  MapCursor { bookmark: Bookmark.open(edit heap, @root) }
+  MapCursor { bookmark: Bookmark<Item>.open(edit heap, @root) }
 }
 
 // Returns a second cursor at the same place, in one step.
@@ -22,6 +29,8 @@ pub fn MapCursor.share(self, edit heap: CellHeap<Item>) -> MapCursor<Item> {
   claim heap.steps().last <= 1
   claim result.top() == @top()
   claim if (old heap).is_sound_with(@top()) { heap.has_moved_hold(old heap, no_cell, @top()) }
+  claim identical(result.rest(), @rest())
+  claim if @is_in(old heap) { result.is_in(heap) }
 
   MapCursor { bookmark: @bookmark.share(edit heap) }
 }
@@ -42,6 +51,16 @@ pub fn MapCursor.next(edit self, edit heap: CellHeap<Item>) -> MapAnswer<Item> {
   claim @top() == if result is :finished { no_cell } else { (old self).top() }
   claim if (old heap).is_sound_with((old self).top()) {
     heap.has_moved_hold(old heap, (old self).top(), @top())
+  }
+
+  // It gives the first of what was to come, and is finished only if there was nothing.
+  spec before = (old self).rest()
+  claim if (old self).is_in(old heap) {
+    @is_in(heap) and match result {
+      :entry(key, item) =>
+        @rest().comes_after(before, item) and key == key_of(heap.hash_of(Link(before.cells[0])))
+      :finished => before.cells == [] and @rest().cells == []
+    }
   }
 
   link = @bookmark.advance(edit heap) else return :finished

@@ -28,6 +28,14 @@ proof fn reached_at(cells: [Cell], handles: [Int], link: Int, distance: Distance
   claim if is_within(cells, handles, link, distance.links) { is_reachable(cells, handles, link) }
 }
 
+internal proof fn held_cells_are_reachable(cells: [Cell], handles: [Int], link: Int) {
+  claim if 0 < link < cells.size and (handles.get(link) else 0) > 0 {
+    is_reachable(cells, handles, link)
+  }
+
+  reached_at(cells, handles, link, Distance { links: 0 })
+}
+
 internal proof fn children_are_reachable(cells: [Cell], handles: [Int], parent: Int, link: Int) {
   require 0 < parent < cells.size, 0 < link < cells.size
   require is_reachable(cells, handles, parent), times_in(cells[parent].children, link) > 0
