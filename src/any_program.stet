@@ -184,7 +184,6 @@ proof fn cursors_stay<Item: Plain>(
   claim every handle in handles { handle.is_in(after) }
 
   prove every at in 0..handles.size { handles[at].is_in(after) } by {
-    count_range(handles, handle => handle.top() == handles[at].top())
     cursor_stays(handles[at], before, after, counts)
   }
 }
@@ -199,6 +198,7 @@ proof fn cursor_stays<Item: Plain>(
   require handle.is_in(before), is_among(counts, handle.top())
   claim handle.is_in(after)
 
+  // An array's cursor and a map's stay for the same reason.
   match handle {
     :cursor(:array(array)) => bookmark_stays(array.bookmark, before, after, counts)
     :cursor(:map(map)) => bookmark_stays(map.bookmark, before, after, counts)

@@ -214,8 +214,8 @@ internal proof fn order_has_children(ledger: Ledger, top: Int, link: Int) {
   claim 0 < link < ledger.holds.size
   claim every child in ledger.holds_of(link) { child == no_cell or ledger.order(top).has(child) }
 
+  // The link is either the top, whose children are each in their own order, or on one side of it.
   [left, right] = ledger.holds_of(top)
-  order_unfolds(ledger, top)
   order_unfolds(ledger, left)
   order_unfolds(ledger, right)
   if ledger.order(left).has(link) { order_has_children(ledger, left, link) }

@@ -51,25 +51,7 @@ proof fn marks_stay<Item: Plain>(
   claim cursor.is_in(after)
 
   if cursor.top() != no_cell {
-    prove every at in 0..cursor.chain.size { is_kept(kept, cursor.chain[at]) } by {
-      mark_is_kept(cursor, before, after, kept, at)
-    }
-
+    prove every at in 0..cursor.chain.size { is_kept(kept, cursor.chain[at]) }
     version_stays(cursor.version, before, after, kept)
   }
-}
-
-proof fn mark_is_kept<Item: Plain>(
-  cursor: TreeCursor<Item>,
-  before: CellHeap<Item>,
-  after: CellHeap<Item>,
-  kept: [Bool],
-  at: Int,
-) {
-  require cursor.has_marks(before), after.keeps_all(before, kept), is_kept(kept, cursor.top())
-  require 0 <= at < cursor.chain.size
-  decreases cursor.chain.size - at
-  claim is_kept(kept, cursor.chain[at])
-
-  if at < cursor.marked.size { mark_is_kept(cursor, before, after, kept, at + 1) }
 }

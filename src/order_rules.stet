@@ -107,7 +107,6 @@ internal proof fn starts_at_top<Item: Plain>(heap: CellHeap<Item>, top: Int) {
   claim identical(heap.version(top).rest(top, []), heap.all_under(top))
 
   all_hold_children(heap, top)
-  ledger.order_unfolds(heap.ledger, top)
 }
 
 proof fn all_hold_children<Item: Plain>(heap: CellHeap<Item>, top: Int) {
@@ -115,7 +114,6 @@ proof fn all_hold_children<Item: Plain>(heap: CellHeap<Item>, top: Int) {
   decreases heap.ledger.levels_of(top)
   claim every link in heap.ledger.order(top) { heap.holds_children(link) }
 
-  ledger.order_unfolds(heap.ledger, top)
   if top != no_cell {
     children_are_in_use(heap, top)
     all_hold_children(heap, heap.children_of(top)[0])
@@ -138,7 +136,6 @@ internal proof fn goes_down<Item: Plain>(
   claim identical(version.rest(left, ancestors + [link]), version.rest(link, ancestors))
 
   ledger.order_has_children(version.ledger, version.top, link)
-  ledger.order_unfolds(version.ledger, link)
 }
 
 // With no subtree before it, the last ancestor is next, and then what's on its right.
@@ -158,9 +155,7 @@ internal proof fn comes_up<Item: Plain>(
     and version.rest(right, ancestors).comes_after(before, contents.item)
   claim before.cells[0] == link
 
-  prove version.has(link)
   ledger.order_has_children(version.ledger, version.top, link)
-  ledger.order_unfolds(version.ledger, no_cell)
 }
 
 // A version stays in the heap if its top cell is one of those that are kept.
@@ -215,6 +210,7 @@ internal proof fn reached_cells_are_kept<Item: Plain>(
     not kept[link] or every child in before.children_of(link) { is_kept(kept, child) }
   } by {
     if kept[link] {
+      // Both children of a reachable cell are reachable.
       [left, right] = before.children_of(link)
       if left != no_cell {
         reach.children_are_reachable(before.cells, handles, link, left)

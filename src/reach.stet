@@ -32,8 +32,6 @@ internal proof fn held_cells_are_reachable(cells: [Cell], handles: [Int], link: 
   claim if 0 < link < cells.size and (handles.get(link) else 0) > 0 {
     is_reachable(cells, handles, link)
   }
-
-  reached_at(cells, handles, link, Distance { links: 0 })
 }
 
 internal proof fn children_are_reachable(cells: [Cell], handles: [Int], parent: Int, link: Int) {
