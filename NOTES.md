@@ -1,7 +1,7 @@
 # Notes
 
 ## Open questions
-None.
+- **May a shared detour be refused in a full heap?** A detour that's just been built has to go in with no cell to spare, and it does. But if a second handle or a cursor holds some of its cells, linking those to the path would change what that one holds, against rules 4 and 8. So here they're copied, and if there's no room for the copies, the call fails with `Full` and changes neither list.
 
 ## Rules that must always hold
 1. Taking or releasing one cell never costs more than a fixed number of steps, whatever hangs beneath it.
@@ -13,6 +13,8 @@ None.
 7. The numbers that I'm shown, of steps and of garbage, are true.
 8. A cursor gives all the items of the version that I opened, in order, with none missed or repeated, whatever else I do with the heap, and even after a refusal.
 9. No call on a cursor takes more than a fixed number of steps.
+10. Once I've put a detour in front of a path, the path gives the detour's items and then its own, in order, with none missed or repeated.
+11. A long path makes that call no slower.
 
 ## Other rules
 - A step is one visit to one cell, to read or to write it, or one answer from the cache. Prefetching and keeping the cache up to date aren't counted, and add at most a fixed amount of work to each step and each call.
@@ -28,3 +30,5 @@ None.
 - An ask that's refused takes a step, which isn't part of the limit on going right through, since a program can repeat it any number of times.
 - A cursor on an array, a map or a tree holds its whole version until it answers "finished", and not just until its last item.
 - A tree's cursor answers "not yet" once for each item that has anything on its left, and only those asks borrow a cell. A cell that it gives back is garbage, like any other that's released.
+- Putting a detour in front of a path may take at most 16 steps for each of the detour's items, and 16 more.
+- That call needs one cell for each of the detour's items that another handle or a cursor holds, even if that's the path. It needs none for what only garbage holds, or if the path is empty.
