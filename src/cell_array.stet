@@ -19,9 +19,7 @@ import ./answer { Answer }
 import ./bookmark { Bookmark }
 import ./heap { CellHeap, Contents, Full, Link, Rest, Root, fewer_are_spared, no_cell }
 import ./item_cache { Tenant, no_tenant }
-import ./route { Route }
-
-const all_right = ~u64(0)
+import ./route { Route, all_right }
 
 // A handle on an array, which has to be released. A change moves this handle to a new version, and
 // other handles keep theirs.

@@ -4,6 +4,7 @@ part list_cursor
 
 import ./answer { Answer }
 import ./heap { CellHeap, Full, Root, children_are_in_use, no_cell }
+import ./route { Route, all_right }
 
 // A handle on a list, which has to be released. A change moves this handle to a new version, and
 // other handles keep theirs.
@@ -83,6 +84,24 @@ pub fn CellList.push_front(edit self, edit heap: CellHeap<Item>, item: Item) fai
   heap.make_room(1)
   @root.link = heap.allocate_in_chain(item, [no_cell, @root.link])
   @size += 1
+}
+
+// Puts all of the detour's items in front of this list's, and leaves the detour empty. It needs
+// cells only to copy those that the detour shares with another handle or a cursor.
+pub fn CellList.prepend(edit self, edit heap: CellHeap<Item>, edit detour: CellList<Item>)
+    fails Full {
+  heap.check_owns(detour.root)
+  heap.start_call(@root)
+
+  // With nothing to follow it, the detour's cells don't change, so even shared ones will do.
+  if @root.link != no_cell {
+    var route = Route.past(detour.root, all_right, detour.size)
+    route.prepare_change(edit heap, edit detour.root)
+    route.fill_end(edit heap, edit detour.root, @root.link)
+  }
+
+  @root.link = replace(edit detour.root.link, no_cell)
+  @size += replace(edit detour.size, 0)
 }
 
 // Removes the first item and returns it. It needs no cell, so it works in a full heap.

@@ -15,6 +15,9 @@ import ./ledger { Pair, added, path_grows, path_stays }
 // No map has more levels than this, and an array has fewer.
 internal const max_levels = 65
 
+// The sides of a route that only goes right, however long it is.
+internal const all_right = ~u64(0)
+
 internal type Route {
   // The cell that it has come to, or no_cell if that place is vacant.
   pub readonly end: Link,
@@ -22,7 +25,8 @@ internal type Route {
   // The last cell that it passed, and the side that it took there.
   parent: Link = no_cell,
   side: Int = 0,
-  // One bit for each side that it has yet to take, with the next in the highest.
+  // One bit for each side that it has yet to take, with the next in the highest. The lowest is
+  // repeated, since a list's route can be of any length.
   sides: u64,
   cells_left: Int,
   // It stops early, once it has passed the map's cell that has this hash.
@@ -149,7 +153,7 @@ internal inline fn Route.prepare_change<Item: Plain>(
   claim if fails full { root == old root and heap.has_refused(old heap, full) }
 
   // With plenty of room, there's no need to go down the route twice.
-  var has_room = heap.spare_cells() > max_levels
+  var has_room = heap.spare_cells() >= max(max_levels + 1, @cells_left)
   spec var tries = 0
   loop {
     invariant heap.has_taken_nothing(old heap)
@@ -274,6 +278,19 @@ internal inline fn Route.insert<Item: Plain>(
   proof if is_ready { spares_others(old self, before, heap, old root.link, link) }
 }
 
+// Puts a whole structure in the vacant place at the end of a prepared route. The caller gives up
+// its hold on `link`, which is that structure's top. None of its cells is visited.
+internal inline fn Route.fill_end<Item: Plain>(
+  edit self,
+  edit heap: CellHeap<Item>,
+  edit root: Root,
+  link: Link,
+) {
+  require @end == no_cell
+
+  @attach(edit heap, edit root, link)
+}
+
 // Takes out the cell at the end of a prepared route, and puts its left child or no cell there.
 internal inline fn Route.replace_end<Item: Plain>(
   edit self,
@@ -339,7 +356,7 @@ inline fn Route.pass(edit self, cell: Cell) {
   @parent = @end
   @side = Int(@sides >> 63)
   @end = cell.children[@side]
-  @sides = @sides <<% 1
+  @sides = (@sides <<% 1) | (@sides & 1)
   @position = (@position <<% 1) | u64(@side)
   @cells_left -= 1
 }

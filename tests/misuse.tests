@@ -140,6 +140,21 @@ test "each call panics if it's given another heap" {
   expect_wrong_heap(() => call_with_wrong_heap(call))
 }
 
+// Each list is from a heap of its own, so either heap is wrong for one of them.
+fn prepend_across_heaps(path_size: Size, detour_size: Size, uses_paths_heap: Bool) {
+  var ours = CellHeap<Int>.new(8, 0, id: 1), theirs = CellHeap<Int>.new(8, 0, id: 2)
+  var path = CellList<Int>.of(edit ours, List.filled(path_size, 1)) catch _ { no_room() }
+  var detour = CellList<Int>.of(edit theirs, List.filled(detour_size, 2)) catch _ { no_room() }
+  edit heap = if uses_paths_heap { ours } else { theirs }
+  path.prepend(edit heap, edit detour) catch _ { no_room() }
+  panic("the call went through")
+}
+
+test "a detour and a path of different heaps are a panic with either, even if they're empty" {
+  (path_size, detour_size, uses_paths_heap) = (each(0, 1), each(0, 1), each(false, true))
+  expect_wrong_heap(() => prepend_across_heaps(path_size, detour_size, uses_paths_heap))
+}
+
 type CursorCall =
   | list_share
   | list_release
