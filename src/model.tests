@@ -17,6 +17,7 @@ type Action =
   | share(Slot, Slot)
   | write(Slot, Small, Int)
   | remove(Slot, Small)
+  | prepend(Slot, Slot)
   | walk_to(Slot, Small)
   | tidy(Small)
   | open_cursor(Slot, Slot)
@@ -50,6 +51,9 @@ fn World.act(edit self, action: Action) fails Full {
     :share(source, slot) => @store(slot, @slots[source].share(edit @heap))
     :write(slot, place, item) => @slots[slot].write(edit @heap, place, item)
     :remove(slot, place) => @slots[slot].remove(edit @heap, place)
+    :prepend(source, slot) => if source != slot {
+      @slots.edit_two(slot, source, (path, detour) => path.prepend(edit @heap, edit detour))
+    }
     :walk_to(slot, place) => @slots[slot].walk_to(edit @heap, place)
     :tidy(offered) => {
       _ = @heap.tidy(offered)
@@ -185,4 +189,28 @@ test "the rules hold through long runs with cursors" {
   }
 
   expect 1000 < refused < 10_000
+}
+
+// Most slots come to have lists, which share cells with each other, with cursors and with garbage.
+fn random_action_with_detours(edit rng: random.Rng) -> Action {
+  (source, slot) = (rng.below(slot_count), rng.below(slot_count))
+  match rng.below(12) {
+    0 | 1 => :build(slot, :list, rng.below(8))
+    2 => :share(source, slot)
+    3 => :remove(slot, 0)
+    4 => :open_cursor(source, slot)
+    5..=7 => :prepend(source, slot)
+    else => random_action_with_cursors(edit rng)
+  }
+}
+
+test "the rules hold through long runs with detours" {
+  set_time_limit(120s)
+  var refused = 0
+  for capacity in 10..60 {
+    var rng = random.new(u64(capacity))
+    refused += check_rules(capacity, List.filled_by(400, _ => random_action_with_detours(edit rng)))
+  }
+
+  expect 500 < refused < 10_000
 }

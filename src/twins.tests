@@ -120,6 +120,15 @@ pub fn Twin.remove(edit self, edit heap: CellHeap<Int>, place: Int) fails Full {
   }
 }
 
+// Puts the detour in front, if both are lists.
+pub fn Twin.prepend(edit self, edit heap: CellHeap<Int>, edit detour: Twin) fails Full {
+  if edit self is :list(list, plain) and edit detour is :list(front, plain_front) {
+    list.prepend(edit heap, edit front)
+    expect heap.steps().last <= 16 * plain_front.size + 16
+    plain = replace(edit plain_front, []) + plain
+  }
+}
+
 // Stops a walk at the item in this place, if there is one.
 pub fn Twin.walk_to(self, edit heap: CellHeap<Int>, place: Int) {
   var passed = 0, was_stopped = false

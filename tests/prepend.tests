@@ -20,6 +20,13 @@ fn Scene.prepend(edit self) -> Int {
   steps
 }
 
+fn Scene.expect_refusal(edit self, needed: Size, available: Size) {
+  var refusal: Full? = none
+  @path.prepend(edit @heap, edit @detour) catch full { refusal = full }
+  expect refusal == Full { needed, available } and @heap.free_cells() == available
+  expect @heap.steps().last <= 16 * @detour.size + 16
+}
+
 fn Scene.finish(take self) {
   var heap = take @heap
   (take @detour).release(edit heap)
@@ -116,15 +123,65 @@ test "a shared detour is copied if there's room, and otherwise refused with noth
     _ = scene.prepend()
     expect_items(scene.path, edit scene.heap, items + [0])
   } else {
-    var refusal: Full? = none
-    scene.path.prepend(edit scene.heap, edit scene.detour) catch full { refusal = full }
-    expect refusal == Full { needed: size, available: size - 1 }
-    expect scene.heap.free_cells() == size - 1
+    scene.expect_refusal(needed: size, available: size - 1)
     expect_items(scene.detour, edit scene.heap, items)
     expect_items(scene.path, edit scene.heap, [0])
   }
 
   expect_items(kept, edit scene.heap, items)
   kept.release(edit scene.heap)
+  scene.finish()
+}
+
+test "a cursor on a detour ends where it did, and only the items that it holds are copied" {
+  var scene = Scene.new(6, detour: [1, 2, 3], path: [4])
+  var cursor = scene.detour.cursor(edit scene.heap)
+  scene.expect_refusal(needed: 3, available: 2)
+  expect cursor.next(edit scene.heap) == :item(1)
+  _ = scene.prepend()
+
+  expect_items(scene.path, edit scene.heap, [1, 2, 3, 4])
+  for item in [2, 3] { expect cursor.next(edit scene.heap) == :item(item) }
+  expect cursor.next(edit scene.heap) == :finished
+  cursor.release(edit scene.heap)
+  scene.finish()
+}
+
+test "a shared path needs no cell, and its other handle gets no detour" {
+  var scene = Scene.new(4, detour: [1, 2], path: [3, 4])
+  kept = scene.path.share(edit scene.heap)
+  _ = scene.prepend()
+  expect_items(scene.path, edit scene.heap, [1, 2, 3, 4])
+  expect_items(kept, edit scene.heap, [3, 4])
+  kept.release(edit scene.heap)
+  scene.finish()
+}
+
+test "a shared detour needs no cell in front of an empty path" {
+  var scene = Scene.new(2, detour: [1, 2], path: [])
+  kept = scene.detour.share(edit scene.heap)
+  _ = scene.prepend()
+  expect_items(scene.path, edit scene.heap, [1, 2])
+  kept.release(edit scene.heap)
+  scene.finish()
+}
+
+test "a path goes in front of itself without making a loop" {
+  var scene = Scene.new(4, detour: [], path: [1, 2])
+  replace(edit scene.detour, scene.path.share(edit scene.heap)).release(edit scene.heap)
+  _ = scene.prepend()
+  expect_items(scene.path, edit scene.heap, [1, 2, 1, 2])
+  scene.finish()
+}
+
+// The cells of the dead end are garbage that still holds the detour, which then looks shared.
+test "a detour goes in with no free cell after its planning has backed out of a dead end" {
+  (size, dead_end) = (each(1, 2, 3, 66, 100), each(1, 2, 3, 65, 66, 99, 100, 5000))
+  var scene = Scene.new(dead_end + size + 1, detour: numbers(1 - dead_end, size), path: [size + 1])
+  for _ in 0..dead_end { _ = scene.detour.pop_front(edit scene.heap) }
+  expect scene.heap.free_cells() == 0
+  _ = scene.prepend()
+  expect_items(scene.path, edit scene.heap, numbers(1, size + 1))
+  expect scene.heap.free_cells() + scene.heap.count_garbage() == dead_end
   scene.finish()
 }
