@@ -12,7 +12,7 @@ SMALL, LARGE = 31, 131_071
 
 # These take steps for each level or each cell. Any other call has to cost the same at any size.
 GROWING = {"array_get", "array_set", "array_pop", "map_get", "map_put", "map_remove", "walk",
-           "count_garbage", "ask_array_and_map", "go_through"}
+           "count_garbage", "ask_array_and_map", "go_through", "prepend_long"}
 
 line = f"steps_of(each(Call.all), each(Room.all), each({SMALL}, {LARGE}))"
 command = ["stet", "eval", "tests/work.tests", "--json", "--cost", "--for", "5m", line]

@@ -14,6 +14,8 @@ type Call =
   | first
   | push_front
   | pop_front
+  | prepend_short
+  | prepend_long
   | item
   | leaf
   | node
@@ -44,7 +46,8 @@ type Structures {
 
 // Returns the steps that the meter counted, including those of releasing the scene.
 fn steps_of(call: Call, room: Room, size: Size) -> Int {
-  var heap = CellHeap<Int>.new(5 * size, 0)
+  var heap = CellHeap<Int>.new(5 * size + 3, 0)
+  var short = CellList<Int>.of(edit heap, [1, 2, 3]) catch _ { no_room() }
   var ours = Structures.new(edit heap, size)
   var shared = ours.share(edit heap)
   filler = fill(edit heap, room)
@@ -54,9 +57,10 @@ fn steps_of(call: Call, room: Room, size: Size) -> Int {
     replace(edit shared, Structures.new(edit heap, 0)).release(edit heap)
     replace(edit ours, Structures.new(edit heap, 0)).release(edit heap)
   } else {
-    make(call, edit heap, ours, edit shared) catch _ { expect room == :none_left }
+    make(call, edit heap, ours, edit shared, edit short) catch _ { expect room == :none_left }
   }
 
+  short.release(edit heap)
   shared.release(edit heap)
   ours.release(edit heap)
   filler.release(edit heap)
@@ -64,8 +68,13 @@ fn steps_of(call: Call, room: Room, size: Size) -> Int {
 }
 
 // Only `ours` is cached, and a change to `shared` has to copy its whole route.
-fn make(call: Call, edit heap: CellHeap<Int>, ours: Structures, edit shared: Structures)
-    fails Full {
+fn make(
+  call: Call,
+  edit heap: CellHeap<Int>,
+  ours: Structures,
+  edit shared: Structures,
+  edit short: CellList<Int>,
+) fails Full {
   size = ours.list.size
   match call {
     :nothing | :release_last_holder => {}
@@ -74,6 +83,8 @@ fn make(call: Call, edit heap: CellHeap<Int>, ours: Structures, edit shared: Str
     :first => _ = shared.list.first(edit heap)
     :push_front => shared.list.push_front(edit heap, 0)
     :pop_front => _ = shared.list.pop_front(edit heap)
+    :prepend_short => shared.list.prepend(edit heap, edit short)
+    :prepend_long => short.prepend(edit heap, edit shared.list)
     :item => _ = shared.tree.item(edit heap)
     :leaf => CellTree<Int>.leaf(edit heap, 0).release(edit heap)
     :node => {
