@@ -28,6 +28,7 @@ fn main() -> u8 {
   map.release(edit heap)
 
   time_tree_cursor(size)
+  time_detours(size)
 
   if heap.free_cells() != heap.capacity() { panic("cells were lost") }
   0
@@ -149,6 +150,34 @@ fn time_tree_cursor(size: Size) {
   }
 
   cursor.release(edit heap)
+}
+
+// Each short detour is planned and put in front, and then the whole path is the detour.
+fn time_detours(size: Size) {
+  var heap = CellHeap<Int>.new(2 * size + 2, 0)
+  var path = CellList<Int>.new(edit heap), detour = CellList<Int>.new(edit heap)
+  {
+    time("10 pushes and a prepend", edit heap, size.ceil_div(10), (edit cells, _) => {
+      for item in 0..min(10, size - path.size) { detour.push_front(edit cells, item) }
+      path.prepend(edit cells, edit detour)
+    })
+
+    detour.push_front(edit heap, 0)
+    time(
+      "prepending it all",
+      edit heap,
+      1,
+      (edit cells, _) => detour.prepend(edit cells, edit path),
+    )
+    replace(edit path, detour.share(edit heap)).release(edit heap)
+    time("the same, shared", edit heap, 1, (edit cells, _) => path.prepend(edit cells, edit detour))
+  } catch _ {
+    panic("the detours should fit")
+  }
+
+  verify(path.size, 2 * size + 2)
+  detour.release(edit heap)
+  path.release(edit heap)
 }
 
 fn time(
