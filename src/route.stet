@@ -25,8 +25,8 @@ internal type Route {
   // The last cell that it passed, and the side that it took there.
   parent: Link = no_cell,
   side: Int = 0,
-  // One bit for each side that it has yet to take, with the next in the highest. The lowest is
-  // repeated, since a list's route can be of any length.
+  // One bit for each side that it has yet to take, with the next in the highest. They repeat
+  // after 64, since a list's route can be of any length.
   sides: u64,
   cells_left: Int,
   // It stops early, once it has passed the map's cell that has this hash.
@@ -347,7 +347,10 @@ fn Route.new_cells(self, adds_cell: Bool) -> Size { Int(adds_cell or not @has_ar
 inline fn Route.extend(edit self, cell: Cell, side: Int) {
   @sides |= u64(side) << (63 - @cells_left)
   @cells_left += 1
-  if @cells_left == 1 and cell.holders == 1 { @pass(cell) }
+  if @cells_left == 1 and cell.holders == 1 {
+    @pass(cell)
+    @sides = 0
+  }
 }
 
 // Goes on past `cell`, which is what's at the route's end.
@@ -356,7 +359,7 @@ inline fn Route.pass(edit self, cell: Cell) {
   @parent = @end
   @side = Int(@sides >> 63)
   @end = cell.children[@side]
-  @sides = (@sides <<% 1) | (@sides & 1)
+  @sides = @sides.rotate_left(1)
   @position = (@position <<% 1) | u64(@side)
   @cells_left -= 1
 }
