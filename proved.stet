@@ -33,6 +33,7 @@ fn run<Item: Plain>(choices: Choices, items: [Item]) -> Program<Item> {
   program.open_cursor(choices.at)
   program.call(choices.at, choices.call, choices.number, item, choices.side)
   program.join(choices.at, item, choices.at) catch _ {}
+  program.prepend(choices.at, choices.at)
   program.release(choices.at)
   program.look_after_heap(choices.number)
   program.tidy_all()
@@ -72,6 +73,10 @@ fn use_list<Item: Plain>(
   list.each(edit heap, _ => {})
   _ = list.first(edit heap)
   _ = list.pop_front(edit heap)
+
+  var detour = CellList<Item>.of(edit heap, items)
+  list.prepend(edit heap, edit detour) catch _ {}
+  detour.release(edit heap)
 }
 
 fn use_array<Item: Plain>(

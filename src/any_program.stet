@@ -11,7 +11,7 @@ import ./cell_map { CellMap, MapCursor }
 import ./cell_tree { CellTree, TreeCursor, tree_cursor_stays }
 import ./heap {
   Capacity, CellHeap, Full, Link, Side, free_or_reachable, is_among, no_cell,
-  nothing_held_is_nothing_reachable,
+  nothing_held_is_nothing_reachable, spared,
 }
 import ./item_cache { Tenant, lane_count, no_tenant }
 import ./ledger { added }
@@ -141,6 +141,30 @@ pub fn Program.join(edit self, left_at: Size, item: Item, right_at: Size) fails 
   proof cursors_stay(@handles, before, @heap, others)
   prove @heap.others(tree.top()) == others
   @handles.push(:tree(take tree))
+}
+
+pub fn Program.prepend(edit self, path_at: Size, detour_at: Size) {
+  require path_at < @handles.size, detour_at < @handles.size - 1
+
+  proof is_held(self, path_at)
+  var path = @handles.swap_remove(path_at)
+  proof count_range(@handles, handle => handle.top() == @handles[detour_at].top())
+  var detour = @handles.swap_remove(detour_at)
+  spec (before, others) = (@heap, added(@heap.others(detour.top()), path.top(), -1))
+  prove every link in 1..others.size {
+    others[link] == @handles.count(handle => handle.top() == link)
+  }
+
+  prove @heap.are_held([Link(detour.top()), Link(path.top())])
+  path.prepend(edit @heap, edit detour)
+  proof cursors_stay(@handles, before, @heap, others)
+  prove every lane in 1..lane_count {
+    @handles.count(handle => handle.tenant() % lane_count == lane)
+      == Int(not @heap.cache.is_vacant(lane))
+  }
+
+  @handles.push(take path)
+  @handles.push(take detour)
 }
 
 pub fn Program.look_after_heap(edit self, max_steps: Int) {
@@ -356,6 +380,32 @@ fn Handle.call(edit self, edit heap: CellHeap<Item>, call: Call, key: Int, item:
       :add | :overwrite | :remove => tree.descend(edit heap, side)
     }
     :cursor(cursor) => cursor.ask(edit heap)
+  }
+}
+
+fn Handle.prepend(edit self, edit heap: CellHeap<Item>, edit detour: Handle<Item>) {
+  spec tops = [Link((old detour).top()), Link((old self).top())]
+  spec others = added((old heap).others(tops[0]), tops[1], -1)
+  spec is_ready = (old heap).is_sound() and (old heap).are_held(tops)
+  claim if is_ready {
+    heap.is_sound_with(@top())
+      and heap.is_held(detour.top())
+      and added(heap.others(detour.top()), @top(), -1) == others
+      and heap.keeps_items(old heap, others)
+  }
+
+  claim identical(heap.cache, old heap.cache) and @is_in(heap) and detour.is_in(heap)
+  claim (old self) is :list(_)
+    and (old detour) is :list(_)
+    and self is :list(_)
+    and detour is :list(_)
+
+  if edit self is :list(list) and edit detour is :list(front) {
+    list.prepend(edit heap, edit front) catch _ {
+      proof if is_ready { spared(old heap, heap, others, no_cell) }
+    }
+  } else {
+    panic("only a list can go in front of a list")
   }
 }
 

@@ -8,6 +8,7 @@ test "a program makes each call, and has every cell back at the end" {
   }
 
   if program.handles[0] is :tree(_) { expect program.join(0, 6, 0) succeeds }
+  if program.handles[0] is :list(_) { program.prepend(0, 0) }
   program.open_cursor(0)
   program.share(program.handles.size - 1)
   program.call(program.handles.size - 1, :read, 2, 5, :left)

@@ -3,7 +3,8 @@
 part list_cursor
 
 import ./answer { Answer }
-import ./heap { CellHeap, Full, Root, children_are_in_use, no_cell }
+import ./heap { CellHeap, Full, Root, children_are_in_use, fewer_are_spared, no_cell }
+import ./ledger { added }
 import ./route { Route, all_right }
 
 // A handle on a list, which has to be released. A change moves this handle to a new version, and
@@ -90,6 +91,21 @@ pub fn CellList.push_front(edit self, edit heap: CellHeap<Item>, item: Item) fai
 // cells only to copy those that the detour shares with another handle or a cursor.
 pub fn CellList.prepend(edit self, edit heap: CellHeap<Item>, edit detour: CellList<Item>)
     fails Full {
+  spec tops = [old detour.root.link, old @root.link]
+  spec is_ready = (old heap).is_sound() and (old heap).are_held(tops)
+  claim if is_ready { heap.steps().last <= 16 * old detour.size + 16 }
+  claim if is_ready and succeeds { heap.has_joined(old heap, tops, @top()) }
+  claim if succeeds {
+    @size == old @size + old detour.size and detour.size == 0 and detour.top() == no_cell
+  }
+
+  claim if is_ready and fails full { full.needed <= detour.size + 1 }
+  claim if fails full {
+    identical(self, old self) and identical(detour, old detour) and heap.has_refused(old heap, full)
+  }
+
+  claim identical(heap.cache, old heap.cache)
+
   heap.check_owns(detour.root)
   heap.start_call(@root)
 
@@ -97,6 +113,16 @@ pub fn CellList.prepend(edit self, edit heap: CellHeap<Item>, edit detour: CellL
   if @root.link != no_cell {
     var route = Route.past(detour.root, all_right, detour.size)
     route.prepare_change(edit heap, edit detour.root)
+    proof if is_ready {
+      fewer_are_spared(
+        old heap,
+        heap,
+        (old heap).others(tops[0]),
+        added((old heap).others(tops[0]), tops[1], -1),
+      )
+    }
+
+    prove if is_ready { heap.are_held([detour.root.link, @root.link]) }
     route.fill_end(edit heap, edit detour.root, @root.link)
   }
 

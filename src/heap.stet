@@ -606,6 +606,23 @@ internal inline fn CellHeap.note_exact_levels(edit self) {
   @ledger = proof_only(@ledger.with_exact_levels())
 }
 
+// Raises the levels of the cells that only the handle on `top` reaches, so that any of them may
+// hold `child`, which another handle holds.
+internal inline fn CellHeap.note_room_above(edit self, top: Link, child: Link) {
+  spec is_ready = (old self).is_sound() and (old self).are_held([top, child])
+  claim if is_ready { @is_sound() }
+  claim @ledger == Ledger { ..old @ledger, levels: @ledger.levels }
+  claim if is_ready {
+    every link in 1..@cells.size {
+      if @is_private(top, link) { @ledger.levels_of(link) > @ledger.levels_of(child) }
+    }
+  }
+
+  proof if is_ready { reached_cells_are_kept(self, self, @others(top), child) }
+  spec kept = @cells_reached_by(@others(top))
+  @ledger = proof_only(@ledger.with_rest_raised(kept, @ledger.levels_of(child)))
+}
+
 // Notes that a cell takes over the caller's holds on `pair`, and that the caller gets the cell's.
 internal inline fn CellHeap.note_holds(edit self, link: Link, pair: ProofOnly<Pair>) {
   claim if (old self).is_balanced() and (old self).can_hold(link, pair) { @is_balanced() }

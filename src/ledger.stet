@@ -1,6 +1,6 @@
 // A record of who holds each cell. Only proofs read it, and no build keeps it.
 
-import ./heap { Link, no_cell }
+import ./heap { Link, is_kept, no_cell }
 
 // A cell is set aside while a call has taken it off a stack, and hasn't yet put it anywhere.
 internal type Place = in_use | free | queued | aside
@@ -155,6 +155,15 @@ internal proof fn room_keeps_layers(ledger: Ledger, link: Int, child: Int) {
       after.levels_of(each) == ledger.levels[each]
     }
   }
+}
+
+// Each cell that isn't `kept` goes up by this many levels.
+internal spec fn Ledger.with_rest_raised(self, kept: [Bool], rise: Int) -> Ledger {
+  levels = range_list(0, @levels.size).map(each => {
+    @levels_of(each) + if is_kept(kept, each) { 0 } else { rise }
+  })
+
+  Ledger { ..self, levels }
 }
 
 // The most cells on any way down from this one. The ledger's levels only show that the ways end.

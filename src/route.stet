@@ -7,7 +7,7 @@ part route_rules
 
 import ./heap {
   Cell, CellHeap, Contents, Full, Link, Root, children_are_in_use, no_cell, path_is_in_use,
-  path_survives_tidying, sole_holder_is_private, spared, spared_by_writes,
+  path_survives_tidying, sole_holder_is_private, spared, spared_by_writes, stays_private,
 }
 import ./hints { Position }
 import ./ledger { Pair, added, path_grows, path_stays }
@@ -288,7 +288,21 @@ internal inline fn Route.fill_end<Item: Plain>(
 ) {
   require @end == no_cell
 
+  spec tops = [old root.link, link]
+  spec is_ready = (old self).is_sound(old heap, old root.link) and (old heap).are_held(tops)
+  claim if is_ready { heap.has_joined(old heap, tops, root.link) }
+  claim heap.spent() <= (old heap).spent() + 1
+
+  spec others = added(heap.others(root.link), link, -1)
+  proof if is_ready { stays_private(heap, root.link, link, @parent) }
+  heap.note_room_above(root.link, link)
+  prove if is_ready and @parent != no_cell { heap.can_set_child(@parent, @side, link) }
   @attach(edit heap, edit root, link)
+  prove if is_ready {
+    heap.is_sound_with(root.link) and heap.others(root.link) == others
+  }
+
+  proof if is_ready { spared_by_writes(old heap, heap, others, @parent, no_cell) }
 }
 
 // Takes out the cell at the end of a prepared route, and puts its left child or no cell there.

@@ -122,3 +122,19 @@ internal proof fn sole_holder_is_private<Item: Plain>(
     ledger.two_parents_are_counted(heap.ledger.holds, parent, link)
   }
 }
+
+// A private cell is still out of reach once another handle has been given up.
+internal proof fn stays_private<Item: Plain>(
+  heap: CellHeap<Item>,
+  top: Int,
+  other: Int,
+  link: Int,
+) {
+  spec fewer = added(heap.others(top), other, -1)
+
+  require heap.is_private(top, link)
+
+  claim not heap.is_reached_by(fewer, link)
+
+  reach.more_handles_reach_more(heap.cells, fewer, heap.others(top), link)
+}
