@@ -3,7 +3,9 @@
 part list_cursor
 
 import ./answer { Answer }
-import ./heap { CellHeap, Full, Root, children_are_in_use, fewer_are_spared, no_cell }
+import ./heap {
+  CellHeap, Full, Root, children_are_in_use, fewer_are_spared, no_cell, spared_items_stay,
+}
 import ./ledger { added }
 import ./route { Route, all_right }
 
@@ -13,6 +15,9 @@ pub unique type CellList<Item: Plain> { internal root: Root, pub readonly size: 
 
 // The cell that this handle holds.
 pub spec fn CellList.top(self) -> Int { @root.link }
+
+// Its items, from first to last.
+pub spec fn CellList.items(self, heap: CellHeap<Item>) -> [Item] { heap.items_from(@top()) }
 
 // Makes an empty list, which takes no cell.
 pub fn CellList.new(edit heap: CellHeap<Item>) -> CellList<Item> {
@@ -93,6 +98,10 @@ pub fn CellList.prepend(edit self, edit heap: CellHeap<Item>, edit detour: CellL
     fails Full {
   spec tops = [old detour.root.link, old @root.link]
   spec is_ready = (old heap).is_sound() and (old heap).are_held(tops)
+  claim if is_ready and succeeds {
+    identical(@items(heap), (old detour).items(old heap) + (old self).items(old heap))
+  }
+
   claim if is_ready { heap.steps().last <= 16 * old detour.size + 16 }
   claim if is_ready and succeeds { heap.has_joined(old heap, tops, @top()) }
   claim if succeeds {
@@ -120,6 +129,10 @@ pub fn CellList.prepend(edit self, edit heap: CellHeap<Item>, edit detour: CellL
         (old heap).others(tops[0]),
         added((old heap).others(tops[0]), tops[1], -1),
       )
+    }
+
+    proof if is_ready {
+      spared_items_stay(old heap, heap, (old heap).others(tops[0]), tops[1])
     }
 
     prove if is_ready { heap.are_held([detour.root.link, @root.link]) }

@@ -7,7 +7,7 @@
 // heap_rules.stet defines the words that the claims use. To read the code without its proofs, run
 // `stet doc src/heap.stet --code`.
 
-part count_rules, heap_rules, order_rules, sharing_rules
+part count_rules, heap_rules, list_rules, order_rules, sharing_rules
 
 import ./hints { Hints }
 import ./item_cache { ItemCache, lane_count, no_tenant }
@@ -492,6 +492,7 @@ internal inline fn CellHeap.allocate_entry(
   }
 
   claim @cells[result] == Cell { holders: 1, word, children }
+  claim identical(@contents, (old @contents).with_item_at(result, contents))
   claim @spent() <= (old self).spent() + 3
 
   // Garbage goes first, so that it wears away even if no spare time is ever offered.

@@ -6,8 +6,9 @@
 part route_rules
 
 import ./heap {
-  Cell, CellHeap, Contents, Full, Link, Root, children_are_in_use, no_cell, path_is_in_use,
-  path_survives_tidying, sole_holder_is_private, spared, spared_by_writes, stays_private,
+  Cell, CellHeap, Contents, Copied, Full, Link, Root, children_are_in_use, items_are_joined,
+  items_stay, no_cell, path_is_in_use, path_survives_tidying, sole_holder_is_private, spared,
+  spared_by_writes, stays_chained, stays_private,
 }
 import ./hints { Position }
 import ./ledger { Pair, added, path_grows, path_stays }
@@ -152,6 +153,13 @@ internal inline fn Route.prepare_change<Item: Plain>(
 
   claim if fails full { root == old root and heap.has_refused(old heap, full) }
 
+  // A list still has the same items, whichever of its cells were copied.
+  spec is_list = is_ready and (old self).goes_right(old heap)
+  claim if is_list and succeeds {
+    @goes_right(heap)
+      and identical(heap.items_from(root.link), (old heap).items_from(old root.link))
+  }
+
   // With plenty of room, there's no need to go down the route twice.
   var has_room = heap.spare_cells() >= max(max_levels + 1, @cells_left)
   spec var tries = 0
@@ -182,6 +190,11 @@ internal inline fn Route.prepare_change<Item: Plain>(
       @is_sound(heap, root.link) and heap.has_moved_hold(old heap, root.link, root.link)
     }
 
+    invariant if is_list {
+      @goes_right(heap)
+        and identical(heap.items_from(root.link), (old heap).items_from(old root.link))
+    }
+
     @pass_unshared(edit heap, proof_only(root))
     if @is_over() { return heap.make_room(@new_cells(adds_cell)) }
     if has_room { break }
@@ -190,6 +203,7 @@ internal inline fn Route.prepare_change<Item: Plain>(
     has_room = @make_room(edit heap, adds_cell)
     spec tries += 1
     proof if is_ready { survives_tidying(self, untidied, heap, root.link) }
+    proof if is_list { list_stays(self, untidied, heap, root.link) }
   }
 
   @copy_rest(edit heap, edit root)
@@ -208,10 +222,12 @@ internal inline fn Route.pass_unshared<Item: Plain>(
   }
 
   claim heap.spent() >= (old heap).spent()
+  claim if is_ready and (old self).goes_right(old heap) { @goes_right(heap) }
 
   while not @is_over() and not heap.is_shared(@end) {
     invariant if is_ready { heap.spent() + @length(heap) <= limit }
     invariant if is_ready { @is_sound(heap, root.link) }
+    invariant if is_ready and (old self).goes_right(old heap) { @goes_right(heap) }
 
     proof can_pass(self, heap, root.link)
     @pass(@visit_end(edit heap))
@@ -293,6 +309,14 @@ internal inline fn Route.fill_end<Item: Plain>(
   claim if is_ready { heap.has_joined(old heap, tops, root.link) }
   claim heap.spent() <= (old heap).spent() + 1
 
+  spec is_list = is_ready and (old self).goes_right(old heap)
+  claim if is_list {
+    identical(
+      heap.items_from(root.link),
+      (old heap).items_from(tops[0]) + (old heap).items_from(link),
+    )
+  }
+
   spec others = added(heap.others(root.link), link, -1)
   proof if is_ready { stays_private(heap, root.link, link, @parent) }
   heap.note_room_above(root.link, link)
@@ -303,6 +327,16 @@ internal inline fn Route.fill_end<Item: Plain>(
   }
 
   proof if is_ready { spared_by_writes(old heap, heap, others, @parent, no_cell) }
+  proof if is_list {
+    route_is_chained(old self, old heap, tops[0])
+    stays_chained(heap, no_cell)
+    if @parent == no_cell {
+      path_is_in_use(heap, link, [])
+      items_stay(old heap, heap, Copied {}, link)
+    } else {
+      items_are_joined(old heap, heap, @passed, link, 0)
+    }
+  }
 }
 
 // Takes out the cell at the end of a prepared route, and puts its left child or no cell there.
@@ -400,9 +434,20 @@ inline fn Route.copy_rest<Item: Plain>(edit self, edit heap: CellHeap<Item>, edi
     heap.ledger.levels_of(root.link) <= (old heap).ledger.levels_of(old root.link)
   }
 
+  spec is_list = is_ready and (old self).goes_right(old heap)
+  claim if is_list {
+    @goes_right(heap)
+      and identical(heap.items_from(root.link), (old heap).items_from(old root.link))
+  }
+
   // The first shared cell loses a holder. Those beneath it are still held by their own parents.
   first_shared = @end
   @pass_copy(edit heap, edit root)
+  spec copied = heap
+  proof if is_list {
+    list_survives_copy(old self, self, old heap, heap, old root.link, root.link)
+  }
+
   heap.release(first_shared)
   prove if is_ready { heap.others(root.link) == others }
   prove if is_ready { heap.is_held(root.link) }
@@ -411,7 +456,13 @@ inline fn Route.copy_rest<Item: Plain>(edit self, edit heap: CellHeap<Item>, edi
     spares_others(old self, old heap, heap, old root.link, @parent)
   }
 
+  proof if is_list { list_stays(self, copied, heap, root.link) }
   while not @is_over() {
+    invariant if is_list {
+      @goes_right(heap)
+        and identical(heap.items_from(root.link), (old heap).items_from(old root.link))
+    }
+
     invariant if is_ready {
       @is_copying(heap, root.link) and heap.is_private(root.link, @parent)
     }
@@ -425,6 +476,9 @@ inline fn Route.copy_rest<Item: Plain>(edit self, edit heap: CellHeap<Item>, edi
     spec (route, before) = (self, heap)
     @pass_copy(edit heap, edit root)
     proof if is_ready { spares_others(route, before, heap, root.link, @parent) }
+    proof if is_list {
+      list_survives_copy(route, self, before, heap, root.link, root.link)
+    }
   }
 
   @finish_copy(edit heap, proof_only(root))
@@ -438,6 +492,9 @@ inline fn Route.finish_copy<Item: Plain>(self, edit heap: CellHeap<Item>, root: 
   }
 
   claim heap.spent() <= (old heap).spent() + 1 and heap.ledger.levels == (old heap).ledger.levels
+  claim if is_ready and @goes_right(old heap) {
+    @goes_right(heap) and identical(heap.items_from(root.link), (old heap).items_from(root.link))
+  }
 
   proof ends_are_in_use(self, heap, root.link)
   heap.hold(@end)
@@ -449,6 +506,7 @@ inline fn Route.finish_copy<Item: Plain>(self, edit heap: CellHeap<Item>, root: 
 
   prove if is_ready { heap.handles() == (old heap).handles() }
   proof if is_ready { spares_others(self, old heap, heap, root.link, no_cell) }
+  proof if is_ready and @goes_right(old heap) { list_stays(self, old heap, heap, root.link) }
 }
 
 // Puts a copy in place of the cell at the route's end, and goes on past it. The copy doesn't yet
@@ -479,6 +537,10 @@ inline fn Route.pass_copy<Item: Plain>(edit self, edit heap: CellHeap<Item>, edi
 
   claim if is_first {
     heap.is_held(old @end) and heap.is_settled(old @end) and old @end != @parent
+  }
+
+  claim if (is_first or is_later) and (old self).goes_right(old heap) {
+    @has_passed_copy(old self, old heap, heap)
   }
 
   proof ends_are_in_use(self, heap, root.link)

@@ -140,3 +140,74 @@ proof fn spares_others<Item: Plain>(
   spared_by_writes(before, before, before.others(top), route.parent, route.parent)
   spared_by_writes(before, after, before.others(top), route.parent, new)
 }
+
+// Whether the route has only gone right, and always will, as a list's does.
+internal spec fn Route.goes_right<Item: Plain>(self, heap: CellHeap<Item>) -> Bool {
+  @sides == all_right and (@passed.is_empty() or @side == 1) and heap.is_row(@passed)
+}
+
+// A list's route and its items don't depend on counts of holders, or on garbage.
+proof fn list_stays<Item: Plain>(
+  route: Route,
+  before: CellHeap<Item>,
+  after: CellHeap<Item>,
+  top: Int,
+) {
+  require route.is_sound(before, top) or route.is_copying(before, top)
+  require route.is_sound(after, top) or route.is_copying(after, top)
+  require route.goes_right(before), after.keeps_cells_of(before, no_cell)
+  claim route.goes_right(after) and identical(after.items_from(top), before.items_from(top))
+
+  route_is_chained(route, before, top)
+  route_is_chained(route, after, top)
+  items_stay(before, after, Copied {}, top)
+}
+
+proof fn route_is_chained<Item: Plain>(route: Route, heap: CellHeap<Item>, top: Int) {
+  require route.is_sound(heap, top) or (route.is_copying(heap, top) and route.side == 1)
+  claim heap.is_chained() and heap.is_in_use(top) and heap.is_in_use(route.end)
+  claim every link in route.passed { link != no_cell and heap.is_in_use(link) }
+  claim every at in 1..route.passed.size { route.passed[at - 1] != route.parent }
+
+  ends_are_in_use(route, heap, top)
+  path_is_in_use(heap, top, route.passed)
+  stays_chained(heap, if heap.is_sound() { no_cell } else { route.parent })
+}
+
+// Whether the route has gone right past a copy of the cell at the end of an `earlier` one, and the
+// copy is in that cell's place.
+spec fn Route.has_passed_copy<Item: Plain>(
+  self,
+  earlier: Route,
+  before: CellHeap<Item>,
+  after: CellHeap<Item>,
+) -> Bool {
+  @sides == all_right
+    and @side == 1
+    and @passed == earlier.passed + [Int(@parent)]
+    and after.right_of(@parent) == before.right_of(earlier.end)
+    and identical(after.contents_at(@parent), before.contents_at(earlier.end))
+    and (earlier.parent == no_cell
+      or (after.right_of(earlier.parent) == @parent
+        and identical(after.contents_at(earlier.parent), before.contents_at(earlier.parent))))
+}
+
+proof fn list_survives_copy<Item: Plain>(
+  earlier: Route,
+  route: Route,
+  before: CellHeap<Item>,
+  after: CellHeap<Item>,
+  from: Int,
+  to: Int,
+) {
+  require earlier.is_sound(before, from) or earlier.is_copying(before, from)
+  require earlier.goes_right(before), earlier.end != no_cell
+  require route.is_copying(after, to), route.has_passed_copy(earlier, before, after)
+  require after.only_writes(before, earlier.parent, route.parent),
+    not before.is_in_use(route.parent)
+  claim route.goes_right(after) and identical(after.items_from(to), before.items_from(from))
+
+  route_is_chained(earlier, before, from)
+  route_is_chained(route, after, to)
+  items_stay(before, after, Copied { original: earlier.end, duplicate: route.parent }, to)
+}
