@@ -85,11 +85,7 @@ internal proof fn items_stay<Item: Plain>(
   decreases max(after.ledger.levels_of(link), 0)
   claim identical(after.items_from(link), before.items_from(copied.source_of(link)))
 
-  if link != no_cell {
-    items_unfold(before, copied.source_of(link))
-    items_unfold(after, link)
-    items_stay(before, after, copied, after.right_of(link))
-  }
+  if link != no_cell { items_stay(before, after, copied, after.right_of(link)) }
 }
 
 // A call that spares a handle leaves its list with the same items.
@@ -111,10 +107,6 @@ internal proof fn spared_items_stay<Item: Plain>(
     rest = before.right_of(link)
     spared_by_writes(before, before, handles, no_cell, no_cell)
     spared_by_writes(after, after, handles, no_cell, no_cell)
-    stays_chained(before, no_cell)
-    stays_chained(after, no_cell)
-    items_unfold(before, link)
-    items_unfold(after, link)
     if rest != no_cell {
       reach.children_are_reachable(before.cells, handles, link, rest)
     }
@@ -165,12 +157,10 @@ internal proof fn items_are_joined<Item: Plain>(
   decreases row.size - at
   claim identical(after.items_from(row[at]), before.items_from(row[at]) + before.items_from(rest))
 
-  items_unfold(before, row[at])
   items_unfold(after, row[at])
   if at == row.size - 1 {
     lower_items_stay(before, after, row[at], rest, rest)
   } else {
-    prove before.right_of(row[at]) == row[at + 1]
     items_are_joined(before, after, row, rest, at + 1)
   }
 }
@@ -188,8 +178,6 @@ proof fn lower_items_stay<Item: Plain>(
   claim identical(after.items_from(link), before.items_from(link))
 
   if link != no_cell {
-    items_unfold(before, link)
-    items_unfold(after, link)
     lower_items_stay(before, after, last, rest, after.right_of(link))
   }
 }

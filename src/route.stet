@@ -227,7 +227,6 @@ internal inline fn Route.pass_unshared<Item: Plain>(
   while not @is_over() and not heap.is_shared(@end) {
     invariant if is_ready { heap.spent() + @length(heap) <= limit }
     invariant if is_ready { @is_sound(heap, root.link) }
-    invariant if is_ready and (old self).goes_right(old heap) { @goes_right(heap) }
 
     proof can_pass(self, heap, root.link)
     @pass(@visit_end(edit heap))
@@ -320,18 +319,15 @@ internal inline fn Route.fill_end<Item: Plain>(
   spec others = added(heap.others(root.link), link, -1)
   proof if is_ready { stays_private(heap, root.link, link, @parent) }
   heap.note_room_above(root.link, link)
+
+  // No cycle results, since `link` can't reach a cell that's private to the route's handle.
   prove if is_ready and @parent != no_cell { heap.can_set_child(@parent, @side, link) }
   @attach(edit heap, edit root, link)
-  prove if is_ready {
-    heap.is_sound_with(root.link) and heap.others(root.link) == others
-  }
-
   proof if is_ready { spared_by_writes(old heap, heap, others, @parent, no_cell) }
   proof if is_list {
     route_is_chained(old self, old heap, tops[0])
     stays_chained(heap, no_cell)
     if @parent == no_cell {
-      path_is_in_use(heap, link, [])
       items_stay(old heap, heap, Copied {}, link)
     } else {
       items_are_joined(old heap, heap, @passed, link, 0)

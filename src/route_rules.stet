@@ -158,7 +158,6 @@ proof fn list_stays<Item: Plain>(
   require route.goes_right(before), after.keeps_cells_of(before, no_cell)
   claim route.goes_right(after) and identical(after.items_from(top), before.items_from(top))
 
-  route_is_chained(route, before, top)
   route_is_chained(route, after, top)
   items_stay(before, after, Copied {}, top)
 }
@@ -170,7 +169,6 @@ proof fn route_is_chained<Item: Plain>(route: Route, heap: CellHeap<Item>, top: 
   claim every at in 1..route.passed.size { route.passed[at - 1] != route.parent }
 
   ends_are_in_use(route, heap, top)
-  path_is_in_use(heap, top, route.passed)
   stays_chained(heap, if heap.is_sound() { no_cell } else { route.parent })
 }
 
