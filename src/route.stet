@@ -393,7 +393,7 @@ inline fn Route.extend(edit self, cell: Cell, side: Int) {
   @cells_left += 1
   if @cells_left == 1 and cell.holders == 1 {
     @pass(cell)
-    @sides = 0
+    @sides = 0  // Or the side that it took would come round again.
   }
 }
 
