@@ -32,3 +32,4 @@
 - A tree's cursor answers "not yet" once for each item that has anything on its left, and only those asks borrow a cell. A cell that it gives back is garbage, like any other that's released.
 - Putting a detour in front of a path may take at most 16 steps for each of the detour's items, and 16 more.
 - That call needs one cell for each of the detour's items that another handle or a cursor holds, even if that's the path. It needs none for what only garbage holds, or if the path is empty.
+- Cells of a detour that garbage still holds, as it does after a `pop_front`, are copied if there's room. The originals are then garbage, so as many cells are available as before.
