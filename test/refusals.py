@@ -2,7 +2,7 @@
 """The compiler refuses a program that could lose a cell, or give up one that it doesn't hold.
 
 The proofs suppose that each handle and cursor is released exactly once. Only its type makes users
-do that.
+do that. They also suppose that each is used with its own heap, so a heap has to be given an id.
 """
 
 import os
@@ -15,7 +15,7 @@ KINDS = ["CellList", "CellArray", "CellMap", "CellTree"]
 PROGRAM = """import trickle {{ CellHeap, {kind} }}
 
 fn main() {{
-  var heap = CellHeap<Int>.new(4, 0)
+  var heap = CellHeap<Int>.new({arguments})
   {lines}
 }}
 """
@@ -37,10 +37,11 @@ NEVER_RELEASE = [], "not-finished"
 ASK_AFTER_RELEASE = [RELEASE, "_ = ours.next(edit heap)"], "use-after-move"
 
 
-def errors_of(folder, kind, start, lines):
+def errors_of(folder, kind, start, lines, arguments="4, 0, id: 0"):
     path = f"{folder}/misuse.stet"
+    body = "\n  ".join(start + lines).format(kind=kind)
     with open(path, "w") as file:
-        file.write(PROGRAM.format(kind=kind, lines="\n  ".join(start + lines).format(kind=kind)))
+        file.write(PROGRAM.format(kind=kind, arguments=arguments, lines=body))
     check = subprocess.run(["stet", "check", path], capture_output=True, text=True)
     errors = set(re.findall(r": error: ([\w-]+):", check.stdout + check.stderr))
     assert (check.returncode == 0) == (not errors), check
@@ -50,6 +51,9 @@ def errors_of(folder, kind, start, lines):
 # A program has to be inside the package's folder to import it by name.
 os.makedirs("tmp", exist_ok=True)
 with tempfile.TemporaryDirectory(dir="tmp") as folder:
+    errors = errors_of(folder, "CellList", STRUCTURE, [RELEASE], arguments="4, 0")
+    assert errors == {"arg-count"}, ("a heap was made without an id", errors)
+
     for kind in KINDS:
         of_structure = [FORGET, RELEASE_TWICE, COPY_HANDLE, COPY_HEAP]
         of_structure += [] if kind == "CellTree" else [SET_SIZE]

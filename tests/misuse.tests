@@ -140,6 +140,25 @@ test "each call panics if it's given another heap" {
   expect_wrong_heap(() => call_with_wrong_heap(call))
 }
 
+// The two lists are in the same cells of their heaps, so only the ids tell them apart.
+fn mix_up_lists(releases: Bool) {
+  var a = CellHeap<Int>.new(4, 0, id: 1), b = CellHeap<Int>.new(4, 0, id: 2)
+  list = CellList<Int>.of(edit a, [1, 2]) catch _ { no_room() }
+  other = CellList<Int>.of(edit b, [8, 9]) catch _ { no_room() }
+  if releases {
+    list.release(edit b)
+    panic("the release went through")
+  }
+
+  list.each(edit b, _ => {})
+  panic("the read went through")
+}
+
+test "reading or releasing a list with a heap of another id is a panic" {
+  releases = each(false, true)
+  expect_wrong_heap(() => mix_up_lists(releases))
+}
+
 // Each list is from a heap of its own, so either heap is wrong for one of them.
 fn prepend_across_heaps(path_size: Size, detour_size: Size, uses_paths_heap: Bool) {
   var ours = CellHeap<Int>.new(8, 0, id: 1), theirs = CellHeap<Int>.new(8, 0, id: 2)
