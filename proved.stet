@@ -22,12 +22,20 @@ pub fn run_on_readings(choices: Choices, items: [Reading]) -> Program<Reading> {
   run(choices, items)
 }
 
-pub data Choices { capacity: Capacity, start: Start, call: Call, at: Size, number: Int, side: Side }
+pub data Choices {
+  capacity: Capacity,
+  id: u32,
+  start: Start,
+  call: Call,
+  at: Size,
+  number: Int,
+  side: Side,
+}
 
 // Each method of a Program is proved for any Program, so calling it once is enough.
 fn run<Item: Plain>(choices: Choices, items: [Item]) -> Program<Item> {
   item = items[0]
-  var program = Program<Item>.new(choices.capacity, item)
+  var program = Program<Item>.new(choices.capacity, item, choices.id)
   program.start(choices.start, items, item) catch _ {}
   program.share(choices.at)
   program.open_cursor(choices.at)

@@ -12,7 +12,7 @@ fn main() -> u8 {
   }
 
   // The extra cells are for the copies that a change to a shared version makes.
-  var heap = CellHeap<Int>.new(size + 100, 0)
+  var heap = CellHeap<Int>.new(size + 100, 0, id: 0)
   Console.print("{"".pad_end(28)}   ns a call  worst steps")
 
   var list = CellList<Int>.new(edit heap)
@@ -131,7 +131,7 @@ fn time_map(edit heap: CellHeap<Int>, edit map: CellMap<Int>, size: Size) fails 
 // The tree has only left sides, so its cursor borrows nearly as many cells again.
 fn time_tree_cursor(size: Size) {
   levels = (size + 1) / 2
-  var heap = CellHeap<Int>.new(size, 0)
+  var heap = CellHeap<Int>.new(size, 0, id: 1)
   var tree = CellTree<Int>.new(edit heap)
   for item in 0..levels {
     empty = CellTree<Int>.new(edit heap)
@@ -154,7 +154,7 @@ fn time_tree_cursor(size: Size) {
 
 // Each short detour is planned and put in front, and then the whole path is the detour.
 fn time_detours(size: Size) {
-  var heap = CellHeap<Int>.new(2 * size + 2, 0)
+  var heap = CellHeap<Int>.new(2 * size + 2, 0, id: 2)
   var path = CellList<Int>.new(edit heap), detour = CellList<Int>.new(edit heap)
   {
     time("10 pushes and a prepend", edit heap, size.ceil_div(10), (edit cells, _) => {

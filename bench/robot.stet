@@ -59,7 +59,7 @@ type Robot {
 }
 
 fn drive(ticks: Size) fails Full {
-  var heap = CellHeap<Point>.new(robot_cells, origin)
+  var heap = CellHeap<Point>.new(robot_cells, origin, id: 0)
   grid = CellArray<Point>.filled_by(edit heap, grid_size, index => point(index))
   var robot = Robot {
     grid,
@@ -137,7 +137,7 @@ fn Robot.release(take self, edit heap: CellHeap<Point>) {
 }
 
 fn recycle(size: u32) fails Full {
-  var heap = CellHeap<Point>.new(size, origin), scatter = Scatter {}, sum = 0
+  var heap = CellHeap<Point>.new(size, origin, id: 0), scatter = Scatter {}, sum = 0
   for _ in 0..rounds {
     // A list has no index, so it's read from end to end.
     var list = CellList<Point>.new(edit heap)

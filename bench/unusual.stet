@@ -29,7 +29,7 @@ fn scattered(n: Int) -> Int { n * 104_729 % size }
 fn tiny_heaps() -> Int {
   var sum = 0
   for n in 0..100_000 {
-    var heap = CellHeap<Int>.new(8, 0), list = CellList<Int>.new(edit heap)
+    var heap = CellHeap<Int>.new(8, 0, id: 0), list = CellList<Int>.new(edit heap)
     list.push_front(edit heap, n) catch _ { no_room() }
     sum += list.first(edit heap) else 0
     list.release(edit heap)
@@ -39,7 +39,7 @@ fn tiny_heaps() -> Int {
 }
 
 fn far_apart_keys() -> Int {
-  var heap = CellHeap<Int>.new(size, 0), map = CellMap<Int>.new(edit heap), sum = 0
+  var heap = CellHeap<Int>.new(size, 0, id: 0), map = CellMap<Int>.new(edit heap), sum = 0
   for n in 0..size {
     map.put(edit heap, n * n * 97, n) catch _ { no_room() }
   }
@@ -53,7 +53,7 @@ fn far_apart_keys() -> Int {
 }
 
 fn maps_in_turn(count: Size) -> Int {
-  var heap = CellHeap<Int>.new(size, 0), maps = List<CellMap<Int>>(), sum = 0
+  var heap = CellHeap<Int>.new(size, 0, id: 0), maps = List<CellMap<Int>>(), sum = 0
   for _ in 0..count { maps.push(CellMap<Int>.new(edit heap)) }
   for n in 0..size {
     maps[n % count].put(edit heap, n * n, n) catch _ { no_room() }
@@ -69,7 +69,7 @@ fn maps_in_turn(count: Size) -> Int {
 }
 
 fn version_for_each_change() -> Int {
-  var heap = CellHeap<Int>.new(2 * size, 0), sum = 0
+  var heap = CellHeap<Int>.new(2 * size, 0, id: 0), sum = 0
   var array = CellArray<Int>.filled_by(edit heap, size, n => n) catch _ { no_room() }
   for n in 0..size {
     var next = array.share(edit heap)
@@ -83,7 +83,7 @@ fn version_for_each_change() -> Int {
 }
 
 fn shared_reads() -> Int {
-  var heap = CellHeap<Int>.new(size, 0), sum = 0
+  var heap = CellHeap<Int>.new(size, 0, id: 0), sum = 0
   array = CellArray<Int>.filled_by(edit heap, size, n => n) catch _ { no_room() }
   snapshot = array.share(edit heap)
   for n in 0..3 * size { sum += snapshot.get(edit heap, scattered(n)) else 0 }
@@ -93,7 +93,7 @@ fn shared_reads() -> Int {
 }
 
 fn large_items() -> Int {
-  var heap = CellHeap<[Int; 32]>.new(size, [0; 32]), sum = 0
+  var heap = CellHeap<[Int; 32]>.new(size, [0; 32], id: 0), sum = 0
   var array = CellArray<[Int; 32]>.filled_by(edit heap, size, n => [n; 32]) catch _ { no_room() }
   for n in 0..size {
     array.set(edit heap, scattered(n), [n; 32]) catch _ { no_room() }

@@ -20,7 +20,7 @@ fn main() {
 }
 
 fn drive(spare_steps: Int) {
-  var heap = CellHeap<Waypoint>.new(capacity: 6000, blank: Waypoint { x: 0, y: 0 })
+  var heap = CellHeap<Waypoint>.new(capacity: 6000, blank: Waypoint { x: 0, y: 0 }, id: 0)
   straight_ahead = List.filled_by(path_size, x => Waypoint { x: i32(x), y: 0 })
   var path = CellList<Waypoint>.of(edit heap, straight_ahead)
 

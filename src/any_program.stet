@@ -43,8 +43,8 @@ pub type Program<Item: Plain> { pub readonly heap: CellHeap<Item>, handles: List
   }
   claim every handle in @handles { handle.is_in(@heap) }
 
-pub fn Program.new(capacity: Capacity, blank: Item) -> Program<Item> {
-  Program { heap: CellHeap<Item>.new(capacity, blank), handles: [] }
+pub fn Program.new(capacity: Capacity, blank: Item, id: u32) -> Program<Item> {
+  Program { heap: CellHeap<Item>.new(capacity, blank, id), handles: [] }
 }
 
 pub type Start = list | array | map | tree | list_of | array_of | leaf

@@ -1,6 +1,6 @@
 // The claims say nothing about a call that panics, so this shows that these calls return.
 test "a program makes each call, and has every cell back at the end" {
-  var program = Program<Int>.new(8, 0)
+  var program = Program<Int>.new(8, 0, id: 0)
   expect program.start(each(Start.all), [1, 2, 3], 4) succeeds
   program.share(0)
   if not (program.handles[1] is :tree(tree) and tree.is_empty()) {

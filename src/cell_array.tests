@@ -8,7 +8,7 @@ fn items(array: CellArray<Int>, edit heap: CellHeap<Int>) -> List<Int> {
 
 test "an array that was never shared can be changed in a full heap" {
   size = each(0..35)
-  var heap = CellHeap<Int>.new(size, 0)
+  var heap = CellHeap<Int>.new(size, 0, id: 0)
   var array = CellArray<Int>.filled_by(edit heap, size / 2, index => index)
   for index in size / 2..size {
     array.push(edit heap, index) catch _ { no_room() }
@@ -33,7 +33,7 @@ test "an array that was never shared can be changed in a full heap" {
 }
 
 test "a new version copies only the cells on the way to its change" {
-  var heap = CellHeap<Int>.new(7 + 3, 0)
+  var heap = CellHeap<Int>.new(7 + 3, 0, id: 0)
   before = CellArray<Int>.of(edit heap, [0, 1, 2, 3, 4, 5, 6])
   var after = before.share(edit heap)
   after.set(edit heap, 4, 40) catch _ { no_room() }
@@ -47,7 +47,7 @@ test "a new version copies only the cells on the way to its change" {
 }
 
 test "an array is read in one step through the handle that wrote it, and searched through another" {
-  var heap = CellHeap<Int>.new(127 + 7, 0)
+  var heap = CellHeap<Int>.new(127 + 7, 0, id: 0)
   var array = CellArray<Int>.filled_by(edit heap, 127, index => index)
   snapshot = array.share(edit heap)
   array.set(edit heap, 0, -1) catch _ { no_room() }
@@ -60,7 +60,7 @@ test "an array is read in one step through the handle that wrote it, and searche
 }
 
 test "a change that's a cell short takes none" {
-  var heap = CellHeap<Int>.new(7 + 2, 0)
+  var heap = CellHeap<Int>.new(7 + 2, 0, id: 0)
   before = CellArray<Int>.filled_by(edit heap, 7, index => index)
   var after = before.share(edit heap)
   expect after.set(edit heap, 4, 40) fails Full { needed: 3, available: 2 }
@@ -71,7 +71,7 @@ test "a change that's a cell short takes none" {
 }
 
 test "cells that are shared only with garbage don't make a change fail" {
-  var heap = CellHeap<Int>.new(31 + 1, 0)
+  var heap = CellHeap<Int>.new(31 + 1, 0, id: 0)
   before = CellArray<Int>.filled_by(edit heap, 31, index => index)
   var after = before.share(edit heap)
   after.set(edit heap, 15, -15) catch _ { no_room() }
@@ -85,7 +85,7 @@ test "cells that are shared only with garbage don't make a change fail" {
 }
 
 test "an array that doesn't fit takes nothing, and asks for no items" {
-  var heap = CellHeap<Int>.new(4, 0)
+  var heap = CellHeap<Int>.new(4, 0, id: 0)
   size = each(5, 1 << 56)
   array = CellArray<Int>.filled_by(edit heap, size, _ => panic("asked")) catch full {
     expect full == Full { needed: size, available: 4 } and heap.free_cells() == 4
@@ -98,7 +98,7 @@ test "an array that doesn't fit takes nothing, and asks for no items" {
 
 test "an array asks for each item once, in order" {
   size = each(0..20)
-  var heap = CellHeap<Int>.new(size, 0), asked = List<Int>()
+  var heap = CellHeap<Int>.new(size, 0, id: 0), asked = List<Int>()
   array = CellArray<Int>.filled_by(edit heap, size, index => {
     asked.push(index)
     0

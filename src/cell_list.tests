@@ -7,7 +7,7 @@ fn items(list: CellList<Int>, edit heap: CellHeap<Int>) -> List<Int> {
 }
 
 test "a list gives its items back in order, even in a full heap" (numbers: List<Int>) {
-  var heap = CellHeap<Int>.new(numbers.size, 0)
+  var heap = CellHeap<Int>.new(numbers.size, 0, id: 0)
   var list = CellList<Int>.of(edit heap, numbers)
   expect list.size == numbers.size and items(list, edit heap) == numbers
   for number in numbers {
@@ -22,7 +22,7 @@ test "a list gives its items back in order, even in a full heap" (numbers: List<
 }
 
 test "two lists share a tail, which outlives either" {
-  var heap = CellHeap<Int>.new(4, 0)
+  var heap = CellHeap<Int>.new(4, 0, id: 0)
   var first = CellList<Int>.of(edit heap, [8, 9])
   var second = first.share(edit heap)
   first.push_front(edit heap, 1) catch _ { no_room() }
@@ -43,14 +43,14 @@ fn build_and_release(edit heap: CellHeap<Int>, numbers: [Int]) {
 }
 
 test "a list that doesn't fit takes nothing" {
-  var heap = CellHeap<Int>.new(2, 0)
+  var heap = CellHeap<Int>.new(2, 0, id: 0)
   expect build_and_release(edit heap, [1, 2, 3]) fails Full { needed: 3, available: 2 }
   expect heap.free_cells() == 2
 }
 
 test "a path that fills the heap is replaced, and no call takes over two steps" {
   size = 50_000
-  var heap = CellHeap<Int>.new(size, 0)
+  var heap = CellHeap<Int>.new(size, 0, id: 0)
   for _ in 0..3 {
     var path = CellList<Int>.new(edit heap)
     for item in 0..size {

@@ -20,7 +20,7 @@ test "a map agrees with a Map, and needs one cell for each key" (
   added: List<Int>,
   removed: List<Int>,
 ) {
-  var heap = CellHeap<Int>.new(Set.of(added).size, 0), model = Map<Int, Int>()
+  var heap = CellHeap<Int>.new(Set.of(added).size, 0, id: 0), model = Map<Int, Int>()
   for item, key in added { model[key] = item }
   var map = map_of(edit heap, added)
   for key in removed + added {
@@ -35,7 +35,7 @@ test "a map agrees with a Map, and needs one cell for each key" (
 }
 
 test "a map of small keys answers in one step, even for a key that it hasn't" {
-  var heap = CellHeap<Int>.new(100, 0)
+  var heap = CellHeap<Int>.new(100, 0, id: 0)
   var map = map_of(edit heap, List.filled_by(100, key => key))
   expect map.remove(edit heap, 50) succeeds
   expect map.get(edit heap, 99) == 99 and heap.steps().last == 1
@@ -49,7 +49,7 @@ test "a map of small keys answers in one step, even for a key that it hasn't" {
 
 test "keys whose hashes differ only in one half are told apart" (hash: u64) {
   keys = [hash, hash ^ 1, hash ^ (1 << 32)].map(key_of)
-  var heap = CellHeap<Int>.new(3, 0)
+  var heap = CellHeap<Int>.new(3, 0, id: 0)
   map = map_of(edit heap, keys)
   uncached = map.share(edit heap)
   for item, key in keys { expect uncached.get(edit heap, key) == item }
@@ -60,14 +60,14 @@ test "keys whose hashes differ only in one half are told apart" (hash: u64) {
 
 test "dropping a huge map costs the same as dropping one number" {
   size = each(1, 50_000)
-  var heap = CellHeap<Int>.new(size, 0)
+  var heap = CellHeap<Int>.new(size, 0, id: 0)
   map = map_of(edit heap, List.filled_by(size, key => key))
   map.release(edit heap)
   expect heap.steps().last == 1
 }
 
 test "a shared map in a full heap refuses each change, and stays as it was" {
-  var heap = CellHeap<Int>.new(3, 0)
+  var heap = CellHeap<Int>.new(3, 0, id: 0)
   before = map_of(edit heap, [10, 20, 30])
   var after = before.share(edit heap)
   expect after.put(edit heap, 40, 9) fails Full { .. }
@@ -89,7 +89,7 @@ fn worst_keys(last_hash: u64) -> List<Int> {
 
 test "the deepest map that there can be is searched, copied and changed" (last_hash: u64) {
   keys = worst_keys(last_hash)
-  var heap = CellHeap<Int>.new(2 * 65, 0)
+  var heap = CellHeap<Int>.new(2 * 65, 0, id: 0)
   before = map_of(edit heap, keys)
   var model = entries(before, edit heap), after = before.share(edit heap)
 
@@ -120,7 +120,7 @@ test "the deepest map that there can be is searched, copied and changed" (last_h
 test "a change to the deepest map is refused exactly when it has too few cells" {
   spare = each(0..max_levels + 3)
   keys = worst_keys(0)
-  var heap = CellHeap<Int>.new(64 + spare, 0)
+  var heap = CellHeap<Int>.new(64 + spare, 0, id: 0)
   before = map_of(edit heap, keys[..63] + [keys[64]])
   var after = before.share(edit heap)
 
@@ -137,7 +137,7 @@ test "a change to the deepest map is refused exactly when it has too few cells" 
 }
 
 test "a cursor goes down the deepest map in a full heap, in one ask" (last_hash: u64) {
-  var heap = CellHeap<Int>.new(65, 0), walked = List<(Int, Int)>()
+  var heap = CellHeap<Int>.new(65, 0, id: 0), walked = List<(Int, Int)>()
   map = map_of(edit heap, worst_keys(each(0, last_hash, ~u64(0))))
   map.each(edit heap, (key, item) => walked.push((key, item)))
   var cursor = map.cursor(edit heap)

@@ -21,7 +21,7 @@ fn items(tree: CellTree<Int>, edit heap: CellHeap<Int>) -> List<Int> {
 
 test "a tree takes one cell for each item, and keeps their order" {
   size = each(0..20)
-  var heap = CellHeap<Int>.new(size, 0)
+  var heap = CellHeap<Int>.new(size, 0, id: 0)
   tree = balanced(edit heap, 0, size)
   expect items(tree, edit heap) == List.filled_by(size, i => i)
   tree.release(edit heap)
@@ -29,7 +29,7 @@ test "a tree takes one cell for each item, and keeps their order" {
 }
 
 test "a tree that runs out of cells at any point gives them all back" {
-  var heap = CellHeap<Int>.new(each(0..20), 0)
+  var heap = CellHeap<Int>.new(each(0..20), 0, id: 0)
   tree = balanced(edit heap, 0, 20) catch full {
     expect full == Full { needed: 1, available: 0 }
     return expect_nothing_lost(edit heap)
@@ -40,7 +40,7 @@ test "a tree that runs out of cells at any point gives them all back" {
 }
 
 test "descending keeps only the subtree" {
-  var heap = CellHeap<Int>.new(7, 0)
+  var heap = CellHeap<Int>.new(7, 0, id: 0)
   var tree = balanced(edit heap, 0, 7)
   tree.descend(edit heap, :right)
   expect heap.tidy(100) == 4
@@ -54,7 +54,7 @@ test "descending keeps only the subtree" {
 }
 
 test "one subtree can be on both sides, and a walk pays for it twice" {
-  var heap = CellHeap<Int>.new(3, 0)
+  var heap = CellHeap<Int>.new(3, 0, id: 0)
   var tree = CellTree<Int>.leaf(edit heap, 1)
   for item in [2, 3] {
     twin = tree.share(edit heap)
@@ -68,7 +68,7 @@ test "one subtree can be on both sides, and a walk pays for it twice" {
 
 test "a very deep tree is walked and freed without recursion" {
   depth = 200_000
-  var heap = CellHeap<Int>.new(depth, 0)
+  var heap = CellHeap<Int>.new(depth, 0, id: 0)
   var tree = CellTree<Int>.new(edit heap)
   for item in 0..depth {
     empty = CellTree<Int>.new(edit heap)
@@ -81,7 +81,7 @@ test "a very deep tree is walked and freed without recursion" {
 }
 
 test "a walk that stops early leaves the tree whole" {
-  var heap = CellHeap<Int>.new(5, 0)
+  var heap = CellHeap<Int>.new(5, 0, id: 0)
   tree = balanced(edit heap, 0, 5)
   expect tree.each(edit heap, item => if item < 3 { fail Found { item } }) fails Found { item: 0 }
   expect items(tree, edit heap) == [0, 1, 2, 3, 4]

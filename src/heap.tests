@@ -6,7 +6,7 @@ fn grow(edit heap: CellHeap<Int>, levels: Int) -> Link {
 }
 
 fn heap_of_garbage(levels: Int) -> CellHeap<Int> {
-  var heap = CellHeap<Int>.new((1 << levels) - 1, 0)
+  var heap = CellHeap<Int>.new((1 << levels) - 1, 0, id: 0)
   top = grow(edit heap, levels)
   heap.reset_steps()
   heap.release(top)
@@ -32,14 +32,14 @@ test "every cell of a dead tree can be reused, in at most three steps each" {
 }
 
 test "garbage is reused before a free cell is" {
-  var heap = CellHeap<Int>.new(5, 0)
+  var heap = CellHeap<Int>.new(5, 0, id: 0)
   first = grow(edit heap, 1)
   heap.release(first)
   expect grow(edit heap, 1) == first
 }
 
 test "a cell that has another holder outlives its parent" {
-  var heap = CellHeap<Int>.new(4, 0)
+  var heap = CellHeap<Int>.new(4, 0, id: 0)
   child = grow(edit heap, 2)
   heap.hold(child)
   heap.release(heap.allocate(0, [child, no_cell]))
@@ -81,7 +81,7 @@ test "all of the garbage is counted, and counting frees none" {
 }
 
 test "a cell that garbage holds twice is counted once, and only if nothing else holds it" {
-  var heap = CellHeap<Int>.new(4, 0)
+  var heap = CellHeap<Int>.new(4, 0, id: 0)
   child = grow(edit heap, 2)
   heap.hold(child)
   heap.hold(child)

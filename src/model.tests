@@ -27,7 +27,7 @@ type Action =
 type World { heap: CellHeap<Int>, slots: List<Twin>, cursors: List<TwinCursor> }
 
 fn World.new(capacity: Int) -> World {
-  var heap = CellHeap<Int>.new(capacity, 0), slots = List<Twin>()
+  var heap = CellHeap<Int>.new(capacity, 0, id: 0), slots = List<Twin>()
   for kind in Kind.all {
     slots.push(Twin.new(edit heap, kind, []) catch _ { no_room() })
   }

@@ -9,7 +9,7 @@ fn expect_rest(edit cursor: ArrayCursor<Int>, edit heap: CellHeap<Int>, items: [
 test "an array of any size is gone through in a full heap, in two steps an item" {
   size = each(0..70)
   items = List.filled_by(size, index => 10 * index)
-  var heap = CellHeap<Int>.new(size, 0)
+  var heap = CellHeap<Int>.new(size, 0, id: 0)
   array = CellArray<Int>.of(edit heap, items)
   var cursor = array.cursor(edit heap)
   array.release(edit heap)
@@ -21,7 +21,7 @@ test "an array of any size is gone through in a full heap, in two steps an item"
 }
 
 test "a cursor shares its array until it's finished" {
-  var heap = CellHeap<Int>.new(3, 0)
+  var heap = CellHeap<Int>.new(3, 0, id: 0)
   var array = CellArray<Int>.of(edit heap, [10, 20, 30])
   var cursor = array.cursor(edit heap)
   for item in [10, 20, 30] {
@@ -41,7 +41,7 @@ test "a cursor shares its array until it's finished" {
 }
 
 test "a cursor and its share give the array as it was, once that's changed and gone" {
-  var heap = CellHeap<Int>.new(20, 0)
+  var heap = CellHeap<Int>.new(20, 0, id: 0)
   var array = CellArray<Int>.of(edit heap, [10, 20, 30])
   var first = array.cursor(edit heap)
   expect first.next(edit heap) == :item(10)
@@ -59,7 +59,7 @@ test "a cursor and its share give the array as it was, once that's changed and g
 }
 
 test "a cursor that has been released adds no step to a change" {
-  var heap = CellHeap<Int>.new(10, 0)
+  var heap = CellHeap<Int>.new(10, 0, id: 0)
   var array = CellArray<Int>.of(edit heap, [10, 20])
   (before_push, before_set) = (each(false, true), each(false, true))
   if before_push { array.cursor(edit heap).release(edit heap) }
@@ -72,7 +72,7 @@ test "a cursor that has been released adds no step to a change" {
 }
 
 test "open cursors leave the cache to the arrays" {
-  var heap = CellHeap<Int>.new(128, 0)  // Its cache has a page for each array.
+  var heap = CellHeap<Int>.new(128, 0, id: 0)  // Its cache has a page for each array.
   first = CellArray<Int>.filled_by(edit heap, 8, index => index)
   var cursors = List<ArrayCursor<Int>>()
   for _ in 0..100 { cursors.push(first.cursor(edit heap)) }

@@ -9,7 +9,7 @@ const cached_handles = 31
 fn no_room() -> never { panic("the heap should have had room") }
 
 test "a released array gives its place in the cache to the next one" {
-  var heap = CellHeap<Int>.new(7, 0)
+  var heap = CellHeap<Int>.new(7, 0, id: 0)
   for round in 0..3 * cached_handles {
     array = CellArray<Int>.filled_by(edit heap, 7, _ => round)
     expect array.get(edit heap, 0) == round and heap.steps().last == 1
@@ -18,7 +18,7 @@ test "a released array gives its place in the cache to the next one" {
 }
 
 test "a released map gives its place in the cache to the next one" {
-  var heap = CellHeap<Int>.new(7, 0)
+  var heap = CellHeap<Int>.new(7, 0, id: 0)
   for round in 0..3 * cached_handles {
     var map = CellMap<Int>.new(edit heap)
     for key in 0..7 { expect map.put(edit heap, key, round) succeeds }
@@ -28,7 +28,7 @@ test "a released map gives its place in the cache to the next one" {
 }
 
 test "31 handles are cached at once, and a refused array takes no place" {
-  var heap = CellHeap<Int>.new(10_000, 0), arrays = List<CellArray<Int>>()
+  var heap = CellHeap<Int>.new(10_000, 0, id: 0), arrays = List<CellArray<Int>>()
   for number in 0..=cached_handles {
     CellArray<Int>.filled_by(edit heap, 10_001, _ => 0).release(edit heap) catch _ {}
     arrays.push(CellArray<Int>.filled_by(edit heap, 7, _ => number) catch _ { no_room() })
@@ -53,7 +53,7 @@ fn expect_same_as_cells(edit heap: CellHeap<Int>, map: CellMap<Int>, key: Int) {
 }
 
 test "a map answers as its cells do, through refusals and among too many handles" (seed: u64) {
-  var rng = random.new(seed), heap = CellHeap<Int>.new(20 + rng.below(200), 0)
+  var rng = random.new(seed), heap = CellHeap<Int>.new(20 + rng.below(200), 0, id: 0)
   var maps = List<CellMap<Int>>()
   for _ in 0..1 + rng.below(2 * cached_handles) { maps.push(CellMap<Int>.new(edit heap)) }
   for item in 0..600 {

@@ -229,8 +229,8 @@ type World { heaps: Heaps, pairs: List<Pair> }
 
 fn World.new(capacity: Int, kinds: [Kind]) -> World {
   var heaps = Heaps {
-    fast: CellHeap<Int>.new(capacity, 0),
-    plain: plain_heap.CellHeap<Int>.new(capacity, 0),
+    fast: CellHeap<Int>.new(capacity, 0, id: 0),
+    plain: plain_heap.CellHeap<Int>.new(capacity, 0, id: 0),
   }
 
   var pairs = List<Pair>()

@@ -6,7 +6,7 @@ data Point { x: Int, y: Int }
 
 test "a million cells pass from a map to a list to an array, with no holes and no long call" {
   set_time_limit(120s)
-  var heap = CellHeap<Point>.new(size, Point { x: 0, y: 0 })
+  var heap = CellHeap<Point>.new(size, Point { x: 0, y: 0 }, id: 0)
 
   var map = CellMap<Point>.new(edit heap)
   for x in 0..1000 {

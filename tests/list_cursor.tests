@@ -2,7 +2,7 @@ import trickle { CellHeap, CellList, Full }
 import /src/helpers { expect_nothing_lost, no_room }
 
 test "the path behind a list's cursor can be reused" {
-  var heap = CellHeap<Int>.new(5, 0)
+  var heap = CellHeap<Int>.new(5, 0, id: 0)
   list = CellList<Int>.of(edit heap, [1, 2, 3, 4, 5])
   var cursor = list.cursor(edit heap)
   list.release(edit heap)
@@ -22,7 +22,7 @@ test "the path behind a list's cursor can be reused" {
 }
 
 test "a shared cursor looks ahead in a full heap, and leaves the first where it was" {
-  var heap = CellHeap<Int>.new(3, 0)
+  var heap = CellHeap<Int>.new(3, 0, id: 0)
   list = CellList<Int>.of(edit heap, [1, 2, 3])
   var first = list.cursor(edit heap)
   expect first.next(edit heap) == :item(1)
@@ -37,7 +37,7 @@ test "a shared cursor looks ahead in a full heap, and leaves the first where it 
 }
 
 test "a cursor on an empty list is finished, in a heap of no cells" {
-  var heap = CellHeap<Int>.new(0, 0)
+  var heap = CellHeap<Int>.new(0, 0, id: 0)
   list = CellList<Int>.new(edit heap)
   var cursor = list.cursor(edit heap)
   expect cursor.next(edit heap) == :finished
@@ -46,7 +46,7 @@ test "a cursor on an empty list is finished, in a heap of no cells" {
 }
 
 test "an item that's none isn't the end of a list" {
-  var heap = CellHeap<Int?>.new(2, none)
+  var heap = CellHeap<Int?>.new(2, none, id: 0)
   var list = CellList<Int?>.new(edit heap)
   list.push_front(edit heap, 1) catch _ { no_room() }
   list.push_front(edit heap, none) catch _ { no_room() }

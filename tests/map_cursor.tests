@@ -8,7 +8,7 @@ fn entries(map: CellMap<Int>, edit heap: CellHeap<Int>) -> List<(Int, Int)> {
 }
 
 test "a map's entries can be removed as a cursor gives them" {
-  var heap = CellHeap<Int>.new(2100, 0)
+  var heap = CellHeap<Int>.new(2100, 0, id: 0)
   var map = CellMap<Int>.new(edit heap)
   for key in 0..1000 { expect map.put(edit heap, key, 2 * key) succeeds }
   walked = entries(map, edit heap)
@@ -30,7 +30,7 @@ test "a map's entries can be removed as a cursor gives them" {
 }
 
 test "a cursor and its share give a map's keys, in a full heap" (keys: List<Int>) {
-  var heap = CellHeap<Int>.new(Set.of(keys).size, 0)
+  var heap = CellHeap<Int>.new(Set.of(keys).size, 0, id: 0)
   var map = CellMap<Int>.new(edit heap)
   for item, key in keys {
     map.put(edit heap, key, item) catch _ { no_room() }
@@ -51,7 +51,7 @@ test "a cursor and its share give a map's keys, in a full heap" (keys: List<Int>
 }
 
 test "a cursor on an empty map is finished, in a heap of no cells" {
-  var heap = CellHeap<Int>.new(0, 0)
+  var heap = CellHeap<Int>.new(0, 0, id: 0)
   map = CellMap<Int>.new(edit heap)
   var cursor = map.cursor(edit heap)
   expect cursor.next(edit heap) == :finished

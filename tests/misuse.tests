@@ -11,7 +11,7 @@ import trickle {
 type Mistake = set_before_start | set_past_end | descend_empty_tree
 
 fn make(mistake: Mistake) {
-  var heap = CellHeap<Int>.new(4, 0)
+  var heap = CellHeap<Int>.new(4, 0, id: 0)
   var array = CellArray<Int>.of(edit heap, [1, 2]), tree = CellTree<Int>.new(edit heap)
   match mistake {
     :set_before_start => array.set(edit heap, -1, 0) catch _ {}
@@ -123,7 +123,7 @@ fn Structures.call(edit self, edit own: CellHeap<Int>, edit heap: CellHeap<Int>,
 // The two heaps have the same cells, so a call that ignores their ids goes through. It panics even
 // then, since what's damaged can't be released.
 fn call_with_wrong_heap(call: Call) {
-  var ours = CellHeap<Int>.new(8, 0), theirs = CellHeap<Int>.new(8, 0, id: 1)
+  var ours = CellHeap<Int>.new(8, 0, id: 0), theirs = CellHeap<Int>.new(8, 0, id: 1)
   var mine = Structures.new(edit ours), yours = Structures.new(edit theirs)
   mine.call(edit ours, edit theirs, call) catch _ { no_room() }
   panic("the call went through")
@@ -224,7 +224,7 @@ fn Cursors.call(edit self, edit own: CellHeap<Int>, edit heap: CellHeap<Int>, ca
 
 // After two asks, a cursor is finished.
 fn call_cursor_with_wrong_heap(call: CursorCall, asks: Int) {
-  var ours = CellHeap<Int>.new(8, 0), theirs = CellHeap<Int>.new(8, 0, id: 1)
+  var ours = CellHeap<Int>.new(8, 0, id: 0), theirs = CellHeap<Int>.new(8, 0, id: 1)
   var mine = Structures.new(edit ours), yours = Structures.new(edit theirs)
   var cursors = Cursors.new(edit ours, mine)
   for _ in 0..asks {

@@ -4,7 +4,7 @@ import /src/helpers { expect_nothing_lost, no_room }
 type Scene { heap: CellHeap<Int>, detour: CellList<Int>, path: CellList<Int> }
 
 fn Scene.new(capacity: Int, detour: [Int], path: [Int]) -> Scene {
-  var heap = CellHeap<Int>.new(capacity, 0)
+  var heap = CellHeap<Int>.new(capacity, 0, id: 0)
   path_list = CellList<Int>.of(edit heap, path) catch _ { no_room() }
   detour_list = CellList<Int>.of(edit heap, detour) catch _ { no_room() }
   Scene { heap, detour: detour_list, path: path_list }

@@ -31,7 +31,7 @@ fn expect_next(edit cursor: TreeCursor<Int>, edit heap: CellHeap<Int>, expected:
 
 test "two cursors, a walk and a count all use the same shared cells in turn" {
   items = [1, 2, 1, 3, 1, 2, 1]
-  var heap = CellHeap<Int>.new(10, 0)
+  var heap = CellHeap<Int>.new(10, 0, id: 0)
   var tree = CellTree<Int>.leaf(edit heap, 1)
   for item in [2, 3] {
     twin = tree.share(edit heap)
@@ -64,7 +64,7 @@ test "two cursors, a walk and a count all use the same shared cells in turn" {
 test "a cursor on a very deep tree goes on after a refusal, and is released in a step" {
   set_time_limit(120s)
   size = 100_000
-  var heap = CellHeap<Int>.new(2 * size + 10, 0)
+  var heap = CellHeap<Int>.new(2 * size + 10, 0, id: 0)
   list = CellList<Int>.of(edit heap, List.filled(size, 0))
   tree = chain(edit heap, size, :left)
   var first = tree.cursor(edit heap)
@@ -89,7 +89,7 @@ test "a cursor on a very deep tree goes on after a refusal, and is released in a
 }
 
 test "a share has the cells that were borrowed, and keeps the whole tree until it's finished" {
-  var heap = CellHeap<Int>.new(7, 0)
+  var heap = CellHeap<Int>.new(7, 0, id: 0)
   tree = chain(edit heap, 4, :left)
   var first = tree.cursor(edit heap)
   tree.release(edit heap)
@@ -111,7 +111,7 @@ test "a share has the cells that were borrowed, and keeps the whole tree until i
 
 test "a tree that has no left sides needs no cell, even if it's empty" {
   size = each(0, 1, 5)
-  var heap = CellHeap<Int>.new(size, 0)
+  var heap = CellHeap<Int>.new(size, 0, id: 0)
   tree = chain(edit heap, size, :right)
   var cursor = tree.cursor(edit heap)
   for item in reverse 0..=size {
@@ -125,7 +125,7 @@ test "a tree that has no left sides needs no cell, even if it's empty" {
 }
 
 test "an item that's none is neither `not_yet` nor the end of a tree" {
-  var heap = CellHeap<Int?>.new(3, none)
+  var heap = CellHeap<Int?>.new(3, none, id: 0)
   left = CellTree<Int?>.leaf(edit heap, none)
   right = CellTree<Int?>.new(edit heap)
   tree = CellTree<Int?>.node(edit heap, take left, 1, take right)
@@ -159,7 +159,7 @@ fn tree_of(edit heap: CellHeap<Int>, shape: Shape) -> (CellTree<Int>, Int) {
 test "a cursor goes through any tree, in a heap that gives it a cell only when it's refused" (
   shape: Shape,
 ) {
-  var heap = CellHeap<Int>.new(2 * shape.size, 0), walked = List<Int>()
+  var heap = CellHeap<Int>.new(2 * shape.size, 0, id: 0), walked = List<Int>()
   (tree, levels) = tree_of(edit heap, shape)
   tree.each(edit heap, item => walked.push(item))
   var cursor = tree.cursor(edit heap), filler = CellList<Int>.new(edit heap)

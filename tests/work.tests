@@ -46,7 +46,7 @@ type Structures {
 
 // Returns the steps that the meter counted, including those of releasing the scene.
 fn steps_of(call: Call, room: Room, size: Size) -> Int {
-  var heap = CellHeap<Int>.new(5 * size + 3, 0)
+  var heap = CellHeap<Int>.new(5 * size + 3, 0, id: 0)
   var short = CellList<Int>.of(edit heap, [1, 2, 3]) catch _ { no_room() }
   var ours = Structures.new(edit heap, size)
   var shared = ours.share(edit heap)

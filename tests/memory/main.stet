@@ -16,7 +16,7 @@ fn main() {
   pause("started")
 
   // Zeros are what a system can most easily put off providing.
-  var heap = CellHeap<Int>.new(capacity, blank: 0)
+  var heap = CellHeap<Int>.new(capacity, blank: 0, id: 0)
   pause("made")
 
   array = CellArray<Int>.filled_by(edit heap, capacity, index => index + 1)
