@@ -15,6 +15,7 @@
 9. No call on a cursor takes more than a fixed number of steps.
 10. Once I've put a detour in front of a path, the path gives the detour's items and then its own, in order, with none missed or repeated.
 11. A long path makes that call no slower.
+12. No heap gets an id that I didn't choose.
 
 ## Other rules
 - A step is one visit to one cell, to read or to write it, or one answer from the cache. Prefetching and keeping the cache up to date aren't counted, and add at most a fixed amount of work to each step and each call.

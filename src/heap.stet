@@ -113,8 +113,9 @@ pub Full is Shown {
 // that the system has to provide the memory now and not in the middle of a run.
 //
 // Give heaps of the same Item different ids. Passing a structure the wrong heap is then a panic.
-pub fn CellHeap.new(capacity: Capacity, blank: Item, id: u32 = 0) -> CellHeap<Item> {
+pub fn CellHeap.new(capacity: Capacity, blank: Item, id: u32) -> CellHeap<Item> {
   claim result.is_sound() and result.capacity() == capacity
+  claim result.id == id
   claim result.has_no_handles()
   claim result.cache.serves(no_tenant)
     and every lane in 1..lane_count { result.cache.is_vacant(lane) }

@@ -70,7 +70,7 @@ pub Full is Shown {
 // that the system has to provide the memory now and not in the middle of a run.
 //
 // Give heaps of the same Item different ids. Passing a structure the wrong heap is then a panic.
-pub fn CellHeap.new(capacity: Capacity, blank: Item, id: u32 = 0) -> CellHeap<Item> {
+pub fn CellHeap.new(capacity: Capacity, blank: Item, id: u32) -> CellHeap<Item> {
   var cells = List.filled(capacity + 1, Cell { item: blank }), free = Stack {}
   for link in reverse 1..=capacity { free.push(edit cells, Link(link)) }
   CellHeap { id, cells, free }
