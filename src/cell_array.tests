@@ -96,6 +96,19 @@ test "an array that doesn't fit takes nothing, and asks for no items" {
   panic("the array shouldn't fit")
 }
 
+fn refusal_of(size: Size, capacity: Int) -> Text {
+  var heap = CellHeap<Int>.new(capacity, 0, id: 0)
+  array = CellArray<Int>.filled_by(edit heap, size, _ => 0) catch full { return "{full}" }
+  array.release(edit heap)
+  panic("the array shouldn't fit")
+}
+
+test refusal_of {
+  25_000, 20_000 => "the heap is full: 25,000 cells needed, 20,000 available"
+  1000, 999      => "the heap is full: 1,000 cells needed, 999 available"
+  1, 0           => "the heap is full: 1 cell needed, 0 available"
+}
+
 test "an array asks for each item once, in order" {
   size = each(0..20)
   var heap = CellHeap<Int>.new(size, 0, id: 0), asked = List<Int>()
