@@ -105,7 +105,7 @@ pub data Full { needed: Size, available: Size }
 
 pub Full is Shown {
   fn text(self) -> Text {
-    "the heap is full: {@needed.with_noun("cell", "cells")} needed, {@available} available"
+    "the heap is full: {@needed.with_noun("cell")} needed, {@available.with_commas()} available"
   }
 }
 
