@@ -20,4 +20,7 @@ pub fn cells_under(edit heap: CellHeap<Int>, tops: [Link]) -> Set<Link> {
   seen
 }
 
+// The steps that README.md allows a walk of an array, a map or a tree that's stopped early.
+pub fn stopped_walk_limit(passed: Int, _levels: Int) -> Int { 2 * passed }
+
 pub data Found { item: Int }

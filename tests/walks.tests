@@ -1,0 +1,53 @@
+// What `each` costs, whether it's stopped early or not.
+
+import trickle { CellArray, CellHeap, CellList, CellTree }
+import /src/helpers { Found, expect_nothing_lost, stopped_walk_limit }
+
+const million = 1_000_000
+
+fn stop(item: Int) fails Found { fail Found { item } }
+
+// Each structure's items count up from 1.
+fn count(edit passed: Int, item: Int) {
+  passed += 1
+  expect item == passed
+}
+
+test "a walk of a tree that has only left sides keeps to its limits" {
+  var heap = CellHeap<Int>.new(million, 0, id: 0), passed = 0
+  var tree = CellTree<Int>.new(edit heap)
+  for item in 1..=million {
+    empty = CellTree<Int>.new(edit heap)
+    tree = CellTree<Int>.node(edit heap, take tree, item, take empty)
+  }
+
+  expect tree.each(edit heap, stop) fails Found { item: 1 }
+  expect heap.steps().last <= stopped_walk_limit(passed: 1, million)
+  tree.each(edit heap, item => count(edit passed, item))
+  expect passed == million and heap.steps().last <= 2 * million
+  tree.release(edit heap)
+  expect_nothing_lost(edit heap)
+}
+
+test "a walk of an array keeps to its limits" {
+  (size, levels) = each((2, 2), (million, 20))
+  var heap = CellHeap<Int>.new(size, 0, id: 0), passed = 0
+  array = CellArray<Int>.filled_by(edit heap, size, index => index + 1)
+  expect array.each(edit heap, stop) fails Found { item: 1 }
+  expect heap.steps().last <= stopped_walk_limit(passed: 1, levels)
+  array.each(edit heap, item => count(edit passed, item))
+  expect passed == size and heap.steps().last <= 2 * size
+  array.release(edit heap)
+  expect_nothing_lost(edit heap)
+}
+
+test "a walk of a list keeps to its limits" {
+  var heap = CellHeap<Int>.new(million, 0, id: 0), passed = 0
+  list = CellList<Int>.of(edit heap, List.filled_by(million, index => index + 1))
+  expect list.each(edit heap, stop) fails Found { item: 1 }
+  expect heap.steps().last <= 2
+  list.each(edit heap, item => count(edit passed, item))
+  expect passed == million and heap.steps().last <= 2 * million
+  list.release(edit heap)
+  expect_nothing_lost(edit heap)
+}
