@@ -20,6 +20,12 @@ pub fn cells_under(edit heap: CellHeap<Int>, tops: [Link]) -> Set<Link> {
   seen
 }
 
+pub fn levels_under(edit heap: CellHeap<Int>, link: Link) -> Int {
+  if link == no_cell { return 0 }
+  [left, right] = heap.visit(link).children
+  1 + max(levels_under(edit heap, left), levels_under(edit heap, right))
+}
+
 // The steps that README.md allows a walk of an array, a map or a tree that's stopped early.
 pub fn stopped_walk_limit(passed: Int, _levels: Int) -> Int { 2 * passed }
 

@@ -6,7 +6,7 @@ import ./cell_list { ListCursor }
 import ./cell_map { MapCursor }
 import ./cell_tree { TreeCursor }
 import ./heap { CellHeap, Full, Link, no_cell }
-import ./helpers { cells_under }
+import ./helpers { cells_under, levels_under }
 import ./twins { Twin }
 
 type Cursor =
@@ -137,10 +137,4 @@ fn Cursor.next(edit self, edit heap: CellHeap<Int>) -> TreeAnswer<Entry> fails F
       :finished => :finished
     }
   }
-}
-
-fn levels_under(edit heap: CellHeap<Int>, link: Link) -> Int {
-  if link == no_cell { return 0 }
-  [left, right] = heap.visit(link).children
-  1 + max(levels_under(edit heap, left), levels_under(edit heap, right))
 }

@@ -5,7 +5,7 @@ import ./cell_list { CellList }
 import ./cell_map { CellMap }
 import ./cell_tree { CellTree }
 import ./heap { CellHeap, Full, Link }
-import ./helpers { Found }
+import ./helpers { Found, levels_under, stopped_walk_limit }
 
 // A model's places, which are a map's keys, are below this.
 pub const place_count = 24
@@ -131,6 +131,8 @@ pub fn Twin.prepend(edit self, edit heap: CellHeap<Int>, edit detour: Twin) fail
 
 // Stops a walk at the item in this place, if there is one.
 pub fn Twin.walk_to(self, edit heap: CellHeap<Int>, place: Int) {
+  levels = levels_under(edit heap, @top())
+  heap.reset_steps()  // Finding the levels isn't part of the action.
   var passed = 0, was_stopped = false
   @each(edit heap, () => {
     passed += 1
@@ -140,6 +142,13 @@ pub fn Twin.walk_to(self, edit heap: CellHeap<Int>, place: Int) {
   }
 
   expect passed == min(place + 1, @size()) and was_stopped == (place < @size())
+  limit = if was_stopped and self is not :list(_, _) {
+    stopped_walk_limit(passed, levels)
+  } else {
+    2 * passed
+  }
+
+  expect heap.steps().last <= limit
 }
 
 fn Twin.size(self) -> Size {

@@ -1,5 +1,5 @@
 import trickle { Answer, CellHeap, CellList, CellTree, Full, Side, TreeCursor }
-import /src/helpers { expect_nothing_lost, no_room }
+import /src/helpers { Found, expect_nothing_lost, no_room, stopped_walk_limit }
 
 // Each item from 1 to `levels` has the earlier ones on this side of it, and nothing on the other.
 fn chain(edit heap: CellHeap<Int>, levels: Int, side: Side) -> CellTree<Int> {
@@ -191,4 +191,21 @@ test "a cursor goes through any tree, in a heap that gives it a cell only when i
   filler.release(edit heap)
   expect_nothing_lost(edit heap)
   cursor.release(edit heap)
+}
+
+test "a walk of any tree keeps to its limit, wherever it's stopped" (shape: Shape, choice: u16) {
+  var heap = CellHeap<Int>.new(shape.size, 0, id: 0), size = 0, passed = 0
+  (tree, levels) = tree_of(edit heap, shape)
+  tree.each(edit heap, _ => size += 1)
+  expect heap.steps().last <= 2 * size
+
+  tree.each(edit heap, item => {
+    passed += 1
+    if passed > choice % size { fail Found { item } }
+  }) catch _ {
+    expect heap.steps().last <= stopped_walk_limit(passed, levels)
+  }
+
+  tree.release(edit heap)
+  expect_nothing_lost(edit heap)
 }
