@@ -16,6 +16,7 @@
 10. Once I've put a detour in front of a path, the path gives the detour's items and then its own, in order, with none missed or repeated.
 11. A long path makes that call no slower.
 12. No heap gets an id that I didn't choose.
+13. Every call keeps to its limit in README.md, also when it's stopped early.
 
 ## Other rules
 - A step is one visit to one cell, to read or to write it, or one answer from the cache. Prefetching and keeping the cache up to date aren't counted, and add at most a fixed amount of work to each step and each call.
@@ -25,6 +26,7 @@
 - A call that needs several cells first takes apart enough garbage to be sure of them. So a refused call leaves no earlier garbage waiting, and `Full` says exactly how many cells were needed and available.
 - Reading a size, a count of cells or the steps isn't a call to the meter, and leaves `last` as it was. `count_garbage` is one.
 - The cache never changes an answer or a count of cells. It only lowers the steps of a `get`, or of a `remove` whose key is absent.
+- The item at which a walk is stopped counts as passed.
 - `get` returns none for an index that's out of range.
 - A heap has at most 2^32 - 1 cells, and a cell at most that many holders.
 - Opening, sharing or releasing a cursor may take at most 2 steps, an ask 70, and going right through 16 for each item and 16 more. README.md gives the lower limits that the package keeps to.

@@ -153,18 +153,41 @@ pub fn CellMap.each<Item: Plain, E>(self, edit heap: CellHeap<Item>, visit: fn(I
   // The heap's own walk would overwrite the hashes.
   heap.start_call(@root)
   var ancestors = [no_cell; max_levels], depth = 0, link = @root.link
+  spec (is_ready, levels) = ((old heap).is_sound_with(@top()), @levels(heap))
+  spec var passed = 0
+  proof parents_are_counted(heap.ledger.holds, link)
   while link != no_cell or depth > 0 {
+    invariant heap.spent() == 2 * passed + depth
+    invariant if is_ready {
+      heap.is_in_use(link) and depth + heap.ledger.height(link) <= levels
+    }
+
+    invariant if is_ready {
+      every at, each in ancestors[..depth] {
+        heap.is_in_use(each) and each != no_cell and at + heap.ledger.height(each) <= levels
+      }
+    }
+
     if link != no_cell {
+      proof children_are_in_use(heap, link)
       ancestors[depth] = link
       depth += 1
       link = heap.visit(link).children[0]
     } else {
       depth -= 1
       entry = ancestors[depth]
+      proof children_are_in_use(heap, entry)
       link = heap.visit(entry).children[1]
+      spec passed += 1
+
+      // This is the only place where a walk can be stopped.
+      prove if is_ready { heap.spent() <= 2 * passed + levels }
       visit(key_of(heap.hash_of(entry)), heap.contents_of(entry).item)
     }
   }
+
+  // A whole walk pays nothing for its levels.
+  prove heap.spent() == 2 * passed
 }
 
 fn CellMap.is_all_cached(self, heap: CellHeap<Item>) -> Bool {

@@ -373,8 +373,15 @@ internal fn CellHeap.walk<Item: Plain, E>(edit self, root: Root, visit: fn(Item)
   proof ledger.parents_are_counted(@ledger.holds, root.link)
   @start_call(root)
   var ancestors = Stack {}, link = root.link
+  spec levels = @ledger.height(root.link)
+  spec var passed = 0
   while link != no_cell or ancestors.size > 0 {
     invariant if is_ready { @is_only_walked(old self) and @is_walking(ancestors, link) }
+    invariant @spent() == 2 * passed + ancestors.size
+    invariant if is_ready {
+      ancestors.size + @ledger.height(link) <= levels
+        and every at, each in ancestors.links { at + @ledger.height(each) <= levels }
+    }
 
     if link != no_cell {
       spec earlier = self
@@ -386,9 +393,16 @@ internal fn CellHeap.walk<Item: Plain, E>(edit self, root: Root, visit: fn(Item)
       ancestor = ancestors.pop(@cells)
       proof children_are_in_use(self, ancestor)
       link = @visit(ancestor).children[1]
+      spec passed += 1
+
+      // This is the only place where a walk can be stopped.
+      prove if is_ready { @spent() <= 2 * passed + levels }
       visit(@contents[ancestor].item)
     }
   }
+
+  // A whole walk pays nothing for its levels.
+  prove @spent() == 2 * passed
 }
 
 // Makes sure that the next `needed` calls of `allocate` will find cells. A change calls this before

@@ -27,6 +27,6 @@ pub fn levels_under(edit heap: CellHeap<Int>, link: Link) -> Int {
 }
 
 // The steps that README.md allows a walk of an array, a map or a tree that's stopped early.
-pub fn stopped_walk_limit(passed: Int, _levels: Int) -> Int { 2 * passed }
+pub fn stopped_walk_limit(passed: Int, levels: Int) -> Int { 2 * passed + levels }
 
 pub data Found { item: Int }
