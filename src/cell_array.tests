@@ -1,4 +1,5 @@
-import ./helpers { expect_nothing_lost, no_room }
+import random
+import ./helpers { cells_under, expect_nothing_lost, no_room }
 
 fn items(array: CellArray<Int>, edit heap: CellHeap<Int>) -> List<Int> {
   var found = List<Int>()
@@ -143,4 +144,64 @@ test "the way to an index is the plain one, in an array of any size" (one: u32, 
   (sides, cells) = way_to(index, size)
   found = List.filled_by(cells - 1, level => Int((sides >> (63 - level)) & 1))
   expect found == plain_way_to(index, size)
+}
+
+// `drop_other` builds and releases another array, so that pushes reuse garbage that has children.
+type Change = set(u8) | push | pop | drop_other(u8)
+
+fn check_unshared(size: Size, spare: Size, changes: [Change]) {
+  var heap = CellHeap<Int>.new(size + spare, 0, id: 0), plain = List.filled(size, -1)
+  var array = CellArray<Int>.of(edit heap, plain) catch _ { no_room() }
+  for item, change in changes {
+    (size_before, free_before) = (plain.size, heap.free_cells())
+    room = heap.capacity() - plain.size
+    match change {
+      :set(choice) if plain.size > 0 => {
+        expect array.set(edit heap, choice % plain.size, item) succeeds
+        plain[choice % plain.size] = item
+      }
+      :push if room > 0 => {
+        expect array.push(edit heap, item) succeeds
+        plain.push(item)
+      }
+      :pop => expect (array.pop(edit heap) catch _ { no_room() }) == plain.pop()
+      :drop_other(choice) => {
+        other = CellArray<Int>.filled_by(edit heap, choice % (room + 1), _ => 0) catch _ {
+          no_room()
+        }
+
+        other.release(edit heap)
+        continue
+      }
+      :set(_) | :push => continue
+    }
+
+    levels = u64(max(size_before, plain.size)).bit_width()
+    expect heap.steps().last <= 2 * levels + 4
+    expect heap.free_cells() >= free_before - Int(change == :push)
+    expect items(array, edit heap) == plain
+
+    // A second holder would make a later change copy the cell.
+    expect cells_under(edit heap, [array.root.link]).all(link => not heap.is_shared(link))
+  }
+
+  array.release(edit heap)
+  expect_nothing_lost(edit heap)
+}
+
+test "a change to a never-shared array takes at most 2 steps for each level and 4 more" (
+  size: u8,
+  spare: u8,
+  changes: List<Change>,
+) {
+  check_unshared(size, spare, changes)
+}
+
+test "long runs of changes keep to that limit as an array gains and loses levels" {
+  (size, spare) = (1 << each(0..=8), each(0, 1, 40))
+  var rng = random.new(u64(size + spare))
+  check_unshared(size, spare, List.filled_by(300, _ => {
+    choice = u8(rng.below(256))
+    [Change.set(choice), :push, :pop, :drop_other(choice)][rng.below(4)]
+  }))
 }
