@@ -354,7 +354,14 @@ internal inline fn Route.replace_end<Item: Plain>(
   proof ends_are_in_use(self, heap, root.link)
   proof children_are_in_use(heap, @end)
   replaced = @end
-  heap.hold(link)
+  if link == no_cell or heap.is_shared(replaced) {
+    heap.hold(link)
+  } else {
+    // The cell is about to die. If it took its hold into the queue, the child would look shared.
+    proof can_pass(self, heap, root.link)
+    heap.set_child(replaced, 0, no_cell)
+  }
+
   prove if is_ready and @parent != no_cell { heap.can_set_child(@parent, @side, link) }
   @attach(edit heap, edit root, link)
   prove if is_ready { heap.is_sound_with(replaced) }
@@ -365,7 +372,7 @@ internal inline fn Route.replace_end<Item: Plain>(
   }
 
   proof if is_ready {
-    spares_others(old self, old heap, heap, old root.link, no_cell)
+    spared_by_writes(old heap, heap, (old heap).others(old root.link), old @parent, no_cell)
   }
 }
 

@@ -95,7 +95,12 @@ pub fn CellArray.pop(edit self, edit heap: CellHeap<Item>) -> Item? fails Full {
   route.prepare_change(edit heap, edit @root)
 
   last = heap.visit(route.end)
-  heap.hold(last.children[0])
+  if last.holders == 1 and last.children[0] != no_cell {
+    heap.set_child(route.end, :left, no_cell)  // Or the rest would be shared with garbage.
+  } else {
+    heap.hold(last.children[0])
+  }
+
   heap.release(route.end)
   route.attach(edit heap, edit @root, last.children[0])
   @size -= 1
