@@ -214,6 +214,13 @@ pub fn CellHeap.count_garbage(edit self) -> Size {
   Int(queued.size) + beneath.size
 }
 
+// Returns the smaller of `limit` and the count of all the garbage.
+pub fn CellHeap.count_garbage_up_to(edit self, limit: Int) -> Size {
+  require limit >= 0
+
+  min(limit, @count_garbage())
+}
+
 pub fn CellHeap.steps(self) -> Steps { @meter.steps() }
 
 pub fn CellHeap.reset_steps(edit self) {

@@ -8,6 +8,13 @@ pub fn expect_nothing_lost(edit heap: CellHeap<Int>) {
   expect heap.free_cells() == heap.capacity()
 }
 
+pub fn expect_count_up_to(edit heap: CellHeap<Int>, limit: Int, answer: Int) {
+  before = (heap.free_cells(), heap.queued_cells())
+  expect heap.count_garbage_up_to(limit) == answer
+  expect heap.steps().last <= 6 * answer
+  expect (heap.free_cells(), heap.queued_cells()) == before
+}
+
 // Follows links from these cells, without looking at any count.
 pub fn cells_under(edit heap: CellHeap<Int>, tops: [Link]) -> Set<Link> {
   var seen = Set<Link>(), waiting = copy tops
