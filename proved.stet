@@ -43,7 +43,7 @@ fn run<Item: Plain>(choices: Choices, items: [Item]) -> Program<Item> {
   program.join(choices.at, item, choices.at) catch _ {}
   program.prepend(choices.at, choices.at)
   program.release(choices.at)
-  program.look_after_heap(choices.number)
+  program.look_after_heap(choices.number, choices.number)
   program.tidy_all()
   program
 }
@@ -65,6 +65,7 @@ fn make_every_call<Item: Plain>(edit heap: CellHeap<Item>, items: [Item], number
 
   _ = (heap.capacity(), heap.free_cells(), heap.queued_cells(), heap.steps())
   _ = heap.count_garbage()
+  _ = heap.count_garbage_up_to(number)
   _ = heap.tidy(number)
   heap.reset_steps()
 }

@@ -167,9 +167,10 @@ pub fn Program.prepend(edit self, path_at: Size, detour_at: Size) {
   @handles.push(take detour)
 }
 
-pub fn Program.look_after_heap(edit self, max_steps: Int) {
+pub fn Program.look_after_heap(edit self, count_limit: Int, max_steps: Int) {
   spec before = @heap
   _ = @heap.count_garbage()
+  _ = @heap.count_garbage_up_to(count_limit)
   _ = @heap.tidy(max_steps)
   @heap.reset_steps()
   proof cursors_stay(@handles, before, @heap, before.handles())

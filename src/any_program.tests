@@ -12,7 +12,7 @@ test "a program makes each call, and has every cell back at the end" {
   program.open_cursor(0)
   program.share(program.handles.size - 1)
   program.call(program.handles.size - 1, :read, 2, 5, :left)
-  program.look_after_heap(3)
+  program.look_after_heap(count_limit: 2, max_steps: 3)
   while not program.handles.is_empty() { program.release(0) }
   program.tidy_all()
   expect program.heap.free_cells() == 8

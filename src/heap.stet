@@ -218,6 +218,16 @@ pub fn CellHeap.count_garbage(edit self) -> Size {
 pub fn CellHeap.count_garbage_up_to(edit self, limit: Int) -> Size {
   require limit >= 0
 
+  spec was_sound = (old self).is_sound()
+  claim if was_sound {
+    result == min(limit, @capacity() - @free_cells() - (old self).reachable_cells())
+  }
+
+  claim if was_sound { @is_undisturbed(old self) }
+  claim identical(@cache, old @cache)
+  claim @free_cells() == (old self).free_cells() and @queued_cells() == (old self).queued_cells()
+  claim @steps().last <= 6 * result
+
   min(limit, @count_garbage())
 }
 

@@ -1,3 +1,5 @@
+import ./helpers { cells_under, expect_count_up_to, expect_nothing_lost }
+
 // Builds a full binary tree, which has 2^levels - 1 cells.
 fn grow(edit heap: CellHeap<Int>, levels: Int) -> Link {
   if levels == 0 { return no_cell }
@@ -89,6 +91,41 @@ test "a cell that garbage holds twice is counted once, and only if nothing else 
   expect heap.count_garbage() == 1
   heap.release(child)
   expect heap.count_garbage() == 4
+}
+
+// A cell chooses its children from those that were made before it.
+data Drawn { left: u8, right: u8, is_kept: Bool }
+
+test "a count of any cells is true wherever it stops, and leaves them as they were" (
+  drawn: List<Drawn>,
+  most_kept: u8,
+) {
+  var heap = CellHeap<Int>.new(drawn.size, 0, id: 0)
+  var links: List<Link> = [no_cell]
+  var kept = List<Link>()
+  for at, cell in drawn {
+    children = [links[at - cell.left % links.size], links[at - cell.right % links.size]]
+    for child in children { heap.hold(child) }
+    links.push(heap.allocate_in_chain(at, children))
+  }
+
+  for at, link in links[1..] {
+    if drawn[at].is_kept and kept.size < most_kept { kept.push(link) } else { heap.release(link) }
+  }
+
+  held = cells_under(edit heap, kept)
+  garbage = drawn.size - held.size
+  before = copy heap.cells
+  for limit in 0..=garbage + 1 {
+    expect_count_up_to(edit heap, limit, answer: min(limit, garbage))
+    for link, cell in heap.cells {
+      expect cell.holders == before[link].holders and cell.children == before[link].children
+      expect cell.word == before[link].word or not held.has(Link(link))
+    }
+  }
+
+  for link in kept { heap.release(link) }
+  expect_nothing_lost(edit heap)
 }
 
 expect "{Full { needed: 1, available: 0 }}" == "the heap is full: 1 cell needed, 0 available"

@@ -3,7 +3,7 @@
 
 import random
 import ./heap { Cell, CellHeap, Contents, Full, Link }
-import ./helpers { cells_under, expect_nothing_lost, no_room }
+import ./helpers { cells_under, expect_count_up_to, expect_nothing_lost, no_room }
 import ./twin_cursors { TwinCursor }
 import ./twins { Kind, Twin, place_count }
 
@@ -117,7 +117,7 @@ fn World.attempt(edit self, action: Action) -> Full? {
 // Returns how many of the actions were refused.
 fn check_rules(capacity: Int, actions: [Action]) -> Int {
   var world = World.new(capacity), accepted = List<Action>()
-  for action in actions {
+  for turn, action in actions {
     reachable = world.count_reachable()
     if world.attempt(action) is some(full) {
       expect full.available == capacity - reachable
@@ -128,6 +128,8 @@ fn check_rules(capacity: Int, actions: [Action]) -> Int {
     }
 
     garbage = capacity - world.heap.free_cells() - world.count_reachable()
+    limit = turn % (garbage + 2)
+    expect_count_up_to(edit world.heap, limit, answer: min(limit, garbage))
     expect world.heap.count_garbage() == garbage
     expect min(garbage, 1) <= world.heap.queued_cells() <= garbage
     for slot in 0..slot_count {

@@ -8,7 +8,7 @@ import trickle {
   TreeCursor,
 }
 
-type Mistake = set_before_start | set_past_end | descend_empty_tree
+type Mistake = set_before_start | set_past_end | descend_empty_tree | count_up_to_negative
 
 fn make(mistake: Mistake) {
   var heap = CellHeap<Int>.new(4, 0, id: 0)
@@ -17,6 +17,7 @@ fn make(mistake: Mistake) {
     :set_before_start => array.set(edit heap, -1, 0) catch _ {}
     :set_past_end => array.set(edit heap, 2, 0) catch _ {}
     :descend_empty_tree => tree.descend(edit heap, :left)
+    :count_up_to_negative => _ = heap.count_garbage_up_to(-1)
   }
 
   array.release(edit heap)

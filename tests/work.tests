@@ -32,6 +32,7 @@ type Call =
   | build
   | walk
   | count_garbage
+  | count_garbage_up_to
   | open_and_share_cursors
   | ask_list_and_tree
   | ask_array_and_map
@@ -113,6 +114,7 @@ fn make(
       ours.tree.each(edit heap, _ => {})
     }
     :count_garbage => _ = heap.count_garbage()
+    :count_garbage_up_to => _ = heap.count_garbage_up_to(10)
     :open_and_share_cursors => open_and_share_cursors(edit heap, ours)
     :ask_list_and_tree => ask_list_and_tree(edit heap, ours, asks: 2)
     :ask_array_and_map => ask_array_and_map(edit heap, ours, asks: 1)
