@@ -17,6 +17,7 @@
 11. A long path makes that call no slower.
 12. No heap gets an id that I didn't choose.
 13. Every call keeps to its limit in README.md, also when it's stopped early.
+14. Counting garbage, wherever the count stops, gives a true answer, changes nothing that I hold, and loses no cell.
 
 ## Other rules
 - A step is one visit to one cell, to read or to write it, or one answer from the cache. Prefetching and keeping the cache up to date aren't counted, and add at most a fixed amount of work to each step and each call.
@@ -24,7 +25,7 @@
 - Heaps' ids are the caller's to choose, since the package should need nothing from the system.
 - A new cell is taken from the garbage before the free cells, and the newest garbage goes first.
 - A call that needs several cells first takes apart enough garbage to be sure of them. So a refused call leaves no earlier garbage waiting, and `Full` says exactly how many cells were needed and available.
-- Reading a size, a count of cells or the steps isn't a call to the meter, and leaves `last` as it was. `count_garbage` is one.
+- Reading a size, a count of cells or the steps isn't a call to the meter, and leaves `last` as it was. `count_garbage` is one, and so is `count_garbage_up_to`, which takes no step if the queue alone reaches its limit.
 - The cache never changes an answer or a count of cells. It only lowers the steps of a `get`, or of a `remove` whose key is absent.
 - A cell that an array's `pop` gives up holds no other, so it's a dead top cell of its own in `queued_cells`.
 - The item at which a walk is stopped counts as passed.

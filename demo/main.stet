@@ -45,7 +45,7 @@ fn control_loop(edit heap: CellHeap<Waypoint>, edit path: CellList<Waypoint>, sp
 
     _ = heap.tidy(spare_steps)
 
-    // Counting the garbage walks it, so a real robot would show `heap.queued_cells()` here.
+    // Counting all the garbage walks it, so a real robot would use `count_garbage_up_to` here.
     steps = heap.steps().total
     print_row(tick, heap.count_garbage(), steps)
   }

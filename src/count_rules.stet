@@ -1,4 +1,5 @@
-// Why `count_garbage` gives the exact count, and leaves every count of holders as it found it.
+// Why a count of the garbage is true wherever it stops, and leaves every count of holders as it
+// found it.
 //
 // In these lemmas, `first` is the heap as the call found it.
 
@@ -111,6 +112,29 @@ proof fn one_more_is_found<Item: Plain>(
   ledger.same_count(before.ledger.with_place(link, :aside).places, after.ledger.places, :aside)
 }
 
+// At any point in a count, the cells that are queued or set aside are neither free nor reachable.
+proof fn dead_cells_are_garbage<Item: Plain>(first: CellHeap<Item>, heap: CellHeap<Item>) {
+  spec places = heap.ledger.places
+
+  require heap.is_balanced(), heap.cells.size == first.cells.size, heap.handles() == first.handles()
+  require every link in 1..places.size {
+    if places[link] == :in_use { heap.ledger.holds[link] == first.cells[link].children }
+  }
+
+  // Cell 0 is always aside.
+  claim heap.queue.size + places.count(each => each == :aside) - 1
+    <= heap.capacity() - heap.free_cells() - first.reachable_cells()
+
+  prove every link in 0..places.size {
+    if first.is_reachable(link) { places[link] == :in_use }
+  } by {
+    reach.reachable_cells_are_counted(first.cells, first.handles(), heap.ledger, link)
+  }
+
+  prove first.reachable_cells() <= places.count(each => each == :in_use)
+  ledger.places_add_up(places)
+}
+
 // When nothing more would die, what has been set aside is all that's neither free nor reachable.
 proof fn garbage_is_aside<Item: Plain>(
   first: CellHeap<Item>,
@@ -124,14 +148,23 @@ proof fn garbage_is_aside<Item: Plain>(
     heap.queue.size == 0
   claim first.queue.size + found.size
     == heap.capacity() - heap.free_cells() - first.reachable_cells()
+
+  used_cells_are_reachable(heap, first.cells)
+  ledger.places_add_up(heap.ledger.places)
+}
+
+proof fn can_restore_queue<Item: Plain>(
+  first: CellHeap<Item>,
+  heap: CellHeap<Item>,
+  waiting: Stack,
+  found: Stack,
+) {
+  require first.is_sound(), heap.is_counting(first, waiting, found), waiting.size == 0
   claim heap.can_restore(first.queue)
 
   prove every link in first.queue.links {
     first.cells[link].holders == 0 and heap.ledger.places[link] == :aside
   }
-
-  used_cells_are_reachable(heap, first.cells)
-  ledger.places_add_up(heap.ledger.places)
 }
 
 proof fn can_restore_rest<Item: Plain>(

@@ -164,8 +164,28 @@ pub fn CellHeap.count_garbage(edit self) -> Size {
   claim @free_cells() == (old self).free_cells() and @queued_cells() == (old self).queued_cells()
   claim @steps().last <= 6 * result
 
+  @count_garbage_up_to(Int.max_value())
+}
+
+// Returns the smaller of `limit` and the count of all the garbage. It takes up to six steps for
+// each cell in that answer, however much more is waiting.
+pub fn CellHeap.count_garbage_up_to(edit self, limit: Int) -> Size {
+  require limit >= 0
+
+  spec was_sound = (old self).is_sound()
+  claim if was_sound {
+    result == min(limit, @capacity() - @free_cells() - (old self).reachable_cells())
+  }
+
+  claim if was_sound { @is_undisturbed(old self) }
+  claim identical(@cache, old @cache)
+  claim @free_cells() == (old self).free_cells() and @queued_cells() == (old self).queued_cells()
+  claim @steps().last <= 6 * result
+
   proof if was_sound { nothing_is_aside(self) }
+  proof if was_sound { dead_cells_are_garbage(self, self) }
   @meter.start_call()
+  if @queue.size >= limit { return limit }
 
   // Release what the garbage holds, to see which cells would die.
   queued = replace(edit @queue, Stack {})
@@ -184,7 +204,8 @@ pub fn CellHeap.count_garbage(edit self) -> Size {
     }
   }
 
-  while @queue.size > 0 {
+  while @queue.size > 0 and beneath.size < limit - queued.size {
+    invariant beneath.size <= limit - queued.size
     invariant if was_sound { @is_counting(old self, rest, beneath) }
     invariant @spent() <= 3 * (queued.size + beneath.size)
 
@@ -198,8 +219,11 @@ pub fn CellHeap.count_garbage(edit self) -> Size {
     }
   }
 
+  // Any cells that the limit left in the queue come back to life too, as their parents hold them.
   spec counted = self
-  proof if was_sound { garbage_is_aside(old self, self, rest, beneath) }
+  proof if was_sound { dead_cells_are_garbage(old self, self) }
+  proof if was_sound and @queue.size == 0 { garbage_is_aside(old self, self, rest, beneath) }
+  proof if was_sound { can_restore_queue(old self, self, rest, beneath) }
   @restore_holds(queued)
   spec halfway = self
   proof if was_sound { can_restore_rest(old self, counted, self, rest, beneath) }
@@ -212,23 +236,6 @@ pub fn CellHeap.count_garbage(edit self) -> Size {
   }
 
   Int(queued.size) + beneath.size
-}
-
-// Returns the smaller of `limit` and the count of all the garbage.
-pub fn CellHeap.count_garbage_up_to(edit self, limit: Int) -> Size {
-  require limit >= 0
-
-  spec was_sound = (old self).is_sound()
-  claim if was_sound {
-    result == min(limit, @capacity() - @free_cells() - (old self).reachable_cells())
-  }
-
-  claim if was_sound { @is_undisturbed(old self) }
-  claim identical(@cache, old @cache)
-  claim @free_cells() == (old self).free_cells() and @queued_cells() == (old self).queued_cells()
-  claim @steps().last <= 6 * result
-
-  min(limit, @count_garbage())
 }
 
 pub fn CellHeap.steps(self) -> Steps { @meter.steps() }
