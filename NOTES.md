@@ -1,12 +1,12 @@
 # Notes
 
 ## Open questions
-- **May a shared detour be refused in a full heap?** A detour that's just been built has to go in with no cell to spare, and it does. But if a second handle or a cursor holds some of its cells, linking those to the path would change what that one holds, against rules 4 and 8. So here they're copied, and if there's no room for the copies, the call fails with `Full` and changes neither list.
+None.
 
 ## Rules that must always hold
 1. Taking or releasing one cell never costs more than a fixed number of steps, whatever hangs beneath it.
 2. I'm refused a cell only when every cell is reachable from something that I hold.
-3. A structure that can't be completed gives back everything it took, and a change that's refused changes nothing.
+3. A structure that can't be completed gives back everything it took, and a change that's refused changes nothing. A refused join of two trees releases both, so to keep them I share them first.
 4. What I hold never changes or disappears because of what's done to another structure or version.
 5. No cell is ever lost: once I've released my cursors and structures, at whatever point, I can use every cell again.
 6. Tidying never takes more steps than I offered.
