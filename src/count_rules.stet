@@ -83,8 +83,6 @@ proof fn one_more_lets_go<Item: Plain>(
   require rest.top == before.cells[waiting.top].word
   require after.has_let_go(before, waiting.top), after.only_queues_from(before.ledger.places)
   claim after.is_counting(first, rest, found)
-
-  prove every link in rest.links { before.cells[link].holders == 0 }
 }
 
 proof fn one_more_is_found<Item: Plain>(
@@ -106,7 +104,6 @@ proof fn one_more_is_found<Item: Plain>(
 
   claim after.is_counting(first, waiting, more)
 
-  prove every each in found.links { each != link and before.cells[each].holders == 0 }
   prove found.is_linked(dequeued.cells)
   word_is_spare(dequeued, after, link)
   ledger.same_count(before.ledger.with_place(link, :aside).places, after.ledger.places, :aside)
@@ -161,10 +158,6 @@ proof fn can_restore_queue<Item: Plain>(
 ) {
   require first.is_sound(), heap.is_counting(first, waiting, found), waiting.size == 0
   claim heap.can_restore(first.queue)
-
-  prove every link in first.queue.links {
-    first.cells[link].holders == 0 and heap.ledger.places[link] == :aside
-  }
 }
 
 proof fn can_restore_rest<Item: Plain>(
