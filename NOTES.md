@@ -27,7 +27,7 @@ None.
 - A call that needs several cells first takes apart enough garbage to be sure of them. So a refused call leaves no earlier garbage waiting, and `Full` says exactly how many cells were needed and available.
 - Reading a size, a count of cells or the steps isn't a call to the meter, and leaves `last` as it was. `count_garbage` is one, and so is `count_garbage_up_to`, which takes no step if the queue alone reaches its limit.
 - The cache never changes an answer or a count of cells. It only lowers the steps of a `get`, or of a `remove` whose key is absent.
-- A cell that an array's `pop` gives up holds no other, so it's a dead top cell of its own in `queued_cells`.
+- A cell that dies in an array's `pop` holds no other, so it's a dead top cell of its own in `queued_cells`.
 - The item at which a walk is stopped counts as passed.
 - `get` returns none for an index that's out of range.
 - A heap has at most 2^32 - 1 cells, and a cell at most that many holders.
