@@ -1,11 +1,5 @@
 import random
-import ./helpers { cells_under, expect_nothing_lost, no_room }
-
-fn items(array: CellArray<Int>, edit heap: CellHeap<Int>) -> List<Int> {
-  var found = List<Int>()
-  array.each(edit heap, item => found.push(item))
-  found
-}
+import ./helpers { array_items, cells_under, expect_nothing_lost, no_room }
 
 test "an array that was never shared can be changed in a full heap" {
   size = each(0..35)
@@ -15,7 +9,7 @@ test "an array that was never shared can be changed in a full heap" {
     array.push(edit heap, index) catch _ { no_room() }
   }
 
-  expect items(array, edit heap) == List.filled_by(size, index => index)
+  expect array_items(array, edit heap) == List.filled_by(size, index => index)
   expect array.push(edit heap, 0) fails Full { needed: 1, available: 0 }
 
   for index in 0..size {
@@ -39,10 +33,10 @@ test "a new version copies only the cells on the way to its change" {
   var after = before.share(edit heap)
   after.set(edit heap, 4, 40) catch _ { no_room() }
   after.set(edit heap, 5, 50) catch _ { no_room() }
-  expect items(before, edit heap) == [0, 1, 2, 3, 4, 5, 6]
+  expect array_items(before, edit heap) == [0, 1, 2, 3, 4, 5, 6]
   before.release(edit heap)
   expect heap.tidy(100) == 3
-  expect items(after, edit heap) == [0, 1, 2, 3, 40, 50, 6]
+  expect array_items(after, edit heap) == [0, 1, 2, 3, 40, 50, 6]
   after.release(edit heap)
   expect_nothing_lost(edit heap)
 }
@@ -179,7 +173,7 @@ fn check_unshared(size: Size, spare: Size, changes: [Change]) {
     levels = u64(max(size_before, plain.size)).bit_width()
     expect heap.steps().last <= 2 * levels + 4
     expect heap.free_cells() >= free_before - Int(change == :push)
-    expect items(array, edit heap) == plain
+    expect array_items(array, edit heap) == plain
 
     // A second holder would make a later change copy the cell.
     expect cells_under(edit heap, [array.root.link]).all(link => not heap.is_shared(link))

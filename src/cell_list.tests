@@ -1,15 +1,9 @@
-import ./helpers { expect_nothing_lost, no_room }
-
-fn items(list: CellList<Int>, edit heap: CellHeap<Int>) -> List<Int> {
-  var found = List<Int>()
-  list.each(edit heap, item => found.push(item))
-  found
-}
+import ./helpers { expect_nothing_lost, list_items, no_room }
 
 test "a list gives its items back in order, even in a full heap" (numbers: List<Int>) {
   var heap = CellHeap<Int>.new(numbers.size, 0, id: 0)
   var list = CellList<Int>.of(edit heap, numbers)
-  expect list.size == numbers.size and items(list, edit heap) == numbers
+  expect list.size == numbers.size and list_items(list, edit heap) == numbers
   for number in numbers {
     expect list.first(edit heap) == number and heap.steps().last == 1
     expect list.pop_front(edit heap) == number
@@ -28,11 +22,11 @@ test "two lists share a tail, which outlives either" {
   first.push_front(edit heap, 1) catch _ { no_room() }
   second.push_front(edit heap, 2) catch _ { no_room() }
   expect second.push_front(edit heap, 3) fails Full { needed: 1, available: 0 }
-  expect items(first, edit heap) == [1, 8, 9]
+  expect list_items(first, edit heap) == [1, 8, 9]
 
   first.release(edit heap)
   second.push_front(edit heap, 4) catch _ { no_room() }
-  expect items(second, edit heap) == [4, 2, 8, 9]
+  expect list_items(second, edit heap) == [4, 2, 8, 9]
   second.release(edit heap)
   expect_nothing_lost(edit heap)
 }

@@ -1,11 +1,4 @@
-import ./helpers { expect_nothing_lost, no_room }
-
-fn entries(map: CellMap<Int>, edit heap: CellHeap<Int>) -> Map<Int, Int> {
-  var found = Map<Int, Int>()
-  map.each(edit heap, (key, item) => { found[key] = item })
-  expect found.size == map.size
-  found
-}
+import ./helpers { expect_nothing_lost, map_entries, no_room }
 
 fn map_of(edit heap: CellHeap<Int>, keys: [Int]) -> CellMap<Int> {
   var map = CellMap<Int>.new(edit heap)
@@ -24,7 +17,7 @@ test "a map agrees with a Map, and needs one cell for each key" (
   for item, key in added { model[key] = item }
   var map = map_of(edit heap, added)
   for key in removed + added {
-    expect entries(map, edit heap) == model
+    expect Map.of_pairs(map_entries(map, edit heap)) == model
     expect map.get(edit heap, key) == model.get(key)
     item = map.remove(edit heap, key) catch _ { no_room() }
     expect item == model.swap_remove(key)
@@ -73,7 +66,7 @@ test "a shared map in a full heap refuses each change, and stays as it was" {
   expect after.put(edit heap, 40, 9) fails Full { .. }
   expect after.put(edit heap, 10, 9) fails Full { needed: 1, available: 0 }
   expect after.remove(edit heap, 10) fails Full { .. }
-  expect entries(after, edit heap) == Map.of_pairs([(10, 0), (20, 1), (30, 2)])
+  expect map_entries(after, edit heap).sorted() == [(10, 0), (20, 1), (30, 2)]
 
   before.release(edit heap)
   expect after.remove(edit heap, 10) succeeds
@@ -91,7 +84,7 @@ test "the deepest map that there can be is searched, copied and changed" (last_h
   keys = worst_keys(last_hash)
   var heap = CellHeap<Int>.new(2 * 65, 0, id: 0)
   before = map_of(edit heap, keys)
-  var model = entries(before, edit heap), after = before.share(edit heap)
+  var model = Map.of_pairs(map_entries(before, edit heap)), after = before.share(edit heap)
 
   // A new handle has nothing cached, so it has to search.
   expect after.get(edit heap, keys[64]) == 64

@@ -1,4 +1,4 @@
-import ./helpers { Found, expect_nothing_lost, no_room }
+import ./helpers { Found, expect_nothing_lost, leaning_tree, no_room, tree_items }
 
 // Builds a balanced tree of the numbers from `low` up to `high`, the way that a user would.
 fn balanced(edit heap: CellHeap<Int>, low: Int, high: Int) -> CellTree<Int> fails Full {
@@ -13,17 +13,11 @@ fn balanced(edit heap: CellHeap<Int>, low: Int, high: Int) -> CellTree<Int> fail
   CellTree<Int>.node(edit heap, take left, middle, take right)
 }
 
-fn items(tree: CellTree<Int>, edit heap: CellHeap<Int>) -> List<Int> {
-  var found = List<Int>()
-  tree.each(edit heap, item => found.push(item))
-  found
-}
-
 test "a tree takes one cell for each item, and keeps their order" {
   size = each(0..20)
   var heap = CellHeap<Int>.new(size, 0, id: 0)
   tree = balanced(edit heap, 0, size)
-  expect items(tree, edit heap) == List.filled_by(size, i => i)
+  expect tree_items(tree, edit heap) == List.filled_by(size, i => i)
   tree.release(edit heap)
   expect_nothing_lost(edit heap)
 }
@@ -44,7 +38,7 @@ test "descending keeps only the subtree" {
   var tree = balanced(edit heap, 0, 7)
   tree.descend(edit heap, :right)
   expect heap.tidy(100) == 4
-  expect items(tree, edit heap) == [4, 5, 6]
+  expect tree_items(tree, edit heap) == [4, 5, 6]
   tree.descend(edit heap, :left)
   expect tree.item(edit heap) == 4 and heap.steps().last == 1
   tree.descend(edit heap, :left)
@@ -61,7 +55,7 @@ test "one subtree can be on both sides, and a walk pays for it twice" {
     tree = CellTree<Int>.node(edit heap, take tree, item, take twin)
   }
 
-  expect items(tree, edit heap) == [1, 2, 1, 3, 1, 2, 1] and heap.steps().last == 2 * 7
+  expect tree_items(tree, edit heap) == [1, 2, 1, 3, 1, 2, 1] and heap.steps().last == 2 * 7
   tree.release(edit heap)
   expect_nothing_lost(edit heap)
 }
@@ -69,13 +63,8 @@ test "one subtree can be on both sides, and a walk pays for it twice" {
 test "a very deep tree is walked and freed without recursion" {
   depth = 200_000
   var heap = CellHeap<Int>.new(depth, 0, id: 0)
-  var tree = CellTree<Int>.new(edit heap)
-  for item in 0..depth {
-    empty = CellTree<Int>.new(edit heap)
-    tree = CellTree<Int>.node(edit heap, take tree, item, take empty)
-  }
-
-  expect items(tree, edit heap) == List.filled_by(depth, i => i)
+  tree = leaning_tree(edit heap, depth, :left)
+  expect tree_items(tree, edit heap) == List.filled_by(depth, i => i + 1)
   tree.release(edit heap)
   expect_nothing_lost(edit heap)
 }
@@ -84,7 +73,7 @@ test "a walk that stops early leaves the tree whole" {
   var heap = CellHeap<Int>.new(5, 0, id: 0)
   tree = balanced(edit heap, 0, 5)
   expect tree.each(edit heap, item => if item < 3 { fail Found { item } }) fails Found { item: 0 }
-  expect items(tree, edit heap) == [0, 1, 2, 3, 4]
+  expect tree_items(tree, edit heap) == [0, 1, 2, 3, 4]
   tree.release(edit heap)
   expect_nothing_lost(edit heap)
 }

@@ -1,4 +1,10 @@
-import ./heap { CellHeap, Link, no_cell }
+// What the tests in src/ and tests/ share.
+
+import ./cell_array { CellArray }
+import ./cell_list { CellList }
+import ./cell_map { CellMap }
+import ./cell_tree { CellTree }
+import ./heap { CellHeap, Link, Side, no_cell }
 
 // A test that holds a structure can't just fail, so it calls this where it expects room.
 pub fn no_room() -> never { panic("the heap should have had room") }
@@ -37,3 +43,41 @@ pub fn levels_under(edit heap: CellHeap<Int>, link: Link) -> Int {
 pub fn stopped_walk_limit(passed: Int, levels: Int) -> Int { 2 * passed + levels }
 
 pub data Found { item: Int }
+
+pub fn list_items(list: CellList<Int>, edit heap: CellHeap<Int>) -> List<Int> {
+  var found = List<Int>()
+  list.each(edit heap, item => found.push(item))
+  found
+}
+
+pub fn array_items(array: CellArray<Int>, edit heap: CellHeap<Int>) -> List<Int> {
+  var found = List<Int>()
+  array.each(edit heap, item => found.push(item))
+  found
+}
+
+pub fn tree_items(tree: CellTree<Int>, edit heap: CellHeap<Int>) -> List<Int> {
+  var found = List<Int>()
+  tree.each(edit heap, item => found.push(item))
+  found
+}
+
+// The keys and items, in the order of `each`.
+pub fn map_entries(map: CellMap<Int>, edit heap: CellHeap<Int>) -> List<(Int, Int)> {
+  var found = List<(Int, Int)>()
+  map.each(edit heap, (key, item) => found.push((key, item)))
+  expect found.size == map.size and Map.of_pairs(found).size == map.size
+  found
+}
+
+// Each item from 1 to `levels` has the earlier ones on this side of it, and nothing on the other.
+pub fn leaning_tree(edit heap: CellHeap<Int>, levels: Int, side: Side) -> CellTree<Int> {
+  var tree = CellTree<Int>.new(edit heap)
+  for item in 1..=levels {
+    var other = CellTree<Int>.new(edit heap)
+    if side == :right { swap(edit tree, edit other) }
+    tree = CellTree<Int>.node(edit heap, take tree, item, take other) catch _ { no_room() }
+  }
+
+  tree
+}

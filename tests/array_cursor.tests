@@ -1,5 +1,5 @@
 import trickle { ArrayCursor, CellArray, CellHeap, Full }
-import /src/helpers { expect_nothing_lost }
+import /src/helpers { array_items, expect_nothing_lost }
 
 fn expect_rest(edit cursor: ArrayCursor<Int>, edit heap: CellHeap<Int>, items: [Int]) {
   for item in items { expect cursor.next(edit heap) == :item(item) }
@@ -32,10 +32,7 @@ test "a cursor shares its array until it's finished" {
   expect array.set(edit heap, 0, 99) fails Full { needed: 2, available: 0 }
   expect cursor.next(edit heap) == :finished
   expect array.set(edit heap, 0, 99) succeeds
-
-  var items = List<Int>()
-  array.each(edit heap, item => items.push(item))
-  expect items == [99, 20, 30]
+  expect array_items(array, edit heap) == [99, 20, 30]
   cursor.release(edit heap)
   array.release(edit heap)
 }

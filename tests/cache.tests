@@ -2,11 +2,10 @@
 
 import random
 import trickle { CellArray, CellHeap, CellMap }
+import /src/helpers { no_room }
 
 // README.md promises the cache to this many handles at a time.
 const cached_handles = 31
-
-fn no_room() -> never { panic("the heap should have had room") }
 
 test "a released array gives its place in the cache to the next one" {
   var heap = CellHeap<Int>.new(7, 0, id: 0)

@@ -3,6 +3,7 @@
 
 import random
 import trickle { CellArray, CellHeap, CellList, CellMap, CellTree, Full }
+import /src/helpers { no_room }
 import ./plain/cell_array as plain_array
 import ./plain/cell_list as plain_list
 import ./plain/cell_map as plain_map
@@ -60,8 +61,6 @@ fn Heaps.build(edit self, is_list: Bool, size: Size) -> Pair {
     :array(fast, plain_array.CellArray<Int>.of(edit @plain, items) catch _ { no_room() })
   }
 }
-
-fn no_room() -> never { panic("the heap should have had room") }
 
 fn Heaps.share(edit self, pair: Pair) -> Pair {
   match pair {

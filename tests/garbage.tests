@@ -1,7 +1,7 @@
 // Seeing how much garbage is waiting, without a pause.
 
 import trickle { CellHeap, CellList, CellMap }
-import /src/helpers { expect_nothing_lost, expect_count_up_to }
+import /src/helpers { expect_count_up_to, expect_nothing_lost, list_items }
 
 test "a million dead keys are counted only as far as is asked" {
   set_time_limit(120s)
@@ -21,14 +21,13 @@ test "a million dead keys are counted only as far as is asked" {
 }
 
 test "a count that stops early leaves out what's still held, and doesn't disturb it" {
-  var heap = CellHeap<Int>.new(10, 0, id: 0), items = List<Int>()
+  var heap = CellHeap<Int>.new(10, 0, id: 0)
   first = CellList<Int>.of(edit heap, [1, 2, 3])
   var second = first.share(edit heap)
   for item in [8, 9] { expect second.push_front(edit heap, item) succeeds }
   second.release(edit heap)
   for (limit, answer) in [(1, 1), (2, 2), (3, 2)] { expect_count_up_to(edit heap, limit, answer) }
-  first.each(edit heap, item => items.push(item))
-  expect items == [1, 2, 3]
+  expect list_items(first, edit heap) == [1, 2, 3]
 
   first.release(edit heap)
   for (limit, answer) in [(4, 4), (9, 5)] { expect_count_up_to(edit heap, limit, answer) }

@@ -1,17 +1,11 @@
 import trickle { CellHeap, CellMap }
-import /src/helpers { expect_nothing_lost, no_room }
-
-fn entries(map: CellMap<Int>, edit heap: CellHeap<Int>) -> List<(Int, Int)> {
-  var found = List<(Int, Int)>()
-  map.each(edit heap, (key, item) => found.push((key, item)))
-  found
-}
+import /src/helpers { expect_nothing_lost, map_entries, no_room }
 
 test "a map's entries can be removed as a cursor gives them" {
   var heap = CellHeap<Int>.new(2100, 0, id: 0)
   var map = CellMap<Int>.new(edit heap)
   for key in 0..1000 { expect map.put(edit heap, key, 2 * key) succeeds }
-  walked = entries(map, edit heap)
+  walked = map_entries(map, edit heap)
 
   var cursor = map.cursor(edit heap), given = List<(Int, Int)>()
   var steps = heap.steps().last
@@ -23,7 +17,7 @@ test "a map's entries can be removed as a cursor gives them" {
 
   expect steps + heap.steps().last == 2 * 1000 + 2
   expect given == walked and given.size == 1000
-  expect entries(map, edit heap).sorted() == List.filled_by(500, half => (2 * half, 4 * half))
+  expect map_entries(map, edit heap).sorted() == List.filled_by(500, half => (2 * half, 4 * half))
   cursor.release(edit heap)
   map.release(edit heap)
   expect_nothing_lost(edit heap)
@@ -37,7 +31,7 @@ test "a cursor and its share give a map's keys, in a full heap" (keys: List<Int>
   }
 
   var cursor = map.cursor(edit heap)
-  for (key, item) in entries(map, edit heap) {
+  for (key, item) in map_entries(map, edit heap) {
     var ahead = cursor.share(edit heap)
     expect ahead.next(edit heap) == :entry(key, item)
     ahead.release(edit heap)

@@ -7,6 +7,8 @@ import trickle {
   ArrayCursor, CellArray, CellHeap, CellList, CellMap, CellTree, Full, ListCursor, MapCursor,
   TreeCursor,
 }
+import /src/helpers { no_room }
+import ./structures { Structures }
 
 type Mistake = set_before_start | set_past_end | descend_empty_tree | count_up_to_negative
 
@@ -62,25 +64,6 @@ type Call =
   | tree_on_left
   | tree_on_right
 
-type Structures {
-  list: CellList<Int>,
-  array: CellArray<Int>,
-  map: CellMap<Int>,
-  tree: CellTree<Int>,
-}
-
-fn no_room() -> never { panic("the heap should have had room") }
-
-// Each has one item.
-fn Structures.new(edit heap: CellHeap<Int>) -> Structures {
-  list = CellList<Int>.of(edit heap, [1]) catch _ { no_room() }
-  array = CellArray<Int>.of(edit heap, [1]) catch _ { no_room() }
-  tree = CellTree<Int>.leaf(edit heap, 1) catch _ { no_room() }
-  var map = CellMap<Int>.new(edit heap)
-  map.put(edit heap, 0, 1) catch _ { no_room() }
-  Structures { list, array, map, tree }
-}
-
 // Passes `heap` to one call, and `own` to any other that the structures need.
 fn Structures.call(edit self, edit own: CellHeap<Int>, edit heap: CellHeap<Int>, call: Call)
     fails Full {
@@ -125,7 +108,7 @@ fn Structures.call(edit self, edit own: CellHeap<Int>, edit heap: CellHeap<Int>,
 // then, since what's damaged can't be released.
 fn call_with_wrong_heap(call: Call) {
   var ours = CellHeap<Int>.new(8, 0, id: 0), theirs = CellHeap<Int>.new(8, 0, id: 1)
-  var mine = Structures.new(edit ours), yours = Structures.new(edit theirs)
+  var mine = Structures.new(edit ours, size: 1), yours = Structures.new(edit theirs, size: 1)
   mine.call(edit ours, edit theirs, call) catch _ { no_room() }
   panic("the call went through")
 }
@@ -226,7 +209,7 @@ fn Cursors.call(edit self, edit own: CellHeap<Int>, edit heap: CellHeap<Int>, ca
 // After two asks, a cursor is finished.
 fn call_cursor_with_wrong_heap(call: CursorCall, asks: Int) {
   var ours = CellHeap<Int>.new(8, 0, id: 0), theirs = CellHeap<Int>.new(8, 0, id: 1)
-  var mine = Structures.new(edit ours), yours = Structures.new(edit theirs)
+  var mine = Structures.new(edit ours, size: 1), yours = Structures.new(edit theirs, size: 1)
   var cursors = Cursors.new(edit ours, mine)
   for _ in 0..asks {
     _ = (cursors.list.next(edit ours), cursors.array.next(edit ours), cursors.map.next(edit ours))

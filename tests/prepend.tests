@@ -1,5 +1,5 @@
 import trickle { CellHeap, CellList, Full }
-import /src/helpers { expect_nothing_lost, no_room }
+import /src/helpers { expect_nothing_lost, list_items, no_room }
 
 type Scene { heap: CellHeap<Int>, detour: CellList<Int>, path: CellList<Int> }
 
@@ -35,9 +35,7 @@ fn Scene.finish(take self) {
 }
 
 fn expect_items(list: CellList<Int>, edit heap: CellHeap<Int>, expected: [Int]) {
-  var found = List<Int>()
-  list.each(edit heap, item => found.push(item))
-  expect found == expected and list.size == expected.size
+  expect list_items(list, edit heap) == expected and list.size == expected.size
   expect list.first(edit heap) == expected.first()
 }
 

@@ -1,16 +1,6 @@
 import trickle { Answer, CellHeap, CellList, CellTree, Full, Side, TreeCursor }
-import /src/helpers { Found, expect_nothing_lost, no_room, stopped_walk_limit }
-
-// Each item from 1 to `levels` has the earlier ones on this side of it, and nothing on the other.
-fn chain(edit heap: CellHeap<Int>, levels: Int, side: Side) -> CellTree<Int> {
-  var tree = CellTree<Int>.new(edit heap)
-  for item in 1..=levels {
-    var other = CellTree<Int>.new(edit heap)
-    if side == :right { swap(edit tree, edit other) }
-    tree = CellTree<Int>.node(edit heap, take tree, item, take other) catch _ { no_room() }
-  }
-
-  tree
+import /src/helpers {
+  Found, expect_nothing_lost, leaning_tree, no_room, stopped_walk_limit, tree_items,
 }
 
 // Asks until the answer isn't `not_yet`.
@@ -47,10 +37,7 @@ test "two cursors, a walk and a count all use the same shared cells in turn" {
       answer = cursor.next(edit heap) catch _ { no_room() }
       if answer is :item(item) { given[at].push(item) }
       expect (answer == :finished) == (ask >= 10)
-
-      var walked = List<Int>()
-      tree.each(edit heap, item => walked.push(item))
-      expect walked == items
+      expect tree_items(tree, edit heap) == items
       expect 0 <= heap.capacity() - heap.free_cells() - heap.count_garbage() - 3 <= 2 * 2
     }
   }
@@ -66,7 +53,7 @@ test "a cursor on a very deep tree goes on after a refusal, and is released in a
   size = 100_000
   var heap = CellHeap<Int>.new(2 * size + 10, 0, id: 0)
   list = CellList<Int>.of(edit heap, List.filled(size, 0))
-  tree = chain(edit heap, size, :left)
+  tree = leaning_tree(edit heap, size, :left)
   var first = tree.cursor(edit heap)
   for _ in 0..2 {
     expect next_item(edit first, edit heap) fails Full { needed: 1, available: 0 }
@@ -90,7 +77,7 @@ test "a cursor on a very deep tree goes on after a refusal, and is released in a
 
 test "a share has the cells that were borrowed, and keeps the whole tree until it's finished" {
   var heap = CellHeap<Int>.new(7, 0, id: 0)
-  tree = chain(edit heap, 4, :left)
+  tree = leaning_tree(edit heap, 4, :left)
   var first = tree.cursor(edit heap)
   tree.release(edit heap)
   expect_next(edit first, edit heap, :item(1))
@@ -112,7 +99,7 @@ test "a share has the cells that were borrowed, and keeps the whole tree until i
 test "a tree that has no left sides needs no cell, even if it's empty" {
   size = each(0, 1, 5)
   var heap = CellHeap<Int>.new(size, 0, id: 0)
-  tree = chain(edit heap, size, :right)
+  tree = leaning_tree(edit heap, size, :right)
   var cursor = tree.cursor(edit heap)
   for item in reverse 0..=size {
     answer = cursor.next(edit heap) catch _ { no_room() }
@@ -159,9 +146,9 @@ fn tree_of(edit heap: CellHeap<Int>, shape: Shape) -> (CellTree<Int>, Int) {
 test "a cursor goes through any tree, in a heap that gives it a cell only when it's refused" (
   shape: Shape,
 ) {
-  var heap = CellHeap<Int>.new(2 * shape.size, 0, id: 0), walked = List<Int>()
+  var heap = CellHeap<Int>.new(2 * shape.size, 0, id: 0)
   (tree, levels) = tree_of(edit heap, shape)
-  tree.each(edit heap, item => walked.push(item))
+  walked = tree_items(tree, edit heap)
   var cursor = tree.cursor(edit heap), filler = CellList<Int>.new(edit heap)
   tree.release(edit heap)
   loop {

@@ -1,13 +1,7 @@
 // An array that has never been shared or had a cursor is changed in place, with no tidying.
 
 import trickle { CellArray, CellHeap }
-import /src/helpers { expect_nothing_lost, no_room }
-
-fn items(array: CellArray<Int>, edit heap: CellHeap<Int>) -> List<Int> {
-  var found = List<Int>()
-  array.each(edit heap, item => found.push(item))
-  found
-}
+import /src/helpers { array_items, expect_nothing_lost, no_room }
 
 fn pop(edit array: CellArray<Int>, edit heap: CellHeap<Int>) -> Int? {
   array.pop(edit heap) catch _ { no_room() }
@@ -34,7 +28,7 @@ test "a thousand rounds of pop, set and push have no long call" {
   }
 
   expect heap.steps().worst <= 26
-  expect items(array, edit heap) == List.filled(1000, -1) + List.filled_by(24, i => 1000 + i)
+  expect array_items(array, edit heap) == List.filled(1000, -1) + List.filled_by(24, i => 1000 + i)
   array.release(edit heap)
   expect_nothing_lost(edit heap)
 }
@@ -45,8 +39,8 @@ test "a pop and a set on an array that is shared leave the other version alone" 
   second = first.share(edit heap)
   expect pop(edit first, edit heap) == 8
   expect first.set(edit heap, 0, 9) succeeds
-  expect items(first, edit heap) == [9, 2, 3, 4, 5, 6, 7]
-  expect items(second, edit heap) == [1, 2, 3, 4, 5, 6, 7, 8]
+  expect array_items(first, edit heap) == [9, 2, 3, 4, 5, 6, 7]
+  expect array_items(second, edit heap) == [1, 2, 3, 4, 5, 6, 7, 8]
   first.release(edit heap)
   second.release(edit heap)
   expect_nothing_lost(edit heap)

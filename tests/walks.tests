@@ -1,7 +1,7 @@
 // What `each` costs, whether it's stopped early or not.
 
-import trickle { CellArray, CellHeap, CellList, CellTree }
-import /src/helpers { Found, expect_nothing_lost, stopped_walk_limit }
+import trickle { CellArray, CellHeap, CellList }
+import /src/helpers { Found, expect_nothing_lost, leaning_tree, stopped_walk_limit }
 
 const million = 1_000_000
 
@@ -15,12 +15,7 @@ fn count(edit passed: Int, item: Int) {
 
 test "a walk of a tree that has only left sides keeps to its limits" {
   var heap = CellHeap<Int>.new(million, 0, id: 0), passed = 0
-  var tree = CellTree<Int>.new(edit heap)
-  for item in 1..=million {
-    empty = CellTree<Int>.new(edit heap)
-    tree = CellTree<Int>.node(edit heap, take tree, item, take empty)
-  }
-
+  tree = leaning_tree(edit heap, million, :left)
   expect tree.each(edit heap, stop) fails Found { item: 1 }
   expect heap.steps().last <= stopped_walk_limit(passed: 1, million)
   tree.each(edit heap, item => count(edit passed, item))

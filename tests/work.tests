@@ -2,6 +2,8 @@
 // not. It runs each scene with the call and without, and subtracts.
 
 import trickle { CellArray, CellHeap, CellList, CellMap, CellTree, Full }
+import /src/helpers { no_room }
+import ./structures { Structures }
 
 // Where a call has to find its cells.
 type Room = free_cells | deep_garbage | long_queue | none_left
@@ -37,13 +39,6 @@ type Call =
   | ask_list_and_tree
   | ask_array_and_map
   | go_through
-
-type Structures {
-  list: CellList<Int>,
-  array: CellArray<Int>,
-  map: CellMap<Int>,
-  tree: CellTree<Int>,
-}
 
 // Returns the steps that the meter counted, including those of releasing the scene.
 fn steps_of(call: Call, room: Room, size: Size) -> Int {
@@ -158,38 +153,6 @@ fn ask_array_and_map(edit heap: CellHeap<Int>, ours: Structures, asks: Int) {
   map.release(edit heap)
 }
 
-// Each has `size` cells, and the tree is as deep as it can be.
-fn Structures.new(edit heap: CellHeap<Int>, size: Size) -> Structures {
-  var list = CellList<Int>.new(edit heap), array = CellArray<Int>.new(edit heap)
-  var map = CellMap<Int>.new(edit heap), tree = CellTree<Int>.new(edit heap)
-  for item in 0..size {
-    list.push_front(edit heap, item) catch _ { no_room() }
-    array.push(edit heap, item) catch _ { no_room() }
-    map.put(edit heap, item, item) catch _ { no_room() }
-    empty = CellTree<Int>.new(edit heap)
-    tree = CellTree<Int>.node(edit heap, take tree, item, take empty) catch _ { no_room() }
-  }
-
-  Structures { list, array, map, tree }
-}
-
-fn Structures.share(self, edit heap: CellHeap<Int>) -> Structures {
-  Structures {
-    list: @list.share(edit heap),
-    array: @array.share(edit heap),
-    map: @map.share(edit heap),
-    tree: @tree.share(edit heap),
-  }
-}
-
-fn Structures.release(take self, edit heap: CellHeap<Int>) {
-  Structures { list, array, map, tree } = take self
-  list.release(edit heap)
-  array.release(edit heap)
-  map.release(edit heap)
-  tree.release(edit heap)
-}
-
 // Turns the heap's free cells into that kind of room, and returns a list of any that stay in use.
 fn fill(edit heap: CellHeap<Int>, room: Room) -> CellList<Int> {
   var list = CellList<Int>.new(edit heap), leaves = List<CellTree<Int>>()
@@ -208,8 +171,6 @@ fn fill(edit heap: CellHeap<Int>, room: Room) -> CellList<Int> {
 
   list
 }
-
-fn no_room() -> never { panic("the heap should have had room") }
 
 test "every scene runs" {
   room = each(Room.all)
