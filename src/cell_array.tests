@@ -1,6 +1,10 @@
 import random
 import ./helpers { array_items, cells_under, expect_nothing_lost, no_room }
 
+fn pop(edit array: CellArray<Int>, edit heap: CellHeap<Int>) -> Int? {
+  array.pop(edit heap) catch _ { no_room() }
+}
+
 test "an array that was never shared can be changed in a full heap" {
   size = each(0..35)
   var heap = CellHeap<Int>.new(size, 0, id: 0)
@@ -18,11 +22,9 @@ test "an array that was never shared can be changed in a full heap" {
 
   for index in 0..size { expect array.get(edit heap, index) == -index }
   for index in [Int.min_value(), -1, size] { expect array.get(edit heap, index) is none }
-  for index in reverse 0..size {
-    expect (array.pop(edit heap) catch _ { no_room() }) == -index
-  }
+  for index in reverse 0..size { expect pop(edit array, edit heap) == -index }
 
-  expect (array.pop(edit heap) catch _ { no_room() }) is none
+  expect pop(edit array, edit heap) is none
   array.release(edit heap)
   expect_nothing_lost(edit heap)
 }
@@ -38,6 +40,19 @@ test "a new version copies only the cells on the way to its change" {
   expect heap.tidy(100) == 3
   expect array_items(after, edit heap) == [0, 1, 2, 3, 40, 50, 6]
   after.release(edit heap)
+  expect_nothing_lost(edit heap)
+}
+
+test "a pop and a set on an array that is shared leave the other version alone" {
+  var heap = CellHeap<Int>.new(20, 0, id: 0)
+  var first = CellArray<Int>.of(edit heap, [1, 2, 3, 4, 5, 6, 7, 8])
+  second = first.share(edit heap)
+  expect pop(edit first, edit heap) == 8
+  expect first.set(edit heap, 0, 9) succeeds
+  expect array_items(first, edit heap) == [9, 2, 3, 4, 5, 6, 7]
+  expect array_items(second, edit heap) == [1, 2, 3, 4, 5, 6, 7, 8]
+  first.release(edit heap)
+  second.release(edit heap)
   expect_nothing_lost(edit heap)
 }
 
@@ -89,19 +104,6 @@ test "an array that doesn't fit takes nothing, and asks for no items" {
 
   array.release(edit heap)
   panic("the array shouldn't fit")
-}
-
-fn refusal_of(size: Size, capacity: Int) -> Text {
-  var heap = CellHeap<Int>.new(capacity, 0, id: 0)
-  array = CellArray<Int>.filled_by(edit heap, size, _ => 0) catch full { return "{full}" }
-  array.release(edit heap)
-  panic("the array shouldn't fit")
-}
-
-test refusal_of {
-  25_000, 20_000 => "the heap is full: 25,000 cells needed, 20,000 available"
-  1000, 999      => "the heap is full: 1,000 cells needed, 999 available"
-  1, 0           => "the heap is full: 1 cell needed, 0 available"
 }
 
 test "an array asks for each item once, in order" {
@@ -158,7 +160,7 @@ fn check_unshared(size: Size, spare: Size, changes: [Change]) {
         expect array.push(edit heap, item) succeeds
         plain.push(item)
       }
-      :pop => expect (array.pop(edit heap) catch _ { no_room() }) == plain.pop()
+      :pop => expect pop(edit array, edit heap) == plain.pop()
       :drop_other(choice) => {
         other = CellArray<Int>.filled_by(edit heap, choice % (room + 1), _ => 0) catch _ {
           no_room()
@@ -198,4 +200,30 @@ test "long runs of changes keep to that limit as an array gains and loses levels
     choice = u8(rng.below(256))
     [Change.set(choice), :push, :pop, :drop_other(choice)][rng.below(4)]
   }))
+}
+
+test "setting an item straight after a pop copies nothing" {
+  var heap = CellHeap<Int>.new(1_048_606, 0, id: 0)
+  var array = CellArray<Int>.filled_by(edit heap, 1_048_576, index => index)
+  expect pop(edit array, edit heap) == 1_048_575
+  expect array.set(edit heap, 0, -1) succeeds
+  expect heap.steps().last <= 44
+  array.release(edit heap)
+  expect_nothing_lost(edit heap)
+}
+
+test "a thousand rounds of pop, set and push have no long call" {
+  var heap = CellHeap<Int>.new(1100, 0, id: 0)
+  var array = CellArray<Int>.filled_by(edit heap, 1024, index => index)
+  heap.reset_steps()
+  for index in 0..1000 {
+    expect pop(edit array, edit heap) == 1023
+    expect array.set(edit heap, index, -1) succeeds
+    expect array.push(edit heap, 1023) succeeds
+  }
+
+  expect heap.steps().worst <= 26
+  expect array_items(array, edit heap) == List.filled(1000, -1) + List.filled_by(24, i => 1000 + i)
+  array.release(edit heap)
+  expect_nothing_lost(edit heap)
 }

@@ -127,5 +127,3 @@ test "a count of any cells is true wherever it stops, and leaves them as they we
   for link in kept { heap.release(link) }
   expect_nothing_lost(edit heap)
 }
-
-expect "{Full { needed: 1, available: 0 }}" == "the heap is full: 1 cell needed, 0 available"

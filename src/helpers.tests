@@ -81,3 +81,23 @@ pub fn leaning_tree(edit heap: CellHeap<Int>, levels: Int, side: Side) -> CellTr
 
   tree
 }
+
+// Each pair adds a cell, and chooses its two sides from the trees that were made before it.
+pub type Shape = List<(u8, u8)> where it.size <= 12
+
+// Returns the last tree that was made, and how many levels it has.
+pub fn tree_of(edit heap: CellHeap<Int>, shape: Shape) -> (CellTree<Int>, Int) {
+  var trees = List<CellTree<Int>>(), levels: List<Int> = [0]
+  trees.push(CellTree<Int>.new(edit heap))
+  for item, (left_choice, right_choice) in shape {
+    (left_at, right_at) = (item - left_choice % trees.size, item - right_choice % trees.size)
+    left = trees[left_at].share(edit heap)
+    right = trees[right_at].share(edit heap)
+    trees.push(CellTree<Int>.node(edit heap, take left, item, take right) catch _ { no_room() })
+    levels.push(1 + max(levels[left_at], levels[right_at]))
+  }
+
+  last = trees[shape.size].share(edit heap)
+  for tree in take trees { tree.release(edit heap) }
+  (take last, levels[shape.size])
+}

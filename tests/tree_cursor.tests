@@ -1,7 +1,5 @@
-import trickle { Answer, CellHeap, CellList, CellTree, Full, Side, TreeCursor }
-import /src/helpers {
-  Found, expect_nothing_lost, leaning_tree, no_room, stopped_walk_limit, tree_items,
-}
+import trickle { Answer, CellHeap, CellList, CellTree, Full, TreeCursor }
+import /src/helpers { Shape, expect_nothing_lost, leaning_tree, no_room, tree_items, tree_of }
 
 // Asks until the answer isn't `not_yet`.
 fn next_item(edit cursor: TreeCursor<Int>, edit heap: CellHeap<Int>) -> Answer<Int> fails Full {
@@ -123,26 +121,6 @@ test "an item that's none is neither `not_yet` nor the end of a tree" {
   tree.release(edit heap)
 }
 
-// Each pair adds a cell, and chooses its two sides from the trees that were made before it.
-type Shape = List<(u8, u8)> where it.size <= 12
-
-// Returns the last tree that was made, and how many levels it has.
-fn tree_of(edit heap: CellHeap<Int>, shape: Shape) -> (CellTree<Int>, Int) {
-  var trees = List<CellTree<Int>>(), levels: List<Int> = [0]
-  trees.push(CellTree<Int>.new(edit heap))
-  for item, (left_choice, right_choice) in shape {
-    (left_at, right_at) = (item - left_choice % trees.size, item - right_choice % trees.size)
-    left = trees[left_at].share(edit heap)
-    right = trees[right_at].share(edit heap)
-    trees.push(CellTree<Int>.node(edit heap, take left, item, take right) catch _ { no_room() })
-    levels.push(1 + max(levels[left_at], levels[right_at]))
-  }
-
-  last = trees[shape.size].share(edit heap)
-  for tree in take trees { tree.release(edit heap) }
-  (take last, levels[shape.size])
-}
-
 test "a cursor goes through any tree, in a heap that gives it a cell only when it's refused" (
   shape: Shape,
 ) {
@@ -178,21 +156,4 @@ test "a cursor goes through any tree, in a heap that gives it a cell only when i
   filler.release(edit heap)
   expect_nothing_lost(edit heap)
   cursor.release(edit heap)
-}
-
-test "a walk of any tree keeps to its limit, wherever it's stopped" (shape: Shape, choice: u16) {
-  var heap = CellHeap<Int>.new(shape.size, 0, id: 0), size = 0, passed = 0
-  (tree, levels) = tree_of(edit heap, shape)
-  tree.each(edit heap, _ => size += 1)
-  expect heap.steps().last <= 2 * size
-
-  tree.each(edit heap, item => {
-    passed += 1
-    if passed > choice % size { fail Found { item } }
-  }) catch _ {
-    expect heap.steps().last <= stopped_walk_limit(passed, levels)
-  }
-
-  tree.release(edit heap)
-  expect_nothing_lost(edit heap)
 }

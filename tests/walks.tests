@@ -1,7 +1,7 @@
 // What `each` costs, whether it's stopped early or not.
 
 import trickle { CellArray, CellHeap, CellList }
-import /src/helpers { Found, expect_nothing_lost, leaning_tree, stopped_walk_limit }
+import /src/helpers { Found, Shape, expect_nothing_lost, leaning_tree, stopped_walk_limit, tree_of }
 
 const million = 1_000_000
 
@@ -44,5 +44,22 @@ test "a walk of a list keeps to its limits" {
   list.each(edit heap, item => count(edit passed, item))
   expect passed == million and heap.steps().last <= 2 * million
   list.release(edit heap)
+  expect_nothing_lost(edit heap)
+}
+
+test "a walk of any tree keeps to its limit, wherever it's stopped" (shape: Shape, choice: u16) {
+  var heap = CellHeap<Int>.new(shape.size, 0, id: 0), size = 0, passed = 0
+  (tree, levels) = tree_of(edit heap, shape)
+  tree.each(edit heap, _ => size += 1)
+  expect heap.steps().last <= 2 * size
+
+  tree.each(edit heap, item => {
+    passed += 1
+    if passed > choice % size { fail Found { item } }
+  }) catch _ {
+    expect heap.steps().last <= stopped_walk_limit(passed, levels)
+  }
+
+  tree.release(edit heap)
   expect_nothing_lost(edit heap)
 }
