@@ -40,6 +40,22 @@ test "a map of small keys answers in one step, even for a key that it hasn't" {
   expect_nothing_lost(edit heap)
 }
 
+test "a key whose item is none isn't absent, whether it's cached or not" {
+  nothing: Int? = none
+  var heap = CellHeap<Int?>.new(2, 0, id: 0)
+  var first = CellMap<Int?>.new(edit heap)
+  expect first.put(edit heap, 5, nothing) succeeds
+  second = first.share(edit heap)
+  expect first.get(edit heap, 5) == some(nothing) and first.get(edit heap, 6) is none
+  expect second.get(edit heap, 5) == some(nothing) and second.get(edit heap, 6) is none
+
+  expect (first.remove(edit heap, 5) catch _ { no_room() }) == some(nothing)
+  expect first.size == 0 and second.size == 1
+  expect second.get(edit heap, 5) == some(nothing)
+  first.release(edit heap)
+  second.release(edit heap)
+}
+
 test "keys whose hashes differ only in one half are told apart" (hash: u64) {
   keys = [hash, hash ^ 1, hash ^ (1 << 32)].map(key_of)
   var heap = CellHeap<Int>.new(3, 0, id: 0)

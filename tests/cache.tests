@@ -41,6 +41,23 @@ test "31 handles are cached at once, and a refused array takes no place" {
   for array in take arrays { array.release(edit heap) }
 }
 
+// Reads all of an array whose items are their own indexes, and returns the steps that took.
+fn steps_to_read(edit heap: CellHeap<Int>, array: CellArray<Int>) -> Int {
+  heap.reset_steps()
+  for index in 0..array.size { expect array.get(edit heap, index) == index }
+  heap.steps().total
+}
+
+test "an array that's crowded out of the cache gets in as it's read, once the other is released" {
+  var heap = CellHeap<Int>.new(100_000, 0, id: 0)
+  first = CellArray<Int>.filled_by(edit heap, 55_000, _ => -1)
+  second = CellArray<Int>.filled_by(edit heap, 1000, index => index) catch _ { no_room() }
+  for _ in 0..2 { expect steps_to_read(edit heap, second) == 8998 }
+  first.release(edit heap)
+  for steps in [8998, 1000] { expect steps_to_read(edit heap, second) == steps }
+  second.release(edit heap)
+}
+
 // Keys on either side of a page's edge, and others that compete for the same slots.
 const keys = [0, 1, 63, 64, 65, 128, -1, -64, 1 << 32, Int.min_value(), Int.max_value()]
 

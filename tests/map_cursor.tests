@@ -1,4 +1,4 @@
-import trickle { CellHeap, CellMap }
+import trickle { CellHeap, CellMap, Full }
 import /src/helpers { expect_nothing_lost, map_entries, no_room }
 
 test "a map's entries can be removed as a cursor gives them" {
@@ -18,6 +18,30 @@ test "a map's entries can be removed as a cursor gives them" {
   expect steps + heap.steps().last == 2 * 1000 + 2
   expect given == walked and given.size == 1000
   expect map_entries(map, edit heap).sorted() == List.filled_by(500, half => (2 * half, 4 * half))
+  cursor.release(edit heap)
+  map.release(edit heap)
+  expect_nothing_lost(edit heap)
+}
+
+test "in a full heap, a map's entries can be removed only once its cursor is finished" {
+  var heap = CellHeap<Int>.new(1000, 0, id: 0)
+  var map = CellMap<Int>.new(edit heap)
+  for key in 0..1000 { expect map.put(edit heap, key, 2 * key) succeeds }
+
+  var cursor = map.cursor(edit heap), given = List<(Int, Int)>()
+  while cursor.next(edit heap) is :entry(key, item) {
+    given.push((key, item))
+    if key % 2 == 0 {
+      expect map.remove(edit heap, key) fails Full { available: 0, .. }
+    }
+  }
+
+  expect given.sorted() == List.filled_by(1000, key => (key, 2 * key))
+  for key in 0..1000 by 2 {
+    expect (map.remove(edit heap, key) catch _ { no_room() }) == 2 * key
+  }
+
+  expect map.size == 500 and heap.count_garbage() == 500
   cursor.release(edit heap)
   map.release(edit heap)
   expect_nothing_lost(edit heap)
