@@ -146,6 +146,18 @@ test "the rules hold after every action" (capacity: Small, actions: List<Action>
   _ = check_rules(capacity, actions)
 }
 
+// Checks the rules through a run in each of 50 heaps, and returns how many actions were refused.
+// Plenty have to be refused and plenty accepted, or the runs show little.
+fn refusals_in_long_runs(length: Size, draw: fn(edit random.Rng) -> Action) -> Int {
+  var refused = 0
+  for capacity in 10..60 {
+    var rng = random.new(u64(capacity))
+    refused += check_rules(capacity, List.filled_by(length, _ => draw(edit rng)))
+  }
+
+  refused
+}
+
 fn random_action(edit rng: random.Rng) -> Action {
   slot = rng.below(slot_count)
   number = rng.below(place_count)
@@ -161,14 +173,7 @@ fn random_action(edit rng: random.Rng) -> Action {
 
 test "the rules hold through long runs in a crowded heap" {
   set_time_limit(120s)
-  var refused = 0
-  for capacity in 10..60 {
-    var rng = random.new(u64(capacity))
-    refused += check_rules(capacity, List.filled_by(400, _ => random_action(edit rng)))
-  }
-
-  // Of 20,000 actions, plenty have to be refused and plenty accepted, or this shows little.
-  expect 1000 < refused < 10_000
+  expect 1000 < refusals_in_long_runs(length: 400, random_action) < 10_000
 }
 
 // Most are asks, so that cursors often reach their ends before they're replaced.
@@ -184,13 +189,7 @@ fn random_action_with_cursors(edit rng: random.Rng) -> Action {
 
 test "the rules hold through long runs with cursors" {
   set_time_limit(120s)
-  var refused = 0
-  for capacity in 10..60 {
-    var rng = random.new(u64(capacity))
-    refused += check_rules(capacity, List.filled_by(600, _ => random_action_with_cursors(edit rng)))
-  }
-
-  expect 1000 < refused < 10_000
+  expect 1000 < refusals_in_long_runs(length: 600, random_action_with_cursors) < 10_000
 }
 
 // Most slots come to have lists, which share cells with each other, with cursors and with garbage.
@@ -208,11 +207,5 @@ fn random_action_with_detours(edit rng: random.Rng) -> Action {
 
 test "the rules hold through long runs with detours" {
   set_time_limit(120s)
-  var refused = 0
-  for capacity in 10..60 {
-    var rng = random.new(u64(capacity))
-    refused += check_rules(capacity, List.filled_by(400, _ => random_action_with_detours(edit rng)))
-  }
-
-  expect 500 < refused < 10_000
+  expect 500 < refusals_in_long_runs(length: 400, random_action_with_detours) < 10_000
 }
