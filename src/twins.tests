@@ -83,7 +83,8 @@ pub fn Twin.write(edit self, edit heap: CellHeap<Int>, place: Int, item: Int) fa
       plain[place] = item
     }
     :tree(tree, plain) => {
-      // The new top has the old tree on its left, and shares that tree's right side.
+      // The new top has the old tree on its left. Its right side is the old top's, which is always
+      // empty, so the model's trees have only left sides. `tree_of` in helpers.tests makes others.
       left = tree.share(edit heap)
       var right = tree.share(edit heap)
       if not right.is_empty() { right.descend(edit heap, :right) }

@@ -1,5 +1,9 @@
-// Makes the same calls on the package and on plain/, which is its first version, before any tuning.
-// Every answer and every count of cells has to be the same, and no call may take more steps.
+// Makes the same calls on the package and on plain/, a separate version with no tuning, which is
+// changed by hand when a rule changes. Every answer and every count of cells has to be the same,
+// and no call may take more steps.
+//
+// plain/ has no cursors, `prepend` or `count_garbage_up_to`, so those aren't compared here.
+// src/model.tests checks them.
 
 import random
 import trickle { CellArray, CellHeap, CellList, CellMap, CellTree, Full }
