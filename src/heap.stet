@@ -7,7 +7,8 @@
 // heap_rules.stet defines the words that the claims use. To read the code without its proofs, run
 // `stet doc src/heap.stet --code`.
 
-part count_rules, heap_rules, list_rules, order_rules, sharing_rules
+part garbage_count, ledger_notes, walk
+part count_rules, heap_rules, kept_rules, list_rules, order_rules, sharing_rules
 
 import ./hints { Hints }
 import ./item_cache { ItemCache, lane_count, no_tenant }
@@ -150,93 +151,6 @@ pub fn CellHeap.free_cells(self) -> Size { @free.size }
 
 // How many dead top cells are waiting. It's 0 exactly when there's no garbage.
 pub fn CellHeap.queued_cells(self) -> Size { @queue.size }
-
-// Counts all of the garbage, including what hangs beneath the queue, and frees none. It takes up to
-// six steps for each cell that it counts, so it's for a status screen and not for a control loop.
-pub fn CellHeap.count_garbage(edit self) -> Size {
-  spec was_sound = (old self).is_sound()
-  claim if was_sound {
-    result == @capacity() - @free_cells() - (old self).reachable_cells()
-  }
-
-  claim if was_sound { @is_undisturbed(old self) }
-  claim identical(@cache, old @cache)
-  claim @free_cells() == (old self).free_cells() and @queued_cells() == (old self).queued_cells()
-  claim @steps().last <= 6 * result
-
-  @count_garbage_up_to(Int.max_value())
-}
-
-// Returns the smaller of `limit` and the count of all the garbage. It takes up to six steps for
-// each cell in that answer, however much more is waiting.
-pub fn CellHeap.count_garbage_up_to(edit self, limit: Int) -> Size {
-  require limit >= 0
-
-  spec was_sound = (old self).is_sound()
-  claim if was_sound {
-    result == min(limit, @capacity() - @free_cells() - (old self).reachable_cells())
-  }
-
-  claim if was_sound { @is_undisturbed(old self) }
-  claim identical(@cache, old @cache)
-  claim @free_cells() == (old self).free_cells() and @queued_cells() == (old self).queued_cells()
-  claim @steps().last <= 6 * result
-
-  proof if was_sound { nothing_is_aside(self) }
-  proof if was_sound { dead_cells_are_garbage(self, self) }
-  @meter.start_call()
-  if @queue.size >= limit { return limit }
-
-  // Release what the garbage holds, to see which cells would die.
-  queued = replace(edit @queue, Stack {})
-  proof ledger.setting_queue_aside(@ledger.places)
-  @ledger = proof_only(Ledger { ..@ledger, places: ledger.with_queue_aside(@ledger.places) })
-  var rest = copy queued, beneath = Stack {}
-  while rest.size > 0 {
-    invariant if was_sound { @is_counting(old self, rest, beneath) and beneath.size == 0 }
-    invariant @spent() <= 3 * (queued.size - rest.size)
-
-    spec (earlier, waiting) = (self, rest)
-    proof if was_sound { can_let_go(old self, self, rest, beneath) }
-    @release_children(rest.pop(@cells))
-    proof if was_sound {
-      one_more_lets_go(old self, earlier, self, waiting, rest, beneath)
-    }
-  }
-
-  while @queue.size > 0 and beneath.size < limit - queued.size {
-    invariant beneath.size <= limit - queued.size
-    invariant if was_sound { @is_counting(old self, rest, beneath) }
-    invariant @spent() <= 3 * (queued.size + beneath.size)
-
-    spec (earlier, found) = (self, beneath)
-    proof if was_sound { can_let_go(old self, self, rest, beneath) }
-    link = @dequeue()
-    spec dequeued = self
-    beneath.push(edit @cells, link)
-    proof if was_sound {
-      one_more_is_found(old self, earlier, dequeued, self, rest, found, beneath)
-    }
-  }
-
-  // Any cells that the limit left in the queue come back to life too, as their parents hold them.
-  spec counted = self
-  proof if was_sound { dead_cells_are_garbage(old self, self) }
-  proof if was_sound and @queue.size == 0 { garbage_is_aside(old self, self, rest, beneath) }
-  proof if was_sound { can_restore_queue(old self, self, rest, beneath) }
-  @restore_holds(queued)
-  spec halfway = self
-  proof if was_sound { can_restore_rest(old self, counted, self, rest, beneath) }
-  @restore_holds(beneath)
-  spec restored = self
-  @queue = queued
-  @ledger = proof_only(old @ledger)
-  proof if was_sound {
-    all_is_restored(old self, counted, halfway, restored, self, rest, beneath)
-  }
-
-  Int(queued.size) + beneath.size
-}
 
 pub fn CellHeap.steps(self) -> Steps { @meter.steps() }
 
@@ -386,47 +300,6 @@ internal fn CellHeap.set_entry(edit self, link: Link, word: u32, contents: Conte
   @meter.count_step()
   @cells[link].word = word
   @contents[link] = contents
-}
-
-// Passes each item of an array or a tree to `visit`, from left to right. The way back up is kept in
-// the cells, so any depth will do. Shared cells are safe too, since none is its own ancestor.
-internal fn CellHeap.walk<Item: Plain, E>(edit self, root: Root, visit: fn(Item) fails E) fails E {
-  spec is_ready = (old self).is_sound_with(root.link)
-  claim if is_ready { @is_only_walked(old self) }
-
-  proof ledger.parents_are_counted(@ledger.holds, root.link)
-  @start_call(root)
-  var ancestors = Stack {}, link = root.link
-  spec levels = @ledger.height(root.link)
-  spec var passed = 0
-  while link != no_cell or ancestors.size > 0 {
-    invariant if is_ready { @is_only_walked(old self) and @is_walking(ancestors, link) }
-    invariant @spent() == 2 * passed + ancestors.size
-    invariant if is_ready {
-      ancestors.size + @ledger.height(link) <= levels
-        and every at, each in ancestors.links { at + @ledger.height(each) <= levels }
-    }
-
-    if link != no_cell {
-      spec earlier = self
-      proof children_are_in_use(self, link)
-      ancestors.push(edit @cells, link)
-      proof if is_ready { word_is_spare(earlier, self, link) }
-      link = @visit(link).children[0]
-    } else {
-      ancestor = ancestors.pop(@cells)
-      proof children_are_in_use(self, ancestor)
-      link = @visit(ancestor).children[1]
-      spec passed += 1
-
-      // This is the only place where a walk can be stopped.
-      prove if is_ready { @spent() <= 2 * passed + levels }
-      visit(@contents[ancestor].item)
-    }
-  }
-
-  // A whole walk pays nothing for its levels.
-  prove @spent() == 2 * passed
 }
 
 // Makes sure that the next `needed` calls of `allocate` will find cells. A change calls this before
@@ -633,73 +506,6 @@ inline fn CellHeap.release_children(edit self, link: Link) {
   @note_holds(link, proof_only(no_children))
   @release(right)
   @release(left)
-}
-
-// Makes the ledger's levels exact, so that steps which are counted against them are too.
-internal inline fn CellHeap.note_exact_levels(edit self) {
-  claim if (old self).is_sound() { @is_sound() }
-  claim every link in 0..@ledger.levels.size {
-    @ledger.levels_of(link) == (old @ledger).height(link)
-  }
-
-  proof if @is_sound() { ledger.heights_are_layered(@ledger) }
-  @ledger = proof_only(@ledger.with_exact_levels())
-}
-
-// Raises the levels of the cells that only the handle on `top` reaches, so that any of them may
-// hold `child`, which another handle holds.
-internal inline fn CellHeap.note_room_above(edit self, top: Link, child: Link) {
-  spec is_ready = (old self).is_sound() and (old self).are_held([top, child])
-  claim if is_ready { @is_sound() }
-  claim @ledger == Ledger { ..old @ledger, levels: @ledger.levels }
-  claim if is_ready {
-    every link in 1..@cells.size {
-      if @is_private(top, link) { @ledger.levels_of(link) > @ledger.levels_of(child) }
-    }
-  }
-
-  proof if is_ready { reached_cells_are_kept(self, self, @others(top), child) }
-  spec kept = @cells_reached_by(@others(top))
-  @ledger = proof_only(@ledger.with_rest_raised(kept, @ledger.levels_of(child)))
-}
-
-// Notes that a cell takes over the caller's holds on `pair`, and that the caller gets the cell's.
-internal inline fn CellHeap.note_holds(edit self, link: Link, pair: ProofOnly<Pair>) {
-  claim if (old self).is_balanced() and (old self).can_hold(link, pair) { @is_balanced() }
-  claim @ledger == (old @ledger).with_holds(link, pair)
-  claim @handles().size == (old self).handles().size and every each in 1..@handles().size {
-    @handles()[each]
-      == (old self).handles()[each]
-        + times_in((old @ledger).holds_of(link), each)
-        - times_in(pair, each)
-  }
-
-  proof if link < @ledger.holds.size { ledger.parents_after_change(@ledger.holds, link, pair) }
-  @ledger = proof_only(@ledger.with_holds(link, pair))
-}
-
-// Undoes `release_children` for each of these cells.
-fn CellHeap.restore_holds(edit self, parents: Stack) {
-  spec is_ready = (old self).can_restore(parents)
-  claim if is_ready { @has_restored(old self, parents.links) }
-  claim @spent() <= (old self).spent() + 3 * parents.size
-
-  var rest = parents
-  while rest.size > 0 {
-    invariant if is_ready {
-      rest.is_linked(@cells) and rest.links.is_prefix_of(parents.links)
-    }
-
-    invariant if is_ready { @has_restored(old self, parents.links[rest.links.size..]) }
-    invariant @spent() <= (old self).spent() + 3 * (parents.size - rest.size)
-
-    parent = rest.pop(@cells)
-    children = @visit(parent).children
-    @hold(children[0])
-    @hold(children[1])
-    proof if is_ready { ledger.parents_after_change(@ledger.holds, parent, children) }
-    @note_holds(parent, proof_only(children))
-  }
 }
 
 fn CellHeap.steps_to_dequeue(self) -> Int {
