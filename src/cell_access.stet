@@ -14,14 +14,9 @@ internal fn CellHeap.visit(edit self, link: Link) -> Cell {
 // Reads the rest of a cell that's being visited.
 internal fn CellHeap.contents_of(self, link: Link) -> Contents<Item> { @contents[link] }
 
-// The hash of the key in a map's cell that's being visited.
-internal fn CellHeap.hash_of(self, link: Link) -> u64 {
-  (u64(@cells[link].word) << 32) | @contents[link].word
-}
-
-// This reads the cell's contents only if the high half matches.
-internal fn CellHeap.has_hash(self, link: Link, hash: u64) -> Bool {
-  @cells[link].word == hash >> 32 and @contents[link].word == u32.wrap(hash)
+// Reads what a copy of a cell that's being visited would need, whichever structure it's in.
+internal inline fn CellHeap.payload_of(self, link: Link) -> Payload<Item> {
+  Payload { link_or_hash: @cells[link].link_or_hash, contents: @contents[link] }
 }
 
 // Visits a cell only for its item.
@@ -56,11 +51,11 @@ internal fn CellHeap.set_item(edit self, link: Link, item: Item) {
   @contents[link].item = item
 }
 
-internal fn CellHeap.set_entry(edit self, link: Link, word: u32, contents: Contents<Item>) {
+internal fn CellHeap.set_payload(edit self, link: Link, payload: Payload<Item>) {
   require link < @cells.size and @cells[link].holders == 1
   claim if (old self).is_sound() { @is_sound() and @only_writes(old self, link, link) }
 
   @meter.count_step()
-  @cells[link].word = word
-  @contents[link] = contents
+  @cells[link].link_or_hash = payload.link_or_hash
+  @contents[link] = payload.contents
 }

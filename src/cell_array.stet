@@ -17,7 +17,7 @@ part array_cursor
 
 import ./answer { Answer }
 import ./bookmark { Bookmark }
-import ./heap { CellHeap, Contents, Full, Link, Rest, Root, fewer_are_spared, no_cell }
+import ./heap { CellHeap, Full, Link, Payload, Rest, Root, fewer_are_spared, no_cell }
 import ./item_cache { Tenant, no_tenant }
 import ./route { Route, all_right }
 
@@ -184,7 +184,7 @@ pub fn CellArray.push(edit self, edit heap: CellHeap<Item>, item: Item) fails Fu
   route.prepare_change(edit heap, edit @root, adds_cell: true)
 
   // Like a carry in binary, the new cell gathers up the rest of the right edge.
-  route.insert(edit heap, edit @root, 0, Contents { item })
+  route.insert(edit heap, edit @root, Payload<Item>.of_item(item))
   heap.cache.write(edit @tenant, @size, item)
   @size += 1
 }
@@ -310,5 +310,5 @@ fn build<Item: Plain>(
     fewer_are_spared(with_left, heap, with_left.others(no_cell), (old heap).others(no_cell))
   }
 
-  heap.allocate(item, [left, right])
+  heap.allocate(Payload<Item>.of_item(item), [left, right])
 }

@@ -169,7 +169,7 @@ pub fn CellList.each<Item: Plain, E>(self, edit heap: CellHeap<Item>, visit: fn(
   var link = @root.link
   while link != no_cell {
     cell = heap.visit(link)
-    heap.prefetch(cell.word)
+    heap.prefetch(cell.cell_to_prefetch())
     visit(heap.contents_of(link).item)
     link = cell.children[1]
   }

@@ -8,7 +8,7 @@ part map_cursor
 
 import ./answer { MapAnswer }
 import ./bookmark { Bookmark }
-import ./heap { CellHeap, Contents, Full, Link, Rest, Root, children_are_in_use, no_cell }
+import ./heap { CellHeap, Full, Link, Payload, Rest, Root, children_are_in_use, no_cell }
 import ./item_cache { Tenant, no_tenant }
 import ./ledger { parents_are_counted }
 import ./route { Route, ends_are_in_use, max_levels }
@@ -106,7 +106,7 @@ pub fn CellMap.put(edit self, edit heap: CellHeap<Item>, key: Int, item: Item) f
   if route.has_arrived() {
     route.set_item(edit heap, proof_only(@root), item)
   } else {
-    route.insert(edit heap, edit @root, u32(hash >> 32), Contents { item, word: u32.wrap(hash) })
+    route.insert(edit heap, edit @root, Payload<Item>.of_entry(hash, item))
     @size += 1
   }
 
@@ -182,7 +182,7 @@ pub fn CellMap.each<Item: Plain, E>(self, edit heap: CellHeap<Item>, visit: fn(I
 
       // This is the only place where a walk can be stopped.
       prove if is_ready { heap.spent() <= 2 * passed + levels }
-      visit(key_of(heap.hash_of(entry)), heap.contents_of(entry).item)
+      visit(key_of(heap.payload_of(entry).hash()), heap.contents_of(entry).item)
     }
   }
 
@@ -228,14 +228,14 @@ inline fn take_out<Item: Plain>(edit heap: CellHeap<Item>, edit root: Root, hash
   item = heap.contents_of(entry).item
 
   // Any leaf beneath the entry can take its place, since their hashes start alike.
-  (leaf_link, leaf) = route.extend_to_leaf(edit heap, proof_only(root), entry)
-  leaf_contents = heap.contents_of(leaf_link)
+  leaf = route.extend_to_leaf(edit heap, proof_only(root), entry)
+  leaf_payload = heap.payload_of(leaf)
   route.prepare_change(edit heap, edit root)
   route.replace_end(edit heap, edit root, no_cell)
 
   // Stating this halfway keeps the proof short.
   prove if is_ready { heap.has_moved_hold(old heap, old root.link, root.link) }
-  if leaf_link != entry { overwrite(edit heap, root, hash, leaf.word, leaf_contents) }
+  if leaf != entry { overwrite(edit heap, root, hash, leaf_payload) }
   item
 }
 
@@ -244,8 +244,7 @@ inline fn overwrite<Item: Plain>(
   edit heap: CellHeap<Item>,
   root: Root,
   hash: u64,
-  word: u32,
-  contents: Contents<Item>,
+  payload: Payload<Item>,
 ) {
   spec is_ready = (old heap).is_sound_with(root.link)
   claim if is_ready { heap.has_moved_hold(old heap, root.link, root.link) }
@@ -256,7 +255,7 @@ inline fn overwrite<Item: Plain>(
   var route = Route.past_key(root, hash)
   route.pass_unshared(edit heap, proof_only(root))
   if not route.has_arrived() { panic("the entry should still be there, and unshared") }
-  route.set_entry(edit heap, proof_only(root), word, contents)
+  route.set_payload(edit heap, proof_only(root), payload)
 }
 
 // Finds a key's cell.

@@ -4,9 +4,9 @@ part mark_rules, tree_cursor
 
 import ./answer { TreeAnswer }
 import ./heap {
-  CellHeap, Full, Link, Rest, Root, Side, Version, children_are_in_use, comes_up, goes_down,
-  is_among, is_kept, no_cell, reached_cells_are_kept, spared, starts_at_top, used_cells_are_kept,
-  version_stays,
+  CellHeap, Full, Link, Payload, Rest, Root, Side, Version, children_are_in_use, comes_up,
+  goes_down, is_among, is_kept, no_cell, reached_cells_are_kept, spared, starts_at_top,
+  used_cells_are_kept, version_stays,
 }
 import ./ledger { added }
 

@@ -49,7 +49,7 @@ spec fn CellHeap.has_restored(self, before: CellHeap<Item>, parents: [Int]) -> B
     and @cells[no_cell] == before.cells[no_cell]
     and every link, cell in before.cells {
       @cells[link].children == cell.children
-        and @cells[link].word == cell.word
+        and @cells[link].link_or_hash == cell.link_or_hash
         and @ledger.holds[link]
           == if parents.has(link) { cell.children } else { before.ledger.holds_of(link) }
     }
@@ -80,7 +80,7 @@ proof fn one_more_lets_go<Item: Plain>(
     waiting.size > 0,
     found.size == 0
   require rest.links == waiting.links[..waiting.size - 1], rest.size == waiting.size - 1
-  require rest.top == before.cells[waiting.top].word
+  require rest.top == before.cells[waiting.top].link_or_hash
   require after.has_let_go(before, waiting.top), after.only_queues_from(before.ledger.places)
   claim after.is_counting(first, rest, found)
 }
@@ -99,13 +99,13 @@ proof fn one_more_is_found<Item: Plain>(
   require first.is_sound(), before.is_counting(first, waiting, found), waiting.size == 0
   require before.queue.size > 0, dequeued.has_let_go(before, link)
   require dequeued.only_queues_from(before.ledger.with_place(link, :aside).places)
-  require after.has_new_word(dequeued, link), after.cells[link].word == found.top
+  require after.has_new_stack_link(dequeued, link), after.cells[link].link_or_hash == found.top
   require more.top == link, more.size == found.size + 1, more.links == found.links + [Int(link)]
 
   claim after.is_counting(first, waiting, more)
 
   prove found.is_linked(dequeued.cells)
-  word_is_spare(dequeued, after, link)
+  can_be_stacked(dequeued, after, link)
   ledger.same_count(before.ledger.with_place(link, :aside).places, after.ledger.places, :aside)
 }
 

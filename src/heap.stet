@@ -126,9 +126,8 @@ internal inline fn CellHeap.make_room(edit self, needed: Size) fails Full {
 // Returns a cell with one holder, which takes over the caller's holds on `children`.
 internal inline fn CellHeap.allocate(
   edit self,
-  item: Item,
+  payload: Payload<Item>,
   children: [Link; 2],
-  word: u32 = 0,
 ) -> Link {
   spec is_ready = (old self).is_sound() and (old self).are_held(children)
   claim if is_ready {
@@ -141,7 +140,7 @@ internal inline fn CellHeap.allocate(
 
   proof ledger.parents_are_counted(@ledger.holds, children[0])
   proof ledger.parents_are_counted(@ledger.holds, children[1])
-  link = @allocate_entry(0, Contents { item, word }, children)
+  link = @allocate_unsettled(payload, children)
   @note_holds(link, proof_only(children))
   proof if is_ready {
     spared(old self, self, added((old self).others(children[0]), children[1], -1), link)
@@ -158,8 +157,9 @@ internal inline fn CellHeap.allocate_in_chain(edit self, item: Item, children: [
     @has_joined(old self, children, result) and result != no_cell
   }
 
-  link = @allocate(item, children)
-  @cells[link].word = @chained.add(link)
+  link = @allocate(Payload<Item>.of_item(item), children)
+  cell_to_prefetch = @chained.add(link)
+  @cells[link].link_or_hash = cell_to_prefetch
   proof if is_ready {
     spared(old self, self, added((old self).others(children[0]), children[1], -1), link)
   }
@@ -167,11 +167,11 @@ internal inline fn CellHeap.allocate_in_chain(edit self, item: Item, children: [
   link
 }
 
-// The same, for a cell whose words matter.
-internal inline fn CellHeap.allocate_entry(
+// Takes a cell and fills it, as `allocate` does, but the ledger doesn't yet show it as holding its
+// children. The caller settles that with `note_holds`, once it has those holds to give.
+internal inline fn CellHeap.allocate_unsettled(
   edit self,
-  word: u32,
-  contents: Contents<Item>,
+  payload: Payload<Item>,
   children: [Link; 2],
 ) -> Link {
   require @spare_cells() > 0
@@ -201,8 +201,8 @@ internal inline fn CellHeap.allocate_entry(
     }
   }
 
-  claim @cells[result] == Cell { holders: 1, word, children }
-  claim identical(@contents, (old @contents).with_item_at(result, contents))
+  claim @cells[result] == Cell { holders: 1, link_or_hash: payload.link_or_hash, children }
+  claim identical(@contents, (old @contents).with_item_at(result, payload.contents))
   claim @spent() <= (old self).spent() + 3
 
   // Garbage goes first, so that it wears away even if no spare time is ever offered.
@@ -214,8 +214,8 @@ internal inline fn CellHeap.allocate_entry(
     @free.pop(@cells)
   }
 
-  @cells[link] = Cell { holders: 1, word, children }
-  @contents[link] = contents
+  @cells[link] = Cell { holders: 1, link_or_hash: payload.link_or_hash, children }
+  @contents[link] = payload.contents
   proof ledger.parents_are_counted(@ledger.holds, link)
   @ledger = proof_only(@ledger.with_new_cell(link, children))
   link
@@ -256,7 +256,7 @@ internal inline fn CellHeap.release(edit self, link: Link) {
   @ledger = proof_only(@ledger.with_handles(link, -1))
   if @cells[link].holders == 0 {
     // It's likely to be the next cell that's reused, and then its children are released.
-    @prefetch(@cells[link].word)
+    @prefetch(@cells[link].cell_to_prefetch())
     for child in @cells[link].children { @cells.prefetch(child) }
     @queue.push(edit @cells, link)
     @ledger = proof_only(@ledger.with_place(link, :queued))

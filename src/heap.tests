@@ -4,7 +4,7 @@ import ./helpers { cells_under, expect_count_up_to, expect_nothing_lost }
 fn grow(edit heap: CellHeap<Int>, levels: Int) -> Link {
   if levels == 0 { return no_cell }
   children = [grow(edit heap, levels - 1), grow(edit heap, levels - 1)]
-  heap.allocate(levels, children)
+  heap.allocate(Payload<Int>.of_item(levels), children)
 }
 
 fn heap_of_garbage(levels: Int) -> CellHeap<Int> {
@@ -26,7 +26,7 @@ test "every cell of a dead tree can be reused, in at most three steps each" {
   for n in 0..255 {
     heap.reset_steps()
     heap.make_room(1)
-    _ = heap.allocate(n, [no_cell, no_cell])
+    _ = heap.allocate(Payload<Int>.of_item(n), [no_cell, no_cell])
     expect 1 <= heap.steps().total <= 3
   }
 
@@ -44,7 +44,7 @@ test "a cell that has another holder outlives its parent" {
   var heap = CellHeap<Int>.new(4, 0, id: 0)
   child = grow(edit heap, 2)
   heap.hold(child)
-  heap.release(heap.allocate(0, [child, no_cell]))
+  heap.release(heap.allocate(Payload<Int>.of_item(0), [child, no_cell]))
   expect heap.tidy(100) == 1
   heap.release(child)
   expect heap.tidy(100) == 3
@@ -87,7 +87,7 @@ test "a cell that garbage holds twice is counted once, and only if nothing else 
   child = grow(edit heap, 2)
   heap.hold(child)
   heap.hold(child)
-  heap.release(heap.allocate(0, [child, child]))
+  heap.release(heap.allocate(Payload<Int>.of_item(0), [child, child]))
   expect heap.count_garbage() == 1
   heap.release(child)
   expect heap.count_garbage() == 4
@@ -120,7 +120,7 @@ test "a count of any cells is true wherever it stops, and leaves them as they we
     expect_count_up_to(edit heap, limit, answer: min(limit, garbage))
     for link, cell in heap.cells {
       expect cell.holders == before[link].holders and cell.children == before[link].children
-      expect cell.word == before[link].word or not held.has(Link(link))
+      expect cell.link_or_hash == before[link].link_or_hash or not held.has(Link(link))
     }
   }
 

@@ -47,7 +47,7 @@ pub spec fn CellHeap.is_only_tidied(self, before: CellHeap<Item>) -> Bool {
 }
 
 // Whether the heap is sound, and each cell has the holders, the children and the item that it had.
-// A walk overwrites words, which only a map's cells need to keep.
+// A walk overwrites `link_or_hash`, which only a map's cells need to keep.
 pub spec fn CellHeap.is_only_walked(self, before: CellHeap<Item>) -> Bool {
   @is_sound()
     and @handles() == before.handles()
@@ -116,12 +116,12 @@ spec fn Stack.is_right(self, cells: [Cell], places: [Place], place: Place) -> Bo
   @is_linked(cells) and @is_all(places, place)
 }
 
-// The cells' words lead from the top of the stack through each of its links, once.
+// The cells lead from the top of the stack through each of its links, once.
 spec fn Stack.is_linked(self, cells: [Cell]) -> Bool {
   @links.size == @size
     and (@size == 0 or @top == @links[@size - 1])
     and (every link in @links { 0 < link < cells.size })
-    and (every at in 1..@links.size { cells[@links[at]].word == @links[at - 1] })
+    and (every at in 1..@links.size { cells[@links[at]].link_or_hash == @links[at - 1] })
     and every later in 0..@links.size {
       every at in 0..later { @links[at] != @links[later] }
     }
@@ -232,7 +232,7 @@ internal spec fn CellHeap.keeps_cells_of(self, before: CellHeap<Item>, but: Int)
     and every link in 1..@cells.size {
       if link != but and @cells[link].holders > 0 {
         before.cells[link].holders > 0
-          and @cells[link].word == before.cells[link].word
+          and @cells[link].link_or_hash == before.cells[link].link_or_hash
           and @cells[link].children == before.cells[link].children
           and identical(@contents[link], before.contents[link])
       }
@@ -249,7 +249,8 @@ spec fn CellHeap.only_queues_from(self, places: [Place]) -> Bool {
 // Whether every cell has the children that it had, and each dead one is on its stack as before.
 spec fn CellHeap.keeps_links_of(self, before: CellHeap<Item>) -> Bool {
   @cells.size == before.cells.size and every link, cell in before.cells {
-    @cells[link].children == cell.children and (cell.holders > 0 or @cells[link].word == cell.word)
+    @cells[link].children == cell.children
+      and (cell.holders > 0 or @cells[link].link_or_hash == cell.link_or_hash)
   }
 }
 
@@ -286,18 +287,20 @@ spec fn CellHeap.has_let_go(self, before: CellHeap<Item>, link: Int) -> Bool {
     and @ledger.holds == before.ledger.holds.with_item_at(link, no_children)
 }
 
-// Whether the two differ in nothing that matters but one cell's word.
-spec fn CellHeap.has_new_word(self, before: CellHeap<Item>, link: Int) -> Bool {
+// Whether the two differ in nothing that matters but one cell's link to the next on a stack.
+spec fn CellHeap.has_new_stack_link(self, before: CellHeap<Item>, link: Int) -> Bool {
   0 < link < before.cells.size
     and @cells.size == before.cells.size
-    and @cells
-      == before.cells.with_item_at(link, Cell { ..before.cells[link], word: @cells[link].word })
+    and @cells == before.cells.with_item_at(link, Cell {
+      ..before.cells[link],
+      link_or_hash: @cells[link].link_or_hash,
+    })
     and identical(self, CellHeap { ..before, cells: @cells })
 }
 
-// Only the words of free and queued cells are links of the heap's stacks.
-proof fn word_is_spare<Item: Plain>(before: CellHeap<Item>, after: CellHeap<Item>, link: Int) {
-  require before.is_balanced(), after.has_new_word(before, link)
+// Only free and queued cells are on the heap's own stacks, so any other may go on another stack.
+proof fn can_be_stacked<Item: Plain>(before: CellHeap<Item>, after: CellHeap<Item>, link: Int) {
+  require before.is_balanced(), after.has_new_stack_link(before, link)
   require before.ledger.places[link] == :in_use or before.ledger.places[link] == :aside
   claim after.is_balanced()
 }

@@ -53,7 +53,7 @@ pub fn ListCursor.next(edit self, edit heap: CellHeap<Item>) -> Answer<Item> {
   heap.start_call(@root)
   if @root.link == no_cell { return :finished }
   cell = heap.visit(@root.link)
-  heap.prefetch(cell.word)
+  heap.prefetch(cell.cell_to_prefetch())
   item = heap.contents_of(@root.link).item
   proof children_are_in_use(heap, @root.link)
   heap.move_root(edit @root, cell.children[1])

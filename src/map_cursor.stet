@@ -57,12 +57,12 @@ pub fn MapCursor.next(edit self, edit heap: CellHeap<Item>) -> MapAnswer<Item> {
   spec before = (old self).rest()
   claim if (old self).is_in(old heap) {
     @is_in(heap) and match result {
-      :entry(key, item) =>
-        @rest().comes_after(before, item) and key == key_of(heap.hash_of(Link(before.cells[0])))
+      :entry(key, item) => @rest().comes_after(before, item)
+        and key == key_of(heap.payload_of(Link(before.cells[0])).hash())
       :finished => before.cells == [] and @rest().cells == []
     }
   }
 
   link = @bookmark.advance(edit heap) else return :finished
-  :entry(key_of(heap.hash_of(link)), heap.contents_of(link).item)
+  :entry(key_of(heap.payload_of(link).hash()), heap.contents_of(link).item)
 }

@@ -14,15 +14,16 @@ internal spec fn TreeCursor.is_in(self, heap: CellHeap<Item>) -> Bool {
     }
 }
 
-// Whether the marks lead from the cell that it holds to the tree's top, and each has the right
-// word.
+// Whether the marks lead from the cell that it holds to the tree's top, and each marks the
+// right cell.
 spec fn TreeCursor.has_marks(self, heap: CellHeap<Item>) -> Bool {
   @chain.size == @marked.size + 1
     and @chain[0] == @version.top
     and @chain[@marked.size] == @top()
     and (every link in @chain { link != no_cell })
     and every at, link in @marked {
-      heap.children_of(@chain[at + 1])[1] == @chain[at] and heap.word_of(@chain[at + 1]) == link
+      heap.children_of(@chain[at + 1])[1] == @chain[at]
+        and heap.cell_marked_by(@chain[at + 1]) == link
     }
 }
 

@@ -58,8 +58,8 @@ internal spec fn Version.has_place(
   @is_in(heap) and (subtree == no_cell or @has(subtree)) and every link in ancestors { @has(link) }
 }
 
-internal spec fn CellHeap.word_of(self, link: Int) -> Int {
-  if @contents.get(link) is some(contents) { contents.word } else { 0 }
+internal spec fn CellHeap.cell_marked_by(self, link: Int) -> Int {
+  if @contents.get(link) is some(contents) { contents.mark_or_hash } else { 0 }
 }
 
 internal proof fn starts_at_top<Item: Plain>(heap: CellHeap<Item>, top: Int) {

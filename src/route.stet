@@ -6,7 +6,7 @@
 part route_rules
 
 import ./heap {
-  Cell, CellHeap, Contents, Copied, Full, Link, Root, children_are_in_use, items_are_joined,
+  Cell, CellHeap, Copied, Full, Link, Payload, Root, children_are_in_use, items_are_joined,
   items_stay, no_cell, path_is_in_use, path_survives_tidying, sole_holder_is_private, spared,
   spared_by_writes, stays_chained, stays_private,
 }
@@ -87,16 +87,16 @@ internal inline fn Route.extend_to_key<Item: Plain>(
   none
 }
 
-// Lengthens a route that leads to `start`, as far as a leaf. Returns the leaf's link and its cell.
+// Lengthens a route that leads to `start`, as far as a leaf. Returns that.
 internal inline fn Route.extend_to_leaf<Item: Plain>(
   edit self,
   edit heap: CellHeap<Item>,
   root: ProofOnly<Root>,
   start: Link,
-) -> (Link, Cell) {
+) -> Link {
   spec is_ready = (old self).leads_to(old heap, root.link, start)
   spec levels = (old heap).ledger.levels_of(start)
-  claim if is_ready { @leads_to(heap, root.link, result.0) }
+  claim if is_ready { @leads_to(heap, root.link, result) }
   claim if is_ready {
     heap.spent() <= (old heap).spent() + levels + 1
       and @length(heap) <= (old self).length(heap) + levels
@@ -124,7 +124,7 @@ internal inline fn Route.extend_to_leaf<Item: Plain>(
     cell = heap.visit(link)
   }
 
-  (link, cell)
+  link
 }
 
 // Whether it has passed the cell that it was meant to, and hasn't just come to a vacant place.
@@ -247,17 +247,16 @@ internal inline fn Route.set_item<Item: Plain>(
 }
 
 // The same, for all of a map's entry.
-internal inline fn Route.set_entry<Item: Plain>(
+internal inline fn Route.set_payload<Item: Plain>(
   self,
   edit heap: CellHeap<Item>,
   root: ProofOnly<Root>,
-  word: u32,
-  contents: Contents<Item>,
+  payload: Payload<Item>,
 ) {
   spec is_ready = @is_sound(old heap, root.link)
   claim if is_ready { heap.has_moved_hold(old heap, root.link, root.link) }
 
-  heap.set_entry(@parent, word, contents)
+  heap.set_payload(@parent, payload)
   proof if is_ready { spares_others(self, old heap, heap, root.link, no_cell) }
 }
 
@@ -266,8 +265,7 @@ internal inline fn Route.insert<Item: Plain>(
   edit self,
   edit heap: CellHeap<Item>,
   edit root: Root,
-  word: u32,
-  contents: Contents<Item>,
+  payload: Payload<Item>,
 ) {
   spec is_ready = (old self).is_sound(old heap, old root.link)
   claim if is_ready { heap.has_moved_hold(old heap, old root.link, root.link) }
@@ -277,7 +275,7 @@ internal inline fn Route.insert<Item: Plain>(
   children = [@end, no_cell]
   spec before = heap
   prove if is_ready { heap.can_allocate(children) }
-  link = heap.allocate_entry(word, contents, children)
+  link = heap.allocate_unsettled(payload, children)
   proof if is_ready { keeps_following(self, before, heap, root.link, link) }
   prove if is_ready { heap.is_settled_except(link) }
   prove if is_ready and @parent != no_cell { heap.can_set_child(@parent, @side, link) }
@@ -560,7 +558,7 @@ inline fn Route.pass_copy<Item: Plain>(edit self, edit heap: CellHeap<Item>, edi
   // Allocating may take garbage apart, but never the route's cells, which all have holders.
   heap.hold(cell.children[1 - side])
   prove if is_ready { heap.can_allocate(cell.children) }
-  duplicate = heap.allocate_entry(cell.word, heap.contents_of(@end), cell.children)
+  duplicate = heap.allocate_unsettled(heap.payload_of(@end), cell.children)
   spec held = without_side(cell.children, side)
   prove if is_ready { heap.can_hold(duplicate, held) }
   heap.note_holds(duplicate, proof_only(held))

@@ -16,7 +16,7 @@ pub spec fn CellHeap.spares(self, before: CellHeap<Item>, handles: [Int]) -> Boo
 }
 
 internal spec fn CellHeap.has_same_cell(self, before: CellHeap<Item>, link: Int) -> Bool {
-  @cell_at(link).word == before.cell_at(link).word
+  @cell_at(link).link_or_hash == before.cell_at(link).link_or_hash
     and @children_of(link) == before.children_of(link)
     and 0 <= link < min(@contents.size, before.contents.size)
     and identical(@contents[link], before.contents[link])

@@ -124,8 +124,7 @@ pub fn TreeCursor.next(edit self, edit heap: CellHeap<Item>) -> TreeAnswer<Item>
   :finished
 }
 
-// Marks the subtree's top cell, and moves to its left side. A mark's word is the cell that it
-// marks. Every cell needs an item, but a mark's is never read.
+// Marks the subtree's top cell, and moves to its left side.
 inline fn TreeCursor.go_down(edit self, edit heap: CellHeap<Item>, item: Item, left: Link)
     fails Full {
   spec is_ready = (old heap).is_sound_with((old self).top())
@@ -137,7 +136,7 @@ inline fn TreeCursor.go_down(edit self, edit heap: CellHeap<Item>, item: Item, l
   heap.make_room(1)
   spec (cursor, before) = (self, heap)
   proof if is_ready { goes_down(@version, heap, @subtree, @marked) }
-  @root.link = heap.allocate(item, [no_cell, @root.link], word: @subtree)
+  @root.link = heap.allocate(Payload<Item>.of_mark(@subtree, item), [no_cell, @root.link])
   proof if is_ready {
     used_cells_are_kept(before, heap, @top())
     children_are_in_use(before, cursor.top())
@@ -158,7 +157,7 @@ inline fn TreeCursor.come_up(edit self, edit heap: CellHeap<Item>) -> Item {
   }
 
   earlier = heap.visit(@root.link).children[1]
-  link = heap.contents_of(@root.link).word
+  link = heap.contents_of(@root.link).marked_cell()
   @marked = proof_only(@marked[..max(@marked.size - 1, 0)])
   @chain = proof_only(@chain[..max(@chain.size - 1, 0)])
   prove if is_ready { old @marked == @marked + [link] }

@@ -25,7 +25,7 @@ internal fn CellHeap.walk<Item: Plain, E>(edit self, root: Root, visit: fn(Item)
       spec earlier = self
       proof children_are_in_use(self, link)
       ancestors.push(edit @cells, link)
-      proof if is_ready { word_is_spare(earlier, self, link) }
+      proof if is_ready { can_be_stacked(earlier, self, link) }
       link = @visit(link).children[0]
     } else {
       ancestor = ancestors.pop(@cells)
