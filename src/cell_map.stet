@@ -222,7 +222,7 @@ inline fn take_out<Item: Plain>(edit heap: CellHeap<Item>, edit root: Root, hash
   claim if fails full { root == old root and heap.has_refused(old heap, full) }
 
   heap.note_exact_levels()
-  var route = Route.past(root, sides: 0, cells: 0)
+  var route = Route.at_top(root)
   proof ends_are_in_use(route, heap, root.link)
   entry = try route.extend_to_key(edit heap, root, hash)
   item = heap.contents_of(entry).item

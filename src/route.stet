@@ -46,6 +46,9 @@ internal fn Route.past_key(root: Root, hash: u64) -> Route {
   Route { end: root.link, sides: hash, cells_left: max_levels + 1, hash }
 }
 
+// A route that has no cell to pass until it's lengthened.
+internal fn Route.at_top(root: Root) -> Route { Route { end: root.link, sides: 0, cells_left: 0 } }
+
 // Lengthens a route that's at the top of a map, as far as the cell that has this hash. Returns
 // that.
 internal inline fn Route.extend_to_key<Item: Plain>(
@@ -394,23 +397,30 @@ fn Route.new_cells(self, adds_cell: Bool) -> Size { Int(adds_cell or not @has_ar
 // Lengthens a route by a cell that the caller has just visited. If nothing so far is shared, the
 // route passes it at once, and won't visit it again.
 inline fn Route.extend(edit self, cell: Cell, side: Int) {
-  @sides |= u64(side) << (63 - @cells_left)
-  @cells_left += 1
-  if @cells_left == 1 and cell.holders == 1 {
-    @pass(cell)
-    @sides = 0  // Or the side that it took would come round again.
+  if @has_arrived() and cell.holders == 1 {
+    @go_down(cell, side)
+  } else {
+    @sides |= u64(side) << (63 - @cells_left)
+    @cells_left += 1
   }
 }
 
-// Goes on past `cell`, which is what's at the route's end.
+// Passes the next of the cells that it has left. `cell` is what's at the route's end.
 inline fn Route.pass(edit self, cell: Cell) {
+  @go_down(cell, @next_side())
+  @sides = @sides.rotate_left(1)
+  @cells_left -= 1
+}
+
+inline fn Route.next_side(self) -> Int { Int(@sides >> 63) }
+
+// Moves the route's end from `cell` to its child on this side.
+inline fn Route.go_down(edit self, cell: Cell, side: Int) {
   @passed = proof_only(@passed + [Int(@end)])
   @parent = @end
-  @side = Int(@sides >> 63)
-  @end = cell.children[@side]
-  @sides = @sides.rotate_left(1)
-  @position = (@position <<% 1) | u64(@side)
-  @cells_left -= 1
+  @side = side
+  @end = cell.children[side]
+  @position = (@position <<% 1) | u64(side)
 }
 
 // Visits the cell at the route's end, and returns it. If it has the key, it's the last to be
@@ -547,7 +557,7 @@ inline fn Route.pass_copy<Item: Plain>(edit self, edit heap: CellHeap<Item>, edi
   proof ends_are_in_use(self, heap, root.link)
   proof children_are_in_use(heap, @end)
   cell = @visit_end(edit heap)
-  side = Int(@sides >> 63)
+  side = @next_side()
   heap.prefetch(cell.children[side])
   spec is_ready = is_first or is_later
   spec before = heap
