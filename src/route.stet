@@ -203,7 +203,7 @@ internal inline fn Route.prepare_change<Item: Plain>(
     if has_room { break }
     proof ends_are_in_use(self, heap, root.link)
     spec untidied = heap
-    has_room = @make_room(edit heap, adds_cell)
+    has_room = @reserve_copies(edit heap, adds_cell) == :made
     spec tries += 1
     proof if is_ready { survives_tidying(self, untidied, heap, root.link) }
     proof if is_list { list_stays(self, untidied, heap, root.link) }
@@ -611,18 +611,24 @@ inline fn Route.pass_copy<Item: Plain>(edit self, edit heap: CellHeap<Item>, edi
   @pass(cell)
 }
 
-// Makes room to copy the rest of the route. That frees garbage, which may be all that some cells
-// were shared with. So if there's too little, it returns false to have them counted again.
-fn Route.make_room<Item: Plain>(self, edit heap: CellHeap<Item>, adds_cell: Bool) -> Bool
-    fails Full {
+// Freeing garbage may leave some of a route's cells unshared, and those need no copy. So too few
+// cells mean `count_again` if any was freed, and are a refusal only if none was.
+type Reservation = made | count_again
+
+// Counts the cells that copying the rest of the route needs, and frees garbage to be sure of them.
+fn Route.reserve_copies<Item: Plain>(
+  self,
+  edit heap: CellHeap<Item>,
+  adds_cell: Bool,
+) -> Reservation fails Full {
   spec is_ready = (old heap).is_sound() and (old heap).is_in_use(@end) and @cells_left >= 0
   spec length = @length(old heap)
   claim heap.has_taken_nothing(old heap)
   claim if (old heap).is_sound() { heap.ledger.levels == (old heap).ledger.levels }
   claim if fails full { heap.is_too_full(full) }
-  claim if fails or not result { heap.queued_cells() == 0 }
+  claim if fails or result == :count_again { heap.queued_cells() == 0 }
   claim if is_ready and fails full { full.needed <= length + 1 }
-  claim if (old heap).queued_cells() == 0 { fails or result }
+  claim if (old heap).queued_cells() == 0 { fails or result == :made }
   claim if is_ready {
     (old heap).free_cells() <= heap.free_cells() <= max((old heap).free_cells(), length + 1)
   }
@@ -633,11 +639,11 @@ fn Route.make_room<Item: Plain>(self, edit heap: CellHeap<Item>, adds_cell: Bool
 
   had_garbage = heap.queued_cells() > 0
   heap.make_room(@cells_needed(edit heap, adds_cell)) catch full {
-    if had_garbage { return false }
+    if had_garbage { return :count_again }
     fail full
   }
 
-  true
+  :made
 }
 
 fn Route.cells_needed<Item: Plain>(self, edit heap: CellHeap<Item>, adds_cell: Bool) -> Size {
