@@ -214,9 +214,9 @@ pub fn CellArray.pop(edit self, edit heap: CellHeap<Item>) -> Item? fails Full {
   var route = route_to_last(@root, @size)
   route.prepare_change(edit heap, edit @root)
 
-  last = heap.visit(route.end)
+  // The last item has nothing on its right.
   item = heap.contents_of(route.end).item
-  route.replace_end(edit heap, edit @root, last.children[0])
+  route.replace_end_with_left(edit heap, edit @root)
   @size -= 1
   heap.cache.remove(@tenant, @size)
   item

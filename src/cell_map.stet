@@ -231,7 +231,7 @@ inline fn take_out<Item: Plain>(edit heap: CellHeap<Item>, edit root: Root, hash
   leaf = route.extend_to_leaf(edit heap, proof_only(root), entry)
   leaf_payload = heap.payload_of(leaf)
   route.prepare_change(edit heap, edit root)
-  route.replace_end(edit heap, edit root, no_cell)
+  route.cut_off_end(edit heap, edit root)
 
   // Stating this halfway keeps the proof short.
   prove if is_ready { heap.has_moved_hold(old heap, old root.link, root.link) }

@@ -336,18 +336,44 @@ internal inline fn Route.fill_end<Item: Plain>(
   }
 }
 
-// Takes out the cell at the end of a prepared route, and puts its left child or no cell there.
-internal inline fn Route.replace_end<Item: Plain>(
+// Takes out the cell at the end of a prepared route, with anything beneath it.
+internal inline fn Route.cut_off_end<Item: Plain>(
   edit self,
   edit heap: CellHeap<Item>,
   edit root: Root,
-  link: Link,
 ) {
   spec is_ready = (old self).is_sound(old heap, old root.link)
-    and (link == no_cell or link == (old heap).children_of(old @end)[0])
   claim if is_ready { heap.has_moved_hold(old heap, old root.link, root.link) }
+  claim heap.spent() <= (old heap).spent() + 2
+  claim if is_ready {
+    heap.ledger.levels_of(root.link) <= (old heap).ledger.levels_of(old root.link)
+  }
 
-  claim heap.spent() <= (old heap).spent() + 3
+  proof ends_are_in_use(self, heap, root.link)
+  removed = @end
+  prove if is_ready and @parent != no_cell { heap.can_set_child(@parent, @side, no_cell) }
+  @attach(edit heap, edit root, no_cell)
+  prove if is_ready { heap.is_sound_with(removed) }
+
+  heap.release(removed)
+  prove if is_ready {
+    heap.is_sound_with(root.link) and heap.others(root.link) == (old heap).others(old root.link)
+  }
+
+  proof if is_ready {
+    spared_by_writes(old heap, heap, (old heap).others(old root.link), old @parent, no_cell)
+  }
+}
+
+// Takes out the cell at the end of a prepared route, and puts its left child in its place.
+internal inline fn Route.replace_end_with_left<Item: Plain>(
+  edit self,
+  edit heap: CellHeap<Item>,
+  edit root: Root,
+) {
+  spec is_ready = (old self).is_sound(old heap, old root.link)
+  claim if is_ready { heap.has_moved_hold(old heap, old root.link, root.link) }
+  claim heap.spent() <= (old heap).spent() + 4
   claim if is_ready {
     heap.ledger.levels_of(root.link) <= (old heap).ledger.levels_of(old root.link)
   }
@@ -355,16 +381,17 @@ internal inline fn Route.replace_end<Item: Plain>(
   proof ends_are_in_use(self, heap, root.link)
   proof children_are_in_use(heap, @end)
   replaced = @end
-  if link == no_cell or heap.is_shared(replaced) {
-    heap.hold(link)
+  left = heap.visit(replaced).children[0]
+  if left == no_cell or heap.is_shared(replaced) {
+    heap.hold(left)
   } else {
     // The cell is about to die. If it took its hold into the queue, the child would look shared.
     proof can_pass(self, heap, root.link)
     heap.set_child(replaced, 0, no_cell)
   }
 
-  prove if is_ready and @parent != no_cell { heap.can_set_child(@parent, @side, link) }
-  @attach(edit heap, edit root, link)
+  prove if is_ready and @parent != no_cell { heap.can_set_child(@parent, @side, left) }
+  @attach(edit heap, edit root, left)
   prove if is_ready { heap.is_sound_with(replaced) }
 
   heap.release(replaced)
