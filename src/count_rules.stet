@@ -32,6 +32,11 @@ spec fn CellHeap.is_counting(self, first: CellHeap<Item>, waiting: Stack, found:
     }
 }
 
+// The same, once none is waiting.
+spec fn CellHeap.has_found(self, first: CellHeap<Item>, found: Stack) -> Bool {
+  @is_counting(first, Stack {}, found)
+}
+
 spec fn CellHeap.can_restore(self, parents: Stack) -> Bool {
   @ledger.has_size(@cells.size)
     and @cells.size > 0
@@ -90,19 +95,18 @@ proof fn one_more_is_found<Item: Plain>(
   before: CellHeap<Item>,
   dequeued: CellHeap<Item>,
   after: CellHeap<Item>,
-  waiting: Stack,
   found: Stack,
   more: Stack,
 ) {
   spec link = before.queue.top
 
-  require first.is_sound(), before.is_counting(first, waiting, found), waiting.size == 0
+  require first.is_sound(), before.has_found(first, found)
   require before.queue.size > 0, dequeued.has_let_go(before, link)
   require dequeued.only_queues_from(before.ledger.with_place(link, :aside).places)
   require after.has_new_stack_link(dequeued, link), after.cells[link].link_or_hash == found.top
   require more.top == link, more.size == found.size + 1, more.links == found.links + [Int(link)]
 
-  claim after.is_counting(first, waiting, more)
+  claim after.has_found(first, more)
 
   prove found.is_linked(dequeued.cells)
   can_be_stacked(dequeued, after, link)
@@ -133,16 +137,8 @@ proof fn dead_cells_are_garbage<Item: Plain>(first: CellHeap<Item>, heap: CellHe
 }
 
 // When nothing more would die, what has been set aside is all that's neither free nor reachable.
-proof fn garbage_is_aside<Item: Plain>(
-  first: CellHeap<Item>,
-  heap: CellHeap<Item>,
-  waiting: Stack,
-  found: Stack,
-) {
-  require first.is_sound(),
-    heap.is_counting(first, waiting, found),
-    waiting.size == 0,
-    heap.queue.size == 0
+proof fn garbage_is_aside<Item: Plain>(first: CellHeap<Item>, heap: CellHeap<Item>, found: Stack) {
+  require first.is_sound(), heap.has_found(first, found), heap.queue.size == 0
   claim first.queue.size + found.size
     == heap.capacity() - heap.free_cells() - first.reachable_cells()
 
@@ -150,13 +146,8 @@ proof fn garbage_is_aside<Item: Plain>(
   ledger.places_add_up(heap.ledger.places)
 }
 
-proof fn can_restore_queue<Item: Plain>(
-  first: CellHeap<Item>,
-  heap: CellHeap<Item>,
-  waiting: Stack,
-  found: Stack,
-) {
-  require first.is_sound(), heap.is_counting(first, waiting, found), waiting.size == 0
+proof fn can_restore_queue<Item: Plain>(first: CellHeap<Item>, heap: CellHeap<Item>, found: Stack) {
+  require first.is_sound(), heap.has_found(first, found)
   claim heap.can_restore(first.queue)
 }
 
@@ -164,10 +155,9 @@ proof fn can_restore_rest<Item: Plain>(
   first: CellHeap<Item>,
   counted: CellHeap<Item>,
   halfway: CellHeap<Item>,
-  waiting: Stack,
   found: Stack,
 ) {
-  require first.is_sound(), counted.is_counting(first, waiting, found), waiting.size == 0
+  require first.is_sound(), counted.has_found(first, found)
   require halfway.has_restored(counted, first.queue.links)
   claim halfway.can_restore(found)
 }
@@ -178,10 +168,9 @@ proof fn all_is_restored<Item: Plain>(
   halfway: CellHeap<Item>,
   restored: CellHeap<Item>,
   last: CellHeap<Item>,
-  waiting: Stack,
   found: Stack,
 ) {
-  require first.is_sound(), counted.is_counting(first, waiting, found), waiting.size == 0
+  require first.is_sound(), counted.has_found(first, found)
   require halfway.has_restored(counted, first.queue.links),
     restored.has_restored(halfway, found.links)
   require identical(last, CellHeap { ..first, cells: restored.cells, meter: last.meter })
