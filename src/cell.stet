@@ -57,6 +57,11 @@ internal inline fn Payload.of_entry(hash: u64, item: Item) -> Payload<Item> {
   Payload { link_or_hash: u32(hash >> 32), contents }
 }
 
+// For a copy of a cell, whichever structure it's in.
+internal inline fn Payload.of_cell(cell: Cell, contents: Contents<Item>) -> Payload<Item> {
+  Payload { link_or_hash: cell.link_or_hash, contents }
+}
+
 internal inline fn Payload.hash(self) -> u64 { (u64(@link_or_hash) << 32) | @contents.mark_or_hash }
 
 // Whether a map's cell that's being visited has this hash. It reads the cell's contents only if the

@@ -14,9 +14,9 @@ internal fn CellHeap.visit(edit self, link: Link) -> Cell {
 // Reads the rest of a cell that's being visited.
 internal fn CellHeap.contents_of(self, link: Link) -> Contents<Item> { @contents[link] }
 
-// Reads what a copy of a cell that's being visited would need, whichever structure it's in.
+// Reads the payload of a cell that's being visited.
 internal inline fn CellHeap.payload_of(self, link: Link) -> Payload<Item> {
-  Payload { link_or_hash: @cells[link].link_or_hash, contents: @contents[link] }
+  Payload<Item>.of_cell(@cells[link], @contents[link])
 }
 
 // Visits a cell only for its item.

@@ -595,7 +595,8 @@ inline fn Route.pass_copy<Item: Plain>(edit self, edit heap: CellHeap<Item>, edi
   // Allocating may take garbage apart, but never the route's cells, which all have holders.
   heap.hold(cell.children[1 - side])
   prove if is_ready { heap.can_allocate(cell.children) }
-  duplicate = heap.allocate_unsettled(heap.payload_of(@end), cell.children)
+  payload = Payload<Item>.of_cell(cell, heap.contents_of(@end))
+  duplicate = heap.allocate_unsettled(payload, cell.children)
   spec held = without_side(cell.children, side)
   prove if is_ready { heap.can_hold(duplicate, held) }
   heap.note_holds(duplicate, proof_only(held))
