@@ -113,8 +113,10 @@ internal inline fn CellHeap.make_room(edit self, needed: Size) fails Full {
   claim if (old self).is_sound() { @ledger.levels == old @ledger.levels }
 
   while @spare_cells() < needed {
-    // Each pass frees a cell, so there are at most `needed`, however much garbage there is.
+    // Each pass frees a cell, in at most three steps.
     invariant @spent() <= (old self).spent() + 3 * (@free.size - old @free.size)
+
+    // So there are at most `needed` passes, however much garbage there is.
     invariant old @free.size <= @free.size <= max(old @free.size, needed)
 
     proof free_or_reachable(self)

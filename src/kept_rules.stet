@@ -66,8 +66,9 @@ internal proof fn reached_cells_are_kept<Item: Plain>(
     not kept[link] or every child in before.children_of(link) { is_kept(kept, child) }
   } by {
     if kept[link] {
-      // Both children of a reachable cell are reachable.
       [left, right] = before.children_of(link)
+
+      // Both children of a reachable cell are reachable.
       if left != no_cell {
         reach.children_are_reachable(before.cells, handles, link, left)
       }

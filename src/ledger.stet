@@ -223,10 +223,10 @@ internal proof fn order_has_children(ledger: Ledger, top: Int, link: Int) {
   claim 0 < link < ledger.holds.size
   claim every child in ledger.holds_of(link) { child == no_cell or ledger.order(top).has(child) }
 
-  // The link is either the top, whose children are each in their own order, or on one side of it.
+  // The link is either the top, or on one side of it.
   [left, right] = ledger.holds_of(top)
-  order_unfolds(ledger, left)
-  order_unfolds(ledger, right)
+  order_unfolds(ledger, left)   // The top's left child is in its own order,
+  order_unfolds(ledger, right)  // and so is its right.
   if ledger.order(left).has(link) { order_has_children(ledger, left, link) }
   if ledger.order(right).has(link) { order_has_children(ledger, right, link) }
 }

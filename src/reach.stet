@@ -131,7 +131,6 @@ internal proof fn counted_cells_are_reachable(cells: [Cell], ledger: Ledger, lin
   decreases highest(ledger.levels) - ledger.levels[link]
   claim is_reachable(cells, ledger.handles, link)
 
-  parents_are_counted(ledger.holds, link)
   prove every parent in 1..cells.size {
     if times_in(ledger.holds[parent], link) > 0 { is_reachable(cells, ledger.handles, link) }
   } by {

@@ -487,7 +487,6 @@ inline fn Route.copy_rest<Item: Plain>(edit self, edit heap: CellHeap<Item>, edi
   }
 
   heap.release(first_shared)
-  prove if is_ready { heap.others(root.link) == others }
   prove if is_ready { heap.is_held(root.link) }
   prove if is_ready { heap.is_in_use(@end) }
   proof if is_ready {
@@ -602,15 +601,6 @@ inline fn Route.pass_copy<Item: Plain>(edit self, edit heap: CellHeap<Item>, edi
   heap.note_holds(duplicate, proof_only(held))
   prove if is_ready { heap.handles() == added(before.handles(), duplicate, 1) }
   proof if is_ready { keeps_following(self, before, heap, root.link, duplicate) }
-  prove if is_ready {
-    heap.ledger.levels_of(duplicate) <= before.ledger.levels_of(@end)
-  }
-
-  prove if is_ready {
-    every link in 1..=heap.capacity() {
-      link == @parent or link == duplicate or heap.is_settled(link)
-    }
-  }
 
   prove if is_ready and @parent != no_cell { heap.can_set_child(@parent, @side, duplicate) }
 
